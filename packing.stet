@@ -1,0 +1,61 @@
+// Turns a list of phrases into packed nodes.
+//
+// The search relies on two orders that are set here:
+// - A node's edges are in the order that their children should be suggested.
+// - Subtrees are written in alphabetical order. So if neither of two nodes descends from the other,
+//   the one at the lower address has the earlier phrase, and a tie is broken without reading
+//   either.
+
+import ./nodes { Address, Edge }
+import ./paths { Phrase }
+
+// No edge leads to the root, so its score is kept whole.
+pub data Root { address: Address, score: Int }
+
+// There's no root if there are no phrases.
+pub data Packed { bytes: List<u8>, root: Root? }
+
+// A phrase was listed more than once, so it has no single score.
+pub data Duplicate { phrase: Text }
+
+pub Duplicate is Shown {
+  fn text(self) -> Text { "\"{@phrase}\" is listed more than once" }
+}
+
+pub fn pack(take phrases: List<Phrase>) -> Packed fails Duplicate {
+  if phrases.is_empty() { return Packed { bytes: [], root: none } }
+
+  phrases.sort_by(phrase => phrase.bytes)
+  for index in 1..phrases.size {
+    bytes = phrases[index].bytes
+    if bytes == phrases[index - 1].bytes { fail Duplicate { phrase: bytes.utf8_lossy() } }
+  }
+
+  tree = paths.split(phrases)
+  var writer = nodes.Writer.new(), edges = List<Edge>()
+  var addresses = List<Address>.filled(phrases.size, 0)
+  for index in tree.bottom_up() {
+    phrase = phrases[index]
+    label_start = if index == tree.root { 0 } else { tree.branches[index].shared + 1 }
+
+    edges.clear()
+    for child in tree.children(index) {
+      shared = tree.branches[child].shared
+      edges.push(Edge {
+        offset: shared - label_start,
+        key: phrases[child].bytes.get(shared) else nodes.end_key,
+        drop: nodes.drop_between(phrase.score, phrases[child].score),
+        child: addresses[child],
+      })
+    }
+
+    edges.sort_by(edge => edge.drop)  // The sort is stable, so ties stay alphabetical.
+
+    // A phrase that ends where it leaves its parent has no label.
+    label = phrase.bytes[min(label_start, phrase.bytes.size)..]
+    addresses[index] = writer.add(label, edges)
+  }
+
+  root = Root { address: addresses[tree.root], score: phrases[tree.root].score }
+  Packed { bytes: writer.finish(), root }
+}
