@@ -1,0 +1,144 @@
+import random
+
+// What SPEC.md asks for, in its own words: sort every matching phrase.
+fn plain_completions(entries: [Entry], prefix: Str) -> List<Entry> {
+  var matches = entries.filter(entry => entry.phrase.starts_with(prefix))
+  matches.sort_with((a, b) => {
+    if a.score != b.score { a.score > b.score } else { a.phrase.char_list() < b.phrase.char_list() }
+  })
+
+  matches
+}
+
+fn entries_of(pairs: [(Str, Int)]) -> List<Entry> {
+  pairs.map(((phrase, score)) => Entry { phrase, score })
+}
+
+fn phrases_of(entries: [Entry]) -> List<Text> { entries.map(entry => entry.phrase) }
+
+fn expect_plain_answers(entries: [Entry], prefixes: [Text]) {
+  trie = Trie.pack(entries)
+  expect trie.size == entries.size
+  for prefix in prefixes {
+    expect trie.complete(prefix).list() == plain_completions(entries, prefix)
+  }
+}
+
+test "the best come first, and asking for more continues the list" {
+  trie = Trie.pack(entries_of([("cat", 7), ("card", 5), ("dog", 8), ("cart", 9), ("car", 5)]))
+  var suggestions = trie.complete("ca")
+  expect suggestions.more(0).is_empty()
+  expect suggestions.next() == Entry { phrase: "cart", score: 9 }
+  bookmark = copy suggestions
+  expect phrases_of(suggestions.more(2)) == ["cat", "car"]
+  expect phrases_of(suggestions.more(2)) == ["card"]
+  expect suggestions.next() is none and suggestions.more(2).is_empty()
+  expect phrases_of(bookmark.list()) == ["cat", "car", "card"]
+}
+
+test "ties are in order of code point, and case counts in a prefix" {
+  trie = Trie.pack(entries_of([("éclair", 1), ("zoo", 1), ("apple", 1), ("Zoo", 1), ("", 1)]))
+  expect phrases_of(trie.complete("").list()) == ["", "Zoo", "apple", "zoo", "éclair"]
+  expect phrases_of(trie.complete("z").list()) == ["zoo"]
+}
+
+expect Trie.pack([]).complete("").first() is none
+expect Trie.pack(entries_of([("a", 1), ("a", 2)])) fails Duplicate { phrase: "a" }
+
+// With so few letters and scores, phrases overlap and tie. The two accented letters have the same
+// first byte, so the trie forks inside a character.
+table Letter | text: Str {
+  a          | "a"
+  nul        | "\u{0}"
+  acute      | "é"
+  grave      | "è"
+}
+
+type Word = List<Letter> where it.size <= 4
+type Score = Int where -1 <= it <= 2
+
+fn spelled(word: Word) -> Text { word.map(letter => "{letter.text}").join("") }
+
+fn spelled_entries(scores: Map<Word, Score>) -> List<Entry> {
+  scores.map((word, score) => Entry { phrase: spelled(word), score })
+}
+
+fn prefixes_of(text: Str) -> List<Text> {
+  chars = text.char_list()
+  List.filled_by(chars.size + 1, size => Text.from_chars(chars[..size]))
+}
+
+test "crowded phrases agree with sorting" (scores: Map<Word, Score>, typed: Word) {
+  entries = spelled_entries(scores)
+  expect_plain_answers(
+    entries,
+    entries.flat_map(entry => prefixes_of(entry.phrase)) + [spelled(typed)],
+  )
+}
+
+test "any phrases and scores agree with sorting" (scores: Map<Text, Int>, typed: Text) {
+  entries = scores.map((phrase, score) => Entry { phrase, score })
+  expect_plain_answers(entries, scores.keys() + prefixes_of(typed))
+}
+
+test "pages of any sizes join up into the one list" (
+  scores: Map<Word, Score>,
+  counts: List<Score>,
+) {
+  entries = spelled_entries(scores)
+  var suggestions = Trie.pack(entries).complete(""), left = plain_completions(entries, "")
+  for count in counts.map(count => count + 1) {
+    page = copy left.first_items(count)
+    expect suggestions.more(count) == page
+    left.remove_range(0, page.size)
+  }
+
+  expect (take suggestions).list() == left
+}
+
+test "every way to score six nested phrases agrees with sorting" {
+  phrases: List<Text> = ["", "a", "aa", "ab", "aba", "b"]
+  for choice in 0..4.pow(phrases.size) {
+    // Each phrase has one of three scores, or is left out.
+    entries = List.filled_by(phrases.size, index => {
+      Entry { phrase: phrases[index], score: choice / 4.pow(index) % 4 }
+    })
+
+    expect_plain_answers(entries.filter(entry => entry.score > 0), phrases)
+  }
+}
+
+test "the highest and lowest scores can be neighbors" {
+  extremes = [Int.min_value(), -1, 0, Int.max_value()]
+  entries = entries_of([("a", each(extremes)), ("ab", each(extremes)), ("abc", each(extremes))])
+  expect_plain_answers(entries, ["", "ab", "abc"])
+}
+
+test "phrases can fork far into a long label" {
+  stem = "x".repeat(each(63, 64, 255, 256, 65_535, 65_536))
+  entries = [
+    Entry { phrase: stem + "best", score: 9 },
+    Entry { phrase: stem + "other", score: 5 },
+    Entry { phrase: stem, score: 3 },
+    Entry { phrase: "a" + stem, score: 1 },
+  ]
+
+  expect_plain_answers(entries, ["", stem, stem + "o", stem + "b", stem + "x"])
+}
+
+test "each phrase can extend the one before, with scores that rise, fall or tie" {
+  slope = each(-1, 0, 1)
+  entries = List.filled_by(300, size => Entry { phrase: "a".repeat(size), score: slope * size })
+  expect_plain_answers(entries, ["", "a".repeat(150), "a".repeat(299), "a".repeat(300)])
+}
+
+test "thousands of phrases agree with sorting" {
+  top_score = each(3, 1 << 40)
+  var rng = random.new(top_score), scores = Map<Text, Int>()
+  for _ in 0..3000 {
+    scores[rng.below(1 << rng.below(30)).to_radix(7)] = rng.below(top_score)
+  }
+
+  entries = scores.map((phrase, score) => Entry { phrase, score })
+  expect_plain_answers(entries, List.filled_by(60, number => number.to_radix(7)) + [""])
+}
