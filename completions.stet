@@ -34,29 +34,69 @@ pub fn Trie.pack(entries: [Entry]) -> Trie fails Duplicate {
 // How many bytes the phrases and their scores take up.
 pub fn Trie.packed_size(self) -> Size { @packed.bytes.size }
 
+// Phrases that a caller doesn't want suggested. Each hides only itself, and needn't be in the trie.
+// Copies share their memory until one changes, so a large set costs nothing to pass to `complete`.
+pub type Hidden { phrases: Frozen<Set<Text>> }
+
+pub fn Hidden.of(phrases: [Text]) -> Hidden {
+  claim every phrase: Text { result.has(phrase) == phrases.has(phrase) }
+
+  Hidden { phrases: Frozen.of(Set.of(phrases)) }
+}
+
+pub fn Hidden.has(self, phrase: Str) -> Bool { @phrases.value.has(phrase) }
+
+pub fn Hidden.add(edit self, phrase: Str) {
+  claim every other: Text { @has(other) == (other == phrase or (old self).has(other)) }
+
+  _ = @phrases.edit_value(phrases => phrases.add(phrase))
+}
+
+pub fn Hidden.remove(edit self, phrase: Str) {
+  claim every other: Text { @has(other) == (other != phrase and (old self).has(other)) }
+
+  _ = @phrases.edit_value(phrases => phrases.swap_remove(phrase))
+}
+
 // Starts a list of the phrases that begin with the prefix. The highest score comes first, and ties
-// are in alphabetical order, by code point.
-pub fn Trie.complete(self, prefix: Str) -> Suggestions {
-  Suggestions { packed: @packed, search: Search.new(@packed.value, prefix) }
+// are in alphabetical order, by code point. The list skips the phrases that are hidden now, and a
+// later change to `hidden` only affects later lists.
+pub fn Trie.complete(self, prefix: Str, take hidden: Hidden? = none) -> Suggestions {
+  claim every phrase: Text {
+    result.hides(phrase) == (old hidden is some(set) and set.has(phrase))
+  }
+
+  Suggestions { packed: @packed, search: Search.new(@packed.value, prefix), hidden }
 }
 
 // A list of completions, each of which is only found when it's asked for. It borrows nothing, so it
 // can be kept until the user scrolls. A copy carries on from the same place by itself.
-pub type Suggestions { packed: Frozen<Packed>, search: Search }
+pub type Suggestions { packed: Frozen<Packed>, search: Search, hidden: Hidden? }
+
+fn Suggestions.hides(self, phrase: Str) -> Bool { @hidden is some(hidden) and hidden.has(phrase) }
 
 pub Suggestions is Iterator {
   // Returns the best completion that hasn't been returned yet, or none if there are no more.
   fn next(edit self) -> Entry? {
-    if not @search.advance(@packed.bytes) { return none }
-    found = @search.current()
-    phrase = found.bytes.utf8() else panic("only text was packed")
-    Entry { phrase, score: found.score }
+    claim if result is some(entry) { not @hides(entry.phrase) }
+    claim identical(@hidden, old @hidden)
+
+    // The search knows nothing of what's hidden, so it still goes on to the longer phrases.
+    while @search.advance(@packed.bytes) {
+      found = @search.current()
+      phrase = found.bytes.utf8() else panic("only text was packed")
+      if not @hides(phrase) { return Entry { phrase, score: found.score } }
+    }
+
+    none
   }
 }
 
 // Returns the next `count` completions, or fewer if the list runs out.
 pub fn Suggestions.more(edit self, count: Size) -> List<Entry> {
   claim result.size <= count
+  claim every entry in result { not @hides(entry.phrase) }
+  claim identical(@hidden, old @hidden)
 
   var page = List<Entry>()
   for _ in 0..count { page.push(@next() else break) }

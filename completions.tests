@@ -1,4 +1,5 @@
 import random
+import tasks
 
 // What SPEC.md asks for, in its own words: sort every matching phrase.
 fn plain_completions(entries: [Entry], prefix: Str) -> List<Entry> {
@@ -141,4 +142,52 @@ test "thousands of phrases agree with sorting" {
 
   entries = scores.map((phrase, score) => Entry { phrase, score })
   expect_plain_answers(entries, List.filled_by(60, number => number.to_radix(7)) + [""])
+}
+
+test "hiding a phrase leaves the longer phrases that begin with it" {
+  trie = Trie.pack(entries_of([("car", 9), ("cart", 7), ("cartoon", 8), ("cat", 1)]))
+  hidden = Hidden.of(["car", "cartoon", "ca", "unknown"])
+  expect phrases_of(trie.complete("", hidden).list()) == ["cart", "cat"]
+  expect phrases_of(trie.complete("car", hidden).list()) == ["cart"]
+  expect trie.complete("carto", hidden).first() is none
+}
+
+test "a change to what's hidden affects later lists, and not one that has started" {
+  trie = Trie.pack(entries_of([("a", 3), ("b", 2), ("c", 1)]))
+  var hidden = Hidden.of(["a"])
+  var earlier = trie.complete("", hidden)
+  hidden.remove("a")
+  hidden.add("b")
+  expect phrases_of(trie.complete("", hidden).list()) == ["a", "c"]
+  expect phrases_of(earlier.more(9)) == ["b", "c"]
+}
+
+test "pages skip just the hidden phrases" (rows: Map<Word, (Score, Bool)>, typed: Word) {
+  entries = rows.map((word, row) => Entry { phrase: spelled(word), score: row.0 })
+  unwanted = rows.filter_map((word, row) => if row.1 { spelled(word) } else { none })
+  trie = Trie.pack(entries)
+  for prefix in prefixes_of(spelled(typed)) {
+    expected = plain_completions(entries, prefix).filter(entry => not unwanted.has(entry.phrase))
+    var suggestions = trie.complete(prefix, Hidden.of(unwanted))
+    for page in expected.chunks(2) { expect suggestions.more(2) == page }
+    expect suggestions.next() is none
+  }
+}
+
+test "lists that share a trie and hidden phrases can be read at the same time" {
+  entries = List.filled_by(200, number => Entry { phrase: "{number}", score: number % 7 })
+  trie = Trie.pack(entries)
+  hidden = Hidden.of(["1", "20"])
+  prefixes: List<Text> = ["", "1", "1", "2"]
+  lists = tasks.map(prefixes, prefix => {
+    trie.complete(prefix, hidden).map(entry => {
+      _ = tasks.sleep(1ms)  // This lets the other lists have a turn.
+      entry
+    })
+  })
+
+  for index, prefix in prefixes {
+    matches = plain_completions(entries, prefix)
+    expect lists[index] == matches.filter(entry => entry.phrase != "1" and entry.phrase != "20")
+  }
 }
