@@ -99,6 +99,7 @@ pub fn Suggestions.more(edit self, count: Size) -> List<Entry> {
   claim identical(@hidden, old @hidden)
 
   var page = List<Entry>()
+  page.reserve(min(count, 16))  // The count may be far more than there are.
   for _ in 0..count { page.push(@next() else break) }
   page
 }

@@ -45,6 +45,7 @@ pub fn Search.new(trie: Packed, prefix: Str) -> Search {
     node = nodes.read(trie.bytes, address)
     matched = rest.common_prefix(node.label).size
     if matched == rest.size {
+      search.reserve_a_page()
       search.phrases.extend(prefix.bytes[..prefix.size - rest.size])
       search.visit(node, score, phrase_start: 0, min_offset: matched)
       return search
@@ -55,6 +56,13 @@ pub fn Search.new(trie: Packed, prefix: Str) -> Search {
     score = nodes.score_after(score, edge.drop)
     rest = rest[matched + 1..]
   }
+}
+
+// Most callers stop after about ten short phrases, and then these never have to grow.
+fn Search.reserve_a_page(edit self) {
+  @visits.reserve(12)
+  @candidates.reserve(12)
+  @phrases.reserve(256)
 }
 
 // Moves on to the next best phrase. Returns false if there are no more.
@@ -85,6 +93,7 @@ fn Search.offer(edit self, bytes: [u8], parent: Size, first_slot: Size) {
   for slot in first_slot..visit.table.size {
     edge = visit.table.edge(bytes, slot)
     if edge.offset >= visit.min_offset {
+      bytes.prefetch(edge.child)
       score = nodes.score_after(visit.score, edge.drop)
       @candidates.push(Candidate { score, address: edge.child, parent, slot }, is_better)
       return
