@@ -32,7 +32,7 @@ pub fn Trie.pack(entries: [Entry]) -> Trie fails Duplicate {
 }
 
 // How many bytes the phrases and their scores take up.
-pub fn Trie.packed_size(self) -> Size { @packed.bytes.size }
+pub fn Trie.packed_size(self) -> Size { @packed.nodes.bytes.size }
 
 // Phrases that a caller doesn't want suggested. Each hides only itself, and needn't be in the trie.
 // Copies share their memory until one changes, so a large set costs nothing to pass to `complete`.
@@ -82,7 +82,7 @@ pub Suggestions is Iterator {
     claim identical(@hidden, old @hidden)
 
     // The search knows nothing of what's hidden, so it still goes on to the longer phrases.
-    while @search.advance(@packed.bytes) {
+    while @search.advance(@packed.value) {
       found = @search.current()
       phrase = found.bytes.utf8() else panic("only text was packed")
       if not @hides(phrase) { return Entry { phrase, score: found.score } }

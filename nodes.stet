@@ -10,8 +10,6 @@
 //   keys    A byte for each edge. They're side by side, so that they can be searched quickly.
 //   rows    For each edge, its offset, its drop and the distance back to its child. Each is a
 //           little-endian number, of the fewest bytes that fit that field in all of this table.
-//
-// The bytes only ever come from `Writer`, so the reader panics on any that make no sense.
 
 import leb128
 
@@ -101,27 +99,30 @@ pub fn Writer.add(edit self, label: [u8], edges: [Edge]) -> Address {
   address
 }
 
-pub fn Writer.finish(take self) -> List<u8> {
+pub fn Writer.finish(take self) -> Nodes {
   var bytes = take @bytes
   bytes.put_le64(0)
   bytes.shrink_to_fit()
-  bytes
+  Nodes { bytes }
 }
+
+// Only a Writer can make these, so the reader never meets damaged bytes.
+pub type Nodes { pub readonly bytes: List<u8> }
 
 pub data Node { label: [u8], table: Table }
 
 // Says where a node's edges are. It doesn't borrow the bytes, so a search can keep it.
 pub type Table { owner: Address, keys: Address, pub readonly size: Size, widths: Widths }
 
-pub inline fn read(bytes: [u8], address: Address) -> Node {
+pub inline fn Nodes.read(self, address: Address) -> Node {
   var at: Int = address
-  header = leb128.read(bytes, edit at) else panic("a node begins with its header")
-  label = bytes[at..at + Int(header >> 1)]
+  header = leb128.read(@bytes, edit at) else panic("a node begins with its header")
+  label = @bytes[at..at + Int(header >> 1)]
   at += label.size
 
   var shape: u64 = 0
   if (header & 1) == 1 {
-    shape = leb128.read(bytes, edit at) else panic("a table begins with its shape")
+    shape = leb128.read(@bytes, edit at) else panic("a table begins with its shape")
   }
 
   widths = Widths {
@@ -133,28 +134,29 @@ pub inline fn read(bytes: [u8], address: Address) -> Node {
   Node { label, table: Table { owner: address, keys: at, size: Int(shape >> 12), widths } }
 }
 
-pub inline fn Table.edge(self, bytes: [u8], slot: Size) -> Edge {
-  require slot < @size
+pub inline fn Nodes.edge(self, table: Table, slot: Size) -> Edge {
+  require slot < table.size
 
-  row = @keys + @size + slot * Int(@widths.offset + @widths.drop + @widths.distance)
-  distance = load_field(bytes, row + @widths.offset + @widths.drop, @widths.distance)
+  widths = table.widths
+  row = table.keys + table.size + slot * Int(widths.offset + widths.drop + widths.distance)
+  distance = load_field(@bytes, row + widths.offset + widths.drop, widths.distance)
   Edge {
-    offset: Int(load_field(bytes, row, @widths.offset)),
-    key: bytes[@keys + slot],
-    drop: load_field(bytes, row + @widths.offset, @widths.drop),
-    child: @owner - Int(distance),
+    offset: Int(load_field(@bytes, row, widths.offset)),
+    key: @bytes[table.keys + slot],
+    drop: load_field(@bytes, row + widths.offset, widths.drop),
+    child: table.owner - Int(distance),
   }
 }
 
 // Returns the edge that leaves the label at this offset with this key.
-pub fn Table.find(self, bytes: [u8], offset: Size, key: u8) -> Edge? {
-  keys = bytes[@keys..@keys + @size]
+pub fn Nodes.find_edge(self, table: Table, offset: Size, key: u8) -> Edge? {
+  keys = @bytes[table.keys..table.keys + table.size]
   var slot = 0
   while slot < keys.size {
     decreases keys.size - slot
 
     slot += try keys[slot..].find(key)
-    edge = @edge(bytes, slot)
+    edge = @edge(table, slot)
     if edge.offset == offset { return edge }
     slot += 1
   }

@@ -1,5 +1,5 @@
-fn edges_of(node: Node, bytes: [u8]) -> List<Edge> {
-  List.filled_by(node.table.size, slot => node.table.edge(bytes, slot))
+fn edges_of(node: Node, nodes: Nodes) -> List<Edge> {
+  List.filled_by(node.table.size, slot => nodes.edge(node.table, slot))
 }
 
 test "a leaf is its label and one more byte, and a small edge takes four" {
@@ -20,14 +20,14 @@ test "a node reads back as it was written" (
   }
 
   address = writer.add(label, edges)
-  bytes = writer.finish()
-  node = read(bytes, address)
+  nodes = writer.finish()
+  node = nodes.read(address)
   expect node.label == label
-  expect edges_of(node, bytes) == edges
+  expect edges_of(node, nodes) == edges
   for edge in edges {
     first = edges.first_where(other => other.offset == edge.offset and other.key == edge.key)
-    expect node.table.find(bytes, edge.offset, edge.key) == first
-    expect read(bytes, edge.child).label == earlier
+    expect nodes.find_edge(node.table, edge.offset, edge.key) == first
+    expect nodes.read(edge.child).label == earlier
   }
 }
 
@@ -37,8 +37,8 @@ test "drops on both sides of every width read back" {
   var writer = Writer.new()
   edges = [Edge { offset: 0, key: 'a', drop, child: writer.add("", []) }]
   address = writer.add("", edges)
-  bytes = writer.finish()
-  expect edges_of(read(bytes, address), bytes) == edges
+  nodes = writer.finish()
+  expect edges_of(nodes.read(address), nodes) == edges
 }
 
 test "an edge is found only by both its offset and its key" {
@@ -46,10 +46,10 @@ test "an edge is found only by both its offset and its key" {
   near = Edge { offset: 0, key: 'x', drop: 1, child: writer.add("", []) }
   far = Edge { offset: 2, key: 'x', drop: 2, child: writer.add("", []) }
   address = writer.add("abc", [near, far])
-  bytes = writer.finish()
-  edges = read(bytes, address).table
-  expect edges.find(bytes, 2, 'x') == far
-  expect edges.find(bytes, 1, 'x') is none and edges.find(bytes, 0, 'y') is none
+  nodes = writer.finish()
+  edges = nodes.read(address).table
+  expect nodes.find_edge(edges, 2, 'x') == far
+  expect nodes.find_edge(edges, 1, 'x') is none and nodes.find_edge(edges, 0, 'y') is none
 }
 
 expect drop_between(Int.max_value(), Int.min_value()) == u64.max_value()

@@ -6,14 +6,14 @@
 //   the one at the lower address has the earlier phrase, and a tie is broken without reading
 //   either.
 
-import ./nodes { Address, Edge }
+import ./nodes { Address, Edge, Nodes }
 import ./paths { Phrase }
 
 // No edge leads to the root, so its score is kept whole.
 pub data Root { address: Address, score: Int }
 
 // There's no root if there are no phrases.
-pub data Packed { bytes: List<u8>, root: Root? }
+pub data Packed { nodes: Nodes, root: Root? }
 
 // A phrase was listed more than once, so it has no single score.
 pub data Duplicate { phrase: Text }
@@ -23,7 +23,8 @@ pub Duplicate is Shown {
 }
 
 pub fn pack(take phrases: List<Phrase>) -> Packed fails Duplicate {
-  if phrases.is_empty() { return Packed { bytes: [], root: none } }
+  var writer = nodes.Writer.new()
+  if phrases.is_empty() { return Packed { nodes: writer.finish(), root: none } }
 
   phrases.sort_by(phrase => phrase.bytes)
   for index in 1..phrases.size {
@@ -32,8 +33,7 @@ pub fn pack(take phrases: List<Phrase>) -> Packed fails Duplicate {
   }
 
   tree = paths.split(phrases)
-  var writer = nodes.Writer.new(), edges = List<Edge>()
-  var addresses = List<Address>.filled(phrases.size, 0)
+  var edges = List<Edge>(), addresses = List<Address>.filled(phrases.size, 0)
   for index in tree.bottom_up() {
     phrase = phrases[index]
     label_start = if index == tree.root { 0 } else { tree.branches[index].shared + 1 }
@@ -57,5 +57,5 @@ pub fn pack(take phrases: List<Phrase>) -> Packed fails Duplicate {
   }
 
   root = Root { address: addresses[tree.root], score: phrases[tree.root].score }
-  Packed { bytes: writer.finish(), root }
+  Packed { nodes: writer.finish(), root }
 }

@@ -25,7 +25,7 @@ fn is_better(a: Candidate, b: Candidate) -> Bool {
   a.score > b.score or (a.score == b.score and a.address < b.address)
 }
 
-// It doesn't hold the trie's bytes, so each call has to be given the same ones.
+// It doesn't hold the trie, so each call has to be given the same one.
 pub type Search {
   visits: List<Visit> = [],
   phrases: List<u8> = [],  // The phrase of each visit, end to end.
@@ -42,7 +42,7 @@ pub fn Search.new(trie: Packed, prefix: Str) -> Search {
   loop {
     decreases rest.size
 
-    node = nodes.read(trie.bytes, address)
+    node = trie.nodes.read(address)
     matched = rest.common_prefix(node.label).size
     if matched == rest.size {
       search.reserve_a_page()
@@ -51,7 +51,7 @@ pub fn Search.new(trie: Packed, prefix: Str) -> Search {
       return search
     }
 
-    edge = node.table.find(trie.bytes, matched, rest[matched]) else return search
+    edge = trie.nodes.find_edge(node.table, matched, rest[matched]) else return search
     address = edge.child
     score = nodes.score_after(score, edge.drop)
     rest = rest[matched + 1..]
@@ -66,15 +66,15 @@ fn Search.reserve_a_page(edit self) {
 }
 
 // Moves on to the next best phrase. Returns false if there are no more.
-pub fn Search.advance(edit self, bytes: [u8]) -> Bool {
+pub fn Search.advance(edit self, trie: Packed) -> Bool {
   // The first visit was made by `new`.
   if @returned == @visits.size {
     best = @candidates.pop(is_better) else return false
-    @offer(bytes, best.parent, best.slot + 1)
-    @follow(bytes, best)
+    @offer(trie, best.parent, best.slot + 1)
+    @follow(trie, best)
   }
 
-  @offer(bytes, @returned, 0)
+  @offer(trie, @returned, 0)
   @returned += 1
   true
 }
@@ -88,12 +88,12 @@ pub fn Search.current(self) -> Phrase {
 }
 
 // Makes a candidate of a visit's first matching child, from this slot on.
-fn Search.offer(edit self, bytes: [u8], parent: Size, first_slot: Size) {
+fn Search.offer(edit self, trie: Packed, parent: Size, first_slot: Size) {
   visit = @visits[parent]
   for slot in first_slot..visit.table.size {
-    edge = visit.table.edge(bytes, slot)
+    edge = trie.nodes.edge(visit.table, slot)
     if edge.offset >= visit.min_offset {
-      bytes.prefetch(edge.child)
+      trie.nodes.bytes.prefetch(edge.child)
       score = nodes.score_after(visit.score, edge.drop)
       @candidates.push(Candidate { score, address: edge.child, parent, slot }, is_better)
       return
@@ -102,15 +102,15 @@ fn Search.offer(edit self, bytes: [u8], parent: Size, first_slot: Size) {
 }
 
 // Visits a candidate. Its phrase is the start of its parent's, then its key, and then its label.
-fn Search.follow(edit self, bytes: [u8], candidate: Candidate) {
+fn Search.follow(edit self, trie: Packed, candidate: Candidate) {
   parent = @visits[candidate.parent]
-  edge = parent.table.edge(bytes, candidate.slot)
+  edge = trie.nodes.edge(parent.table, candidate.slot)
   shared = parent.label_start + edge.offset - parent.phrase_start
   phrase_start = @phrases.size
   @phrases.grow_by(shared, 0)
   @phrases.copy_items(parent.phrase_start, phrase_start, shared)
   if edge.key != nodes.end_key { @phrases.push(edge.key) }
-  @visit(nodes.read(bytes, candidate.address), candidate.score, phrase_start, min_offset: 0)
+  @visit(trie.nodes.read(candidate.address), candidate.score, phrase_start, min_offset: 0)
 }
 
 // Records a node whose phrase has been spelled out as far as its label.

@@ -1,7 +1,7 @@
 fn found(pairs: [(Str, Int)], prefix: Str) -> List<Text> {
   trie = packing.pack(pairs.map(((text, score)) => Phrase { bytes: text.bytes, score }))
   var search = Search.new(trie, prefix), lines = List<Text>()
-  while search.advance(trie.bytes) {
+  while search.advance(trie) {
     lines.push("{search.current().bytes.utf8_lossy()} {search.current().score}")
   }
 
@@ -31,7 +31,7 @@ test "the top ten of 5,000 matches take ten visits" {
 
   var search = Search.new(trie, "it")
   for count in 1..=10 {
-    expect search.advance(trie.bytes)
+    expect search.advance(trie)
     expect search.visits.size == count and search.candidates.size <= count
   }
 }
