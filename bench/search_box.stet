@@ -1,0 +1,120 @@
+// Times a busy search box: a log of phrases is packed once, and then searches are typed a character
+// at a time. It prints a digest of the suggestions, so that two builds can be compared.
+//
+//     search_box [PHRASES [SEARCHES [flat]]]
+//
+// With `flat`, rare phrases are searched for as often as popular ones, which defeats the caches.
+import completions { Entry, Hidden, Trie }
+import random
+
+const page_size = 10
+
+data BadCount {}
+
+BadCount is Shown {
+  fn text(self) -> Text { "the numbers of phrases and searches have to be 1 or more" }
+}
+
+// A rank below the limit, by Zipf's law: the tenth comes up a tenth as often as the first.
+fn zipf(edit rng: random.Rng, limit: Int) -> Int {
+  F64(limit + 1).pow(rng.float()).to_int_clamped(1, limit) - 1
+}
+
+// Common words are shorter, and a few of the rest have a letter outside ASCII.
+fn made_up_word(edit rng: random.Rng, rank: Int) -> Text {
+  letters = "etaoinshrdlcumwfgypbvkjxqz"
+  size = if rank < 100 { rng.between(2, 6) } else { rng.between(3, 9) }
+  var word = List.filled_by(size, _ => Char(letters[rng.below(rng.below(26) + 1)]))
+  if rank >= 100 and rng.below(40) == 0 {
+    word[rng.below(size)] = "éèüñßøжя東京".char_list()[rng.below(10)]
+  }
+
+  Text.from_chars(word)
+}
+
+// The phrases of a log, with the most popular first.
+fn made_up_log(edit rng: random.Rng, count: Int) -> List<Entry> {
+  words = List.filled_by(200_000, rank => made_up_word(edit rng, rank))
+  var phrases = Set<Text>()
+  while phrases.size < count {
+    phrases.put(
+      List.filled_by(rng.between(1, 5), _ => words[zipf(edit rng, words.size)][..]).join(" ")
+    )
+  }
+
+  List.filled_by(count, rank => Entry { phrase: phrases.key_at(rank), score: count / (rank + 1) })
+}
+
+// What someone types, and which user they are, if it's one who has hidden some phrases.
+data Search { text: Text, user: Size? }
+
+fn made_up_search(edit rng: random.Rng, phrase: Str, users: Size) -> Search {
+  var typed = phrase.char_list()
+  if rng.below(10) == 0 { typed[rng.below(typed.size)] = '#' }
+  user = if rng.below(4) == 0 { some(rng.below(users)) } else { none }
+  Search { text: Text.from_chars(typed), user }
+}
+
+data Tally { lists: Int = 0, suggestions: Int = 0, digest: Int = 0 }
+
+fn Tally.read(edit self, page: [Entry]) {
+  @suggestions += page.size
+  for entry in page {
+    last_byte = entry.phrase.bytes.last() else 0
+    @digest = @digest *% 31 +% (entry.score + entry.phrase.size + last_byte)
+  }
+}
+
+fn type_out(trie: Trie, text: Str, hidden: Hidden?, edit tally: Tally) {
+  for end in 1..=text.size {
+    if not text.is_boundary(end) { continue }
+    var suggestions = trie.complete(text[..end], hidden)
+    tally.read(suggestions.more(page_size))
+    tally.lists += 1
+    if tally.lists % 20 == 0 {
+      for _ in 0..3 { tally.read(suggestions.more(page_size)) }
+    }
+  }
+}
+
+fn count_argument(position: Size, usual: Int) -> Int {
+  args = Env.args()
+  argument = args.get(position) else return usual
+  count = argument.to_int() else fail BadCount {}
+  if count < 1 { fail BadCount {} }
+  count
+}
+
+fn main() {
+  phrase_count = count_argument(0, 5_000_000)
+  search_count = count_argument(1, 1_000_000)
+  is_flat = Env.args().size > 2
+
+  var rng = random.new(1)
+  var entries = made_up_log(edit rng, phrase_count)
+  users = List.filled_by(1000, _ => {
+    Hidden.of(List.filled_by(50, _ => entries[zipf(edit rng, min(phrase_count, 10_000))].phrase))
+  })
+
+  searches = List.filled_by(search_count, _ => {
+    rank = if is_flat { rng.below(phrase_count) } else { zipf(edit rng, phrase_count) }
+    made_up_search(edit rng, entries[rank].phrase, users.size)
+  })
+
+  rng.shuffle(edit entries)
+  start = Clock.monotonic()
+  trie = Trie.pack(entries)
+  packed = Clock.monotonic()
+
+  var tally = Tally {}
+  for search in searches {
+    hidden = search.user.map(user => users[user])
+    type_out(trie, search.text, hidden, edit tally)
+  }
+
+  typing = Clock.monotonic() - packed
+  text_size = entries.sum(entry => entry.phrase.size)
+  Console.print("{tally.lists} lists gave {tally.suggestions} suggestions, digest {tally.digest}")
+  Log.line("packing: {(packed - start).ms()} ms, {text_size} bytes of text in {trie.packed_size()}")
+  Log.line("typing: {typing.ms()} ms, {typing.micros() * 1000 / tally.lists} ns a keystroke")
+}
