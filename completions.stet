@@ -10,14 +10,14 @@
 pub module
 
 import ./packing { Packed }
-import ./paths { Phrase }
 import ./search { Search }
+import ./sorting
 
 // A phrase and how popular it is. A higher score is better.
 pub data Entry { phrase: Text, score: Int }
 
 // The failure of `Trie.pack`. Its `phrase` was listed more than once.
-pub type Duplicate = packing.Duplicate
+pub type Duplicate = sorting.Duplicate
 
 // A list of phrases, packed for searching. It never changes, and its copies share their memory.
 pub type Trie {
@@ -27,8 +27,7 @@ pub type Trie {
 
 // Packs entries, which can be in any order.
 pub fn Trie.pack(entries: [Entry]) -> Trie fails Duplicate {
-  phrases = entries.map(entry => Phrase { bytes: entry.phrase.bytes, score: entry.score })
-  Trie { packed: Frozen.of(packing.pack(phrases)), size: entries.size }
+  Trie { packed: Frozen.of(packing.pack(entries)), size: entries.size }
 }
 
 // How many bytes the phrases and their scores take up.

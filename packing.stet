@@ -6,8 +6,14 @@
 //   the one at the lower address has the earlier phrase, and a tie is broken without reading
 //   either.
 
+import parallel
+import ./completions { Entry }
 import ./nodes { Address, Edge, Nodes }
-import ./paths { Phrase }
+import ./parts
+import ./paths
+import ./sorting { Duplicate }
+
+const part_size = 16_384
 
 // No edge leads to the root, so its score is kept whole.
 pub data Root { address: Address, score: Int }
@@ -15,22 +21,16 @@ pub data Root { address: Address, score: Int }
 // There's no root if there are no phrases.
 pub data Packed { nodes: Nodes, root: Root? }
 
-// A phrase was listed more than once, so it has no single score.
-pub data Duplicate { phrase: Text }
-
-pub Duplicate is Shown {
-  fn text(self) -> Text { "\"{@phrase}\" is listed more than once" }
-}
-
-pub fn pack(take phrases: List<Phrase>) -> Packed fails Duplicate {
+pub fn pack(entries: [Entry]) -> Packed fails Duplicate {
   var writer = nodes.Writer.new()
-  if phrases.is_empty() { return Packed { nodes: writer.finish(), root: none } }
+  if entries.is_empty() { return Packed { nodes: writer.finish(), root: none } }
 
-  phrases.sort_by(phrase => phrase.bytes)
-  for index in 1..phrases.size {
-    bytes = phrases[index].bytes
-    if bytes == phrases[index - 1].bytes { fail Duplicate { phrase: bytes.utf8_lossy() } }
-  }
+  divided = parts.divide(entries, part_size)
+  phrases = parallel
+    .filled_by(divided.depths.size, part => {
+      sorting.alphabetize(divided.phrases(entries, part)).phrases
+    })
+    .flatten()
 
   tree = paths.split(phrases)
   var edges = List<Edge>(), addresses = List<Address>.filled(phrases.size, 0)

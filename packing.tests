@@ -1,5 +1,5 @@
 fn packed(pairs: [(Str, Int)]) -> Packed {
-  pack(pairs.map(((text, score)) => Phrase { bytes: text.bytes, score }))
+  pack(pairs.map(((phrase, score)) => Entry { phrase, score }))
 }
 
 // Describes each edge of the root as (offset, key, drop, the child's label).

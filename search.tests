@@ -1,5 +1,7 @@
+import ./completions { Entry }
+
 fn found(pairs: [(Str, Int)], prefix: Str) -> List<Text> {
-  trie = packing.pack(pairs.map(((text, score)) => Phrase { bytes: text.bytes, score }))
+  trie = packing.pack(pairs.map(((phrase, score)) => Entry { phrase, score }))
   var search = Search.new(trie, prefix), lines = List<Text>()
   while search.advance(trie) {
     lines.push("{search.current().bytes.utf8_lossy()} {search.current().score}")
@@ -26,7 +28,7 @@ test "the top ten of 5,000 matches take ten visits" {
   scores_vary = each(true, false)
   texts = List.filled_by(5000, number => "item {number}")
   trie = packing.pack(List.filled_by(texts.size, number => {
-    Phrase { bytes: texts[number].bytes, score: if scores_vary { number * 7919 % 5003 } else { 0 } }
+    Entry { phrase: texts[number], score: if scores_vary { number * 7919 % 5003 } else { 0 } }
   }))
 
   var search = Search.new(trie, "it")
