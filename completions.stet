@@ -31,7 +31,7 @@ pub fn Trie.pack(entries: [Entry]) -> Trie fails Duplicate {
 }
 
 // How many bytes the phrases and their scores take up.
-pub fn Trie.packed_size(self) -> Size { @packed.nodes.bytes.size }
+pub fn Trie.packed_size(self) -> Size { @packed.storage.bytes.size + @packed.storage.text.size }
 
 // Phrases that a caller doesn't want suggested. Each hides only itself, and needn't be in the trie.
 // Copies share their memory until one changes, so a large set costs nothing to pass to `complete`.
@@ -81,10 +81,8 @@ pub Suggestions is Iterator {
     claim identical(@hidden, old @hidden)
 
     // The search knows nothing of what's hidden, so it still goes on to the longer phrases.
-    while @search.advance(@packed.value) {
-      found = @search.current()
-      phrase = found.bytes.utf8() else panic("only text was packed")
-      if not @hides(phrase) { return Entry { phrase, score: found.score } }
+    while @search.next(@packed.value) is some(entry) {
+      if not @hides(entry.phrase) { return entry }
     }
 
     none

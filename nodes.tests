@@ -1,56 +1,38 @@
-fn edges_of(node: Node, nodes: Nodes) -> List<Edge> {
-  List.filled_by(node.table.size, slot => nodes.edge(node.table, slot))
+fn leaf(edit writer: Writer, size: Size, score: Int) -> Subtree {
+  address = writer.next_address()
+  writer.bytes.grow_by(size, 1)
+  writer.text.grow_by(size, 'x')
+  Subtree { address, score }
 }
 
-test "a leaf is its label and one more byte, and a small edge takes four" {
-  var writer = Writer.new()
-  leaf = writer.add("og", [])
-  _ = writer.add("cat", [Edge { offset: 1, key: 'o', drop: 7, child: leaf }])
-  expect writer.bytes == [4, 'o', 'g', 7, 'c', 'a', 't', 0x91, 0x22, 'o', 1, 7, 3]
-}
+test "a node reads back as it was written" (label_size: u16, rows: List<(u16, u8, Int, u8)>) {
+  if rows.is_empty() { return }
+  var writer = Writer {}
+  var edges = rows.map(((offset, key, score, size)) => {
+    Edge { offset: min(offset, label_size), key, child: leaf(edit writer, size, score) }
+  })
 
-test "a node reads back as it was written" (
-  earlier: List<u8>,
-  label: List<u8>,
-  rows: List<(Size, u8, u64)>,
-) {
-  var writer = Writer.new(), edges = List<Edge>()
-  for (offset, key, drop) in rows {
-    edges.push(Edge { offset, key, drop, child: writer.add(earlier, []) })
+  edges.sort_by(edge => ~edge.child.score)
+  subtree = write(edit writer, List.filled(label_size, u8('x')), edges)
+  packed = writer.finish()
+  node = Node.read(packed, subtree)
+  expect node.label_size == label_size and node.edge_count == edges.size
+  for slot, edge in edges {
+    expect node.offset(packed, slot) == edge.offset and node.child(packed, slot) == edge.child
+    first = edges.find_where(other => other.offset == edge.offset and other.key == edge.key)
+    expect node.find_edge(packed, edge.offset, edge.key) == first
   }
-
-  address = writer.add(label, edges)
-  nodes = writer.finish()
-  node = nodes.read(address)
-  expect node.label == label
-  expect edges_of(node, nodes) == edges
-  for edge in edges {
-    first = edges.first_where(other => other.offset == edge.offset and other.key == edge.key)
-    expect nodes.find_edge(node.table, edge.offset, edge.key) == first
-    expect nodes.read(edge.child).label == earlier
-  }
-}
-
-test "drops on both sides of every width read back" {
-  power = u64(1) << each(0..64)
-  drop = each(power - 1, power, power | (power - 1))
-  var writer = Writer.new()
-  edges = [Edge { offset: 0, key: 'a', drop, child: writer.add("", []) }]
-  address = writer.add("", edges)
-  nodes = writer.finish()
-  expect edges_of(nodes.read(address), nodes) == edges
 }
 
 test "an edge is found only by both its offset and its key" {
-  var writer = Writer.new()
-  near = Edge { offset: 0, key: 'x', drop: 1, child: writer.add("", []) }
-  far = Edge { offset: 2, key: 'x', drop: 2, child: writer.add("", []) }
-  address = writer.add("abc", [near, far])
-  nodes = writer.finish()
-  edges = nodes.read(address).table
-  expect nodes.find_edge(edges, 2, 'x') == far
-  expect nodes.find_edge(edges, 1, 'x') is none and nodes.find_edge(edges, 0, 'y') is none
+  var writer = Writer {}
+  offsets = List.filled_by(40, number => 2 * number) + [258]
+  edges = offsets.map(offset => Edge { offset, key: 'x', child: leaf(edit writer, 1, 0) })
+  subtree = write(edit writer, "x".repeat(600), edges)
+  packed = writer.finish()
+  node = Node.read(packed, subtree)
+  for offset in 0..600 {
+    expect node.find_edge(packed, offset, 'x') == offsets.find(offset)
+    expect node.find_edge(packed, offset, 'y') is none
+  }
 }
-
-expect drop_between(Int.max_value(), Int.min_value()) == u64.max_value()
-expect score_after(Int.max_value(), u64.max_value()) == Int.min_value()

@@ -1,61 +1,158 @@
-// Turns a list of phrases into packed nodes.
+// Turns a list of phrases into a packed trie.
 //
-// The search relies on two orders that are set here:
-// - A node's edges are in the order that their children should be suggested.
-// - Subtrees are written in alphabetical order. So if neither of two nodes descends from the other,
-//   the one at the lower address has the earlier phrase, and a tie is broken without reading
-//   either.
+// The phrases are taken in alphabetical order, a cluster at a time. Wherever the tree forks above
+// the clusters, the branch with the best phrase carries its path on, and the others are written as
+// its children. Nothing here recurses, since paths can nest as deeply as there are phrases.
 
 import parallel
+import ./clusters
 import ./completions { Entry }
-import ./nodes { Address, Edge, Nodes }
+import ./nodes { Edge }
 import ./parts
-import ./paths
-import ./sorting { Duplicate }
+import ./paths { Phrase }
+import ./sorting { Alphabetical, Duplicate }
+import ./storage { Address, Storage, Subtree, Writer }
 
-const part_size = 16_384
-
-// No edge leads to the root, so its score is kept whole.
-pub data Root { address: Address, score: Int }
+// These change how a trie is laid out, and never its answers. Tests pass small ones.
+pub data Layout {
+  cluster_size: Int where 1 <= it <= paths.max_paths = paths.max_paths,
+  part_size: Size where it >= 1 = 16_384,
+}
 
 // There's no root if there are no phrases.
-pub data Packed { nodes: Nodes, root: Root? }
+pub type Packed { pub readonly storage: Storage, pub readonly root: Subtree? }
 
-pub fn pack(entries: [Entry]) -> Packed fails Duplicate {
-  var writer = nodes.Writer.new()
-  if entries.is_empty() { return Packed { nodes: writer.finish(), root: none } }
+// A subtree whose best path may still get more children, higher up.
+type Branch {
+  best: Phrase,
+  shared: Size,  // How many bytes its phrases have in common with those of the branch before.
+  tail: Subtree,  // The cluster in which the path ends.
+  edges: List<Edge> = [],  // Its children so far, deepest first. Offsets count from the root.
+}
 
-  divided = parts.divide(entries, part_size)
-  phrases = parallel
-    .filled_by(divided.depths.size, part => {
-      sorting.alphabetize(divided.phrases(entries, part)).phrases
-    })
-    .flatten()
+type Builder { writer: Writer = Writer {}, branches: List<Branch> = [] }
 
-  tree = paths.split(phrases)
-  var edges = List<Edge>(), addresses = List<Address>.filled(phrases.size, 0)
-  for index in tree.bottom_up() {
-    phrase = phrases[index]
-    label_start = if index == tree.root { 0 } else { tree.branches[index].shared + 1 }
+pub fn pack(entries: [Entry], layout: Layout = Layout {}) -> Packed fails Duplicate {
+  divided = parts.divide(entries, layout.part_size)
+  built = parallel.filled_by(divided.depths.size, part => {
+    build_part(sorting.alphabetize(divided.phrases(entries, part)), divided.depths[part], layout)
+  })
 
-    edges.clear()
-    for child in tree.children(index) {
-      shared = tree.branches[child].shared
-      edges.push(Edge {
-        offset: shared - label_start,
-        key: phrases[child].bytes.get(shared) else nodes.end_key,
-        drop: nodes.drop_between(phrase.score, phrases[child].score),
-        child: addresses[child],
-      })
-    }
+  var builder = Builder {}
+  builder.writer.bytes.reserve(built.sum(part => part.writer.bytes.size))
+  builder.writer.text.reserve(built.sum(part => part.writer.text.size))
+  for part in take built { builder.join(part) }
+  builder.settle(0)
+  root = builder.branches.pop().map(branch => write_path(edit builder.writer, branch, 0))
+  Packed { storage: (take builder.writer).finish(), root }
+}
 
-    edges.sort_by(edge => edge.drop)  // The sort is stable, so ties stay alphabetical.
+// Builds all of a part but the fork at its crowded prefix, which other parts share.
+fn build_part(sorted: Alphabetical, depth: Size, layout: Layout) -> Builder {
+  from sorted
 
-    // A phrase that ends where it leaves its parent has no label.
-    label = phrase.bytes[min(label_start, phrase.bytes.size)..]
-    addresses[index] = writer.add(label, edges)
+  var builder = Builder {}, order = List<u64>(), start = 0
+  while start < sorted.phrases.size {
+    decreases sorted.phrases.size - start
+
+    shared = sorted.shared[start..]
+    count = cluster_size(shared, depth, layout)
+    phrases = sorted.phrases[start..start + count]
+    sorting.rank(phrases, edit order)
+    tail = clusters.write(edit builder.writer, phrases, shared[..count], order)
+    builder.settle(max(shared[0], depth) + 1)
+    builder.branches.push(Branch { best: phrases[order[0]], shared: shared[0], tail })
+    start += count
   }
 
-  root = Root { address: addresses[tree.root], score: phrases[tree.root].score }
-  Packed { nodes: writer.finish(), root }
+  builder.settle(depth + 1)
+  builder
+}
+
+// How many phrases are in the largest subtree that starts at the first, and can be a cluster. It
+// has to lie below the fork at `depth`.
+fn cluster_size(shared: [Size], depth: Size, layout: Layout) -> Size {
+  var fork = max(depth, shared[0])
+  if shared.size > layout.cluster_size {
+    fork = max(fork, shared[1..=layout.cluster_size].min() else fork)
+  }
+
+  var size = 1, shallowest = Int.max_value(), deepest = 0
+  while size < shared.size and shared[size] > fork {
+    (shallowest, deepest) = (min(shallowest, shared[size]), max(deepest, shared[size]))
+    if deepest - shallowest > clusters.max_spread { return 1 }
+    size += 1
+  }
+
+  size
+}
+
+// Joins the branches of each fork that's at least this deep, since no later phrase passes there.
+fn Builder.settle(edit self, min_depth: Size) {
+  while @branches.size > 1 and @branches[@branches.size - 1].shared >= min_depth {
+    decreases @branches.size
+
+    @settle_fork()
+  }
+}
+
+// Leaves only the best branch of the deepest fork, and makes the others its children.
+fn Builder.settle_fork(edit self) {
+  depth = @branches[@branches.size - 1].shared
+  var first = @branches.size - 1, best = first
+  while first > 0 and @branches[first].shared == depth {
+    first -= 1
+
+    // A tie goes to the earlier one, which is first in the alphabet.
+    if @branches[first].best.score >= @branches[best].best.score { best = first }
+  }
+
+  @branches[best].shared = @branches[first].shared
+  var edges = @branches[best].edges.take()
+  is_first_fork = edges.is_empty()  // Then the best branch needs an edge too, to its own cluster.
+  for index in first..@branches.size {
+    branch = @branches[index]
+    if index == best and not is_first_fork { continue }
+    edges.push(Edge {
+      offset: depth,
+      key: branch.best.bytes.get(depth) else storage.end_key,
+      child: write_path(edit @writer, branch, depth + 1),
+    })
+  }
+
+  @branches[best].edges = edges
+  @branches.swap(first, best)
+  @branches.truncate(first + 1)
+}
+
+// Writes a path that's finished, and whose label starts this far into its phrase.
+fn write_path(edit writer: Writer, branch: Branch, start: Size) -> Subtree {
+  deepest = branch.edges.first() else return branch.tail
+  var edges = branch.edges.map(edge => Edge { ..edge, offset: edge.offset - start })
+  edges.sort_by(edge => (~edge.child.score, edge.child.address.text))
+  nodes.write(edit writer, branch.best.bytes[start..deepest.offset], edges)
+}
+
+// Adds the next part. Records only refer to each other by distance, so they can be moved as they
+// are.
+fn Builder.join(edit self, take part: Builder) {
+  base = @writer.next_address()
+  @writer.bytes.extend(part.writer.bytes)
+  @writer.text.extend(part.writer.text)
+  for moved in take part.branches {
+    var branch = moved
+    move_by(edit branch.tail.address, base)
+    for edit edge in branch.edges { move_by(edit edge.child.address, base) }
+    if @branches.last() is some(last) {
+      branch.shared = last.best.bytes.common_prefix(branch.best.bytes).size
+    }
+
+    @settle(branch.shared + 1)
+    @branches.push(branch)
+  }
+}
+
+fn move_by(edit address: Address, base: Address) {
+  address.bytes += base.bytes
+  address.text += base.text
 }

@@ -1,32 +1,36 @@
-fn packed(pairs: [(Str, Int)]) -> Packed {
-  pack(pairs.map(((phrase, score)) => Entry { phrase, score }))
-}
+import ./nodes { Node }
 
-// Describes each edge of the root as (offset, key, drop, the child's label).
-fn edges_of_root(trie: Packed) -> List<(Size, u8, u64, Text)> {
-  root = trie.nodes.read(trie.root?.address else panic("there are no phrases"))
-  List.filled_by(root.table.size, slot => {
-    edge = trie.nodes.edge(root.table, slot)
-    (edge.offset, edge.key, edge.drop, trie.nodes.read(edge.child).label.utf8_lossy())
-  })
+fn packed(pairs: [(Str, Int)], layout: Layout = Layout {}) -> Packed {
+  pack(pairs.map(((phrase, score)) => Entry { phrase, score }), layout)
 }
 
 test "the root holds the best phrase, and the alternatives branch off in falling order" {
-  trie = packed([("dog", 1), ("cartoon", 5), ("cart", 9), ("cattle", 7), ("car", 5)])
-  root = try trie.root
-  expect root.score == 9 and trie.nodes.read(root.address).label == "cart".bytes
-  expect edges_of_root(trie)
-    == [(2, 't', 2, "tle"), (3, nodes.end_key, 4, ""), (4, 'o', 4, "on"), (0, 'd', 8, "og")]
+  pairs = [("dog", 1), ("cartoon", 5), ("cart", 9), ("cattle", 7), ("car", 5)]
+  trie = packed(pairs, Layout { cluster_size: 1 })
+  root = Node.read(trie.storage, try trie.root)
+  edges = List.filled_by(root.edge_count, slot => {
+    (root.offset(trie.storage, slot), root.child(trie.storage, slot).score)
+  })
+
+  expect edges == [(4, 9), (2, 7), (3, 5), (4, 5), (0, 1)]
+  for slot, key in [storage.end_key, 't', storage.end_key, 'o', 'd'] {
+    expect root.find_edge(trie.storage, edges[slot].0, key) == slot
+  }
 }
 
 test "large scores that are close together take no more room than small ones" {
   base = 1 << 60
   large = packed([("ant", base + 3), ("bee", base + 200), ("bat", base)])
-  expect large.nodes.bytes == packed([("ant", 3), ("bee", 200), ("bat", 0)]).nodes.bytes
+  expect large.storage.bytes == packed([("ant", 3), ("bee", 200), ("bat", 0)]).storage.bytes
 }
 
 test "a phrase that's listed twice is refused, whatever its scores" {
   expect packed([("é", 1), ("b", 2), ("é", each(1, 3))]) fails Duplicate { phrase: "é" }
+}
+
+test "of the phrases that are listed twice, the first in the alphabet is named" {
+  pairs = [("c", 1), ("c", 1), ("a", 1), ("b", 1), ("b", 1)]
+  expect packed(pairs, Layout { part_size: each(1, 100) }) fails Duplicate { phrase: "b" }
 }
 
 expect packed([]).root is none

@@ -1,13 +1,20 @@
-import ./completions { Entry }
+import ./packing { Layout }
 
+fn entries_of(pairs: [(Str, Int)]) -> List<Entry> {
+  pairs.map(((phrase, score)) => Entry { phrase, score })
+}
+
+fn all_of(trie: Packed, prefix: Str) -> List<Entry> {
+  var search = Search.new(trie, prefix), entries = List<Entry>()
+  while search.next(trie) is some(entry) { entries.push(entry) }
+  entries
+}
+
+// Tries the phrases as nodes, and as clusters.
 fn found(pairs: [(Str, Int)], prefix: Str) -> List<Text> {
-  trie = packing.pack(pairs.map(((phrase, score)) => Entry { phrase, score }))
-  var search = Search.new(trie, prefix), lines = List<Text>()
-  while search.advance(trie) {
-    lines.push("{search.current().bytes.utf8_lossy()} {search.current().score}")
-  }
-
-  lines
+  entries = all_of(packing.pack(entries_of(pairs)), prefix)
+  expect entries == all_of(packing.pack(entries_of(pairs), Layout { cluster_size: 1 }), prefix)
+  entries.map(entry => "{entry.phrase} {entry.score}")
 }
 
 test "a prefix may end inside a label, at a fork or at the end of a phrase" {
@@ -24,16 +31,62 @@ test "a tie between different depths is alphabetical" {
   expect found(pairs, "") == ["c 9", "db 3", "ab 2", "aa 1", "b 1", "da 1"]
 }
 
-test "the top ten of 5,000 matches take ten visits" {
+test "a tie with the cluster in which a path ends is alphabetical" {
+  entries = entries_of([("", 1), ("ba", 0), ("bc", 1), ("bcc", 0), ("b", 0)])
+  trie = packing.pack(entries, Layout { cluster_size: 2 })
+  expect all_of(trie, "").map(entry => entry.phrase) == ["", "bc", "b", "ba", "bcc"]
+}
+
+test "the top ten of 5,000 matches look at two edges each" {
   scores_vary = each(true, false)
-  texts = List.filled_by(5000, number => "item {number}")
-  trie = packing.pack(List.filled_by(texts.size, number => {
-    Entry { phrase: texts[number], score: if scores_vary { number * 7919 % 5003 } else { 0 } }
+  trie = packing.pack(List.filled_by(5000, number => {
+    Entry { phrase: "item {number}", score: if scores_vary { number * 7919 % 5003 } else { 0 } }
   }))
 
   var search = Search.new(trie, "it")
   for count in 1..=10 {
-    expect search.advance(trie)
-    expect search.visits.size == count and search.candidates.size <= count
+    expect search.next(trie) is not none
+    expect search is :walking(walk) and walk.edges_seen() <= 2 * count + 1
+  }
+}
+
+// The two accented letters have the same first byte, so the trie forks inside a character. The long
+// one takes a phrase past what fits in a vector, and two of it past what fits in a cluster.
+table Letter | text: Str {
+  a          | "a"
+  nul        | "\u{0}"
+  acute      | "é"
+  grave      | "è"
+  long       | "x"
+}
+
+type Word = List<Letter> where it.size <= 4
+type Score = Int where -1 <= it <= 2
+type Small = Int where 1 <= it <= 6
+
+fn spelled(word: Word) -> Text {
+  word.map(letter => letter.text.repeat(if letter == :long { 127 } else { 1 })).join("")
+}
+
+// With the usual layout, it would take thousands of phrases to reach most of this code.
+test "every layout agrees with sorting" (
+  scores: Map<Word, Score>,
+  typed: Word,
+  cluster_size: Small,
+  part_size: Small,
+) {
+  entries = scores.map((word, score) => Entry { phrase: spelled(word), score })
+  ranking = entries.sorted_by(entry => (-entry.score, entry.phrase[..]))
+  trie = packing.pack(entries, Layout { cluster_size, part_size: part_size * part_size })
+  var typings = Set<Text>()
+  for word in scores.keys() + [typed] {
+    for size in 0..=word.size {
+      prefix = spelled(word[..size].list())
+      typings.extend([prefix, prefix + "x"])
+    }
+  }
+
+  for prefix in typings {
+    expect all_of(trie, prefix) == ranking.filter(entry => entry.phrase.starts_with(prefix))
   }
 }

@@ -3,6 +3,7 @@
 
 import sorted/numbers
 import ./paths { Phrase }
+import ./storage
 
 // A phrase was listed more than once, so it has no single score.
 pub data Duplicate { phrase: Text }
@@ -99,4 +100,29 @@ inline fn sort_keys(edit keys: [u64]) {
   } else if keys.size == 2 {
     (keys[0], keys[1]) = (min(keys[0], keys[1]), max(keys[0], keys[1]))
   }
+}
+
+// Fills `order` with the phrases' positions, best first. Phrases that tie keep their order.
+pub fn rank(phrases: [Phrase], edit order: List<u64>) {
+  order.clear()
+  var highest = Int.min_value(), lowest = Int.max_value()
+  for phrase in phrases {
+    (highest, lowest) = (max(highest, phrase.score), min(lowest, phrase.score))
+  }
+
+  if phrases.is_empty() { return }
+
+  index_bits = u64(phrases.size).bit_width()
+  if storage.drop_between(highest, lowest).leading_zeros() < index_bits {
+    for index in 0..phrases.size { order.push(u64(index)) }
+    order.sort_by(index => ~phrases[index].score)
+    return
+  }
+
+  for index, phrase in phrases {
+    order.push((storage.drop_between(highest, phrase.score) << index_bits) | u64(index))
+  }
+
+  sort_keys(edit order)
+  for edit key in order { key &= (u64(1) << index_bits) - 1 }
 }

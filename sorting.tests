@@ -46,3 +46,14 @@ test "more phrases leave less room for the key" {
   count = each(255, 256, 257)
   expect_plain_order(List.filled_by(count, number => "number {number * 7919 % 1009}"))
 }
+
+test "ranking is a stable sort by falling score" (scores: List<Int>, modulus: u8) {
+  phrases = scores.map(score => {
+    Phrase { bytes: "", score: if modulus < 100 { score } else { score % 3 } }
+  })
+
+  var order = List<u64>()
+  rank(phrases, edit order)
+  positions = List.filled_by(phrases.size, index => u64(index))
+  expect order == positions.sorted_by(index => -i128(phrases[index].score))
+}

@@ -1,0 +1,134 @@
+// The two blocks of memory that a trie is packed into, and the fields that its records are made of.
+//
+// The phrases' characters go in a Text, so that a suggestion can be copied out of it without being
+// checked as UTF-8 again. Everything else goes in a list of bytes.
+
+import masks
+
+// Where a record's bytes start, and where the text of all the phrases under it does. Text is
+// written in alphabetical order. So of two subtrees, the one with the lower `text` comes first.
+pub data Address { bytes: Size, text: Size }
+
+// A subtree, and the score of its best phrase.
+pub data Subtree { address: Address, score: Int }
+
+// The key of a phrase that stops where it leaves its parent. UTF-8 never has this byte.
+pub const end_key: u8 = 0xff
+
+// Two Ints can be further apart than the largest Int, but never than the largest u64.
+pub inline fn drop_between(parent_score: Int, child_score: Int) -> u64 {
+  require child_score <= parent_score
+
+  claim result == parent_score - child_score
+
+  u64(i128(parent_score) - i128(child_score))
+}
+
+pub inline fn score_after(parent_score: Int, drop: u64) -> Int {
+  claim result == parent_score - drop
+
+  Int(i128(parent_score) - i128(drop))
+}
+
+pub proof fn a_drop_gives_the_score_back(parent_score: Int, child_score: Int) {
+  require child_score <= parent_score
+
+  claim score_after(parent_score, drop_between(parent_score, child_score)) == child_score
+}
+
+// The size in bytes of a field, which is a little-endian number. A field that's always 0 has none.
+pub type Width = Int where 0 <= it <= 8
+
+pub inline fn width_of(largest: u64) -> Width { (largest.bit_width() + 7) / 8 }
+
+const field_masks: [u64; 9] = [
+  0,
+  0xff,
+  0xffff,
+  0xff_ffff,
+  0xffff_ffff,
+  0xff_ffff_ffff,
+  0xffff_ffff_ffff,
+  0xff_ffff_ffff_ffff,
+  0xffff_ffff_ffff_ffff,
+]
+
+// Fields and text are read in whole words and vectors, which can reach this far past their end.
+const padding = 64
+
+pub data Writer { bytes: List<u8> = [], text: List<u8> = [] }
+
+pub inline fn Writer.next_address(self) -> Address {
+  Address { bytes: @bytes.size, text: @text.size }
+}
+
+pub inline fn Writer.put_field(edit self, number: u64, width: Width) {
+  end = @bytes.size + width
+  @bytes.put_le64(number)
+  @bytes.truncate(end)
+}
+
+pub fn Writer.finish(take self) -> Storage {
+  Writer { bytes, text } = take self
+  var padded_bytes = bytes, padded_text = text
+  padded_bytes.grow_by(padding, 0)
+  padded_bytes.shrink_to_fit()
+  padded_text.grow_by(padding, 0)
+  padded_text.shrink_to_fit()
+  Storage {
+    bytes: padded_bytes,
+    text: padded_text.into_text() else panic("phrases are only cut between characters"),
+  }
+}
+
+pub type Storage { pub readonly bytes: List<u8>, pub readonly text: Text }
+
+pub inline fn Storage.field(self, at: Int, width: Width) -> u64 {
+  @bytes.load_le64(at) & field_masks[width]
+}
+
+// A bit for each of the 32 bytes from `at` on, which is set if the byte passes the test.
+pub inline fn Storage.bytes_where(self, at: Int, test: fn(u8) -> Bool) -> u32 {
+  block = @bytes[at..at + 32]
+  masks.bitmask_x32(lane => test(block[lane]))
+}
+
+// Asks for the start of a record and of its text, so that they don't have to be waited for in turn.
+pub inline fn Storage.prefetch(self, address: Address) {
+  @bytes.prefetch(address.bytes)
+  @text.bytes.prefetch(address.text)
+}
+
+// A part of the text.
+pub data Span { start: Size, size: Size }
+
+// Copying this many bytes and dropping the extra is faster than copying a number that varies.
+pub const piece_size = 32
+
+// Puts a phrase together from a stem, which it shares with other phrases, and its own ending.
+pub inline fn Storage.spell(self, stem: Span, ending: Span) -> Text {
+  var phrase = ""
+  if stem.size <= piece_size
+      and ending.size <= piece_size
+      and @text.is_boundary(stem.start + piece_size)
+      and @text.is_boundary(ending.start + piece_size) {
+    phrase.reserve(2 * piece_size)
+    phrase.add(@text[stem.start..stem.start + piece_size])
+    phrase.truncate(stem.size)
+    phrase.add(@text[ending.start..ending.start + piece_size])
+    phrase.truncate(stem.size + ending.size)
+  } else {
+    phrase.reserve(stem.size + ending.size)
+    phrase.add(@text[stem.start..stem.start + stem.size])
+    phrase.add(@text[ending.start..ending.start + ending.size])
+  }
+
+  phrase
+}
+
+// The size of the longest stem of up to `limit` bytes that doesn't cut a character in two.
+pub inline fn whole_characters(phrase: [u8], limit: Size) -> Size {
+  var size = limit
+  while size < phrase.size and (phrase[size] & 0xc0) == 0x80 { size -= 1 }
+  size
+}

@@ -1,0 +1,84 @@
+// Walks the subtrees under a node, and returns their phrases best first.
+//
+// A node's edges are in falling order of score. So once one has been taken, only the edge after it
+// and the subtree that it leads to can newly be the best that's left. Those two join a heap, and
+// nothing else is looked at.
+
+import ./clusters { Cluster, Cursor }
+import ./completions { Entry }
+import ./nodes { Node }
+import ./storage { Storage, Subtree }
+
+// A place in a node's edges. An edge that leaves the label before `min_offset` doesn't match.
+type Branches { node: Node, slot: Size, min_offset: Size }
+
+type Source = branches(Branches) | cluster(Cursor)
+
+// The best phrase that a source has left. Its `text` address says where it is in the alphabet.
+type Candidate { score: Int, text: Size, source: Size }
+
+inline fn is_better(a: Candidate, b: Candidate) -> Bool {
+  (a.score > b.score) | ((a.score == b.score) & (a.text < b.text))
+}
+
+pub type Walk { sources: List<Source> = [], candidates: Heap<Candidate> = Heap() }
+
+// Starts a walk of the phrases that share the first `min_offset` bytes of a node's label.
+pub fn Walk.new(packed: Storage, node: Node, min_offset: Size) -> Walk {
+  var walk = Walk {}
+  walk.sources.reserve(32)
+  walk.candidates.reserve(32)
+  walk.offer(packed, Branches { node, slot: 0, min_offset })
+  walk
+}
+
+// Makes a candidate of a node's first matching edge, from this slot on.
+fn Walk.offer(edit self, packed: Storage, branches: Branches) {
+  for slot in branches.slot..branches.node.edge_count {
+    if branches.node.offset(packed, slot) < branches.min_offset { continue }
+    child = branches.node.child(packed, slot)
+    packed.prefetch(child.address)
+    @candidates.push(
+      Candidate { score: child.score, text: child.address.text, source: @sources.size },
+      is_better,
+    )
+    @sources.push(:branches(Branches { ..branches, slot }))
+    return
+  }
+}
+
+// Takes an edge, and goes down to the cluster that has the best phrase under it.
+fn Walk.follow(edit self, packed: Storage, branches: Branches) -> Cursor {
+  @offer(packed, Branches { ..branches, slot: branches.slot + 1 })
+  var subtree = branches.node.child(packed, branches.slot)
+  if not clusters.is_cluster(packed, subtree.address) {
+    node = Node.read(packed, subtree)
+    @offer(packed, Branches { node, slot: 1, min_offset: 0 })
+    subtree = node.child(packed, 0)
+  }
+
+  Cluster.read(packed, subtree).whole()
+}
+
+pub simd fn Walk.next(edit self, packed: Storage) -> Entry? {
+  best = try @candidates.pop(is_better)
+  var cursor = match @sources[best.source] {
+    :branches(branches) => @follow(packed, branches)
+    :cluster(cursor) => cursor
+  }
+
+  phrase = cursor.phrase(packed)
+  cursor.advance(packed)
+  if not cursor.is_finished() {
+    @sources[best.source] = :cluster(cursor)
+    @candidates.push(
+      Candidate { ..best, score: cursor.score(packed), text: cursor.text_address() },
+      is_better,
+    )
+  }
+
+  Entry { phrase, score: best.score }
+}
+
+// How much work the walk has done.
+pub fn Walk.edges_seen(self) -> Size { @sources.size }
