@@ -2,12 +2,14 @@
 //
 //   marker   A byte of 0, where a cluster has its count.
 //   widths   A byte for each field of a row.
+//   listed   Two bytes: how many offsets into the label have a shortlist.
 //   sizes    The size of the label and the number of edges, in eight bytes each.
 //   label    The path, from just after the byte on which it left its parent, to its last fork.
 //   offsets  A byte for each edge: the low byte of how much of the label its child shares.
 //   keys     A byte for each edge: its child's next byte after that.
 //   rows     For each edge, the rest of its offset, its drop, and its child's address. That's a
 //            distance back in the bytes, and one forward in the text.
+//   lists    For each offset that has a shortlist, its address, in the same form.
 //
 // The edges are in falling order of score. The first leads to the cluster in which the path ends.
 
@@ -20,12 +22,13 @@ pub data Edge {
   child: Subtree,
 }
 
-const header_size = 21
+const header_size = 23
 
 type Widths { offset: Width = 0, drop: Width = 0, back: Width = 0, forward: Width = 0 }
 
-// Appends a node. Its edges are best first, and their children have been written already.
-pub fn write(edit writer: Writer, label: [u8], edges: [Edge]) -> Subtree {
+// Appends a node. Its edges are best first, and their children have been written already. So have
+// the shortlists, which are for a prefix that shares 0, 1, 2 or more bytes of the label.
+pub fn write(edit writer: Writer, label: [u8], edges: [Edge], shortlists: [Address]) -> Subtree {
   require not edges.is_empty()
 
   score = edges[0].child.score
@@ -33,14 +36,12 @@ pub fn write(edit writer: Writer, label: [u8], edges: [Edge]) -> Subtree {
   for edge in edges { address.text = min(address.text, edge.child.address.text) }
 
   var widths = Widths { offset: storage.width_of(u64(label.size >> 8)) }
-  for edge in edges {
-    child = edge.child
-    widths.drop = max(widths.drop, storage.width_of(storage.drop_between(score, child.score)))
-    widths.back = max(widths.back, storage.width_of(u64(address.bytes - child.address.bytes)))
-    widths.forward = max(widths.forward, storage.width_of(u64(child.address.text - address.text)))
-  }
+  widths.drop = storage.width_of(storage.drop_between(score, edges[edges.size - 1].child.score))
+  for edge in edges { widths.make_room(address, edge.child.address) }
+  for shortlist in shortlists { widths.make_room(address, shortlist) }
 
   writer.bytes.extend([0, u8(widths.offset), u8(widths.drop), u8(widths.back), u8(widths.forward)])
+  writer.bytes.put_le16(u16(shortlists.size))
   writer.bytes.put_le64(u64(label.size))
   writer.bytes.put_le64(u64(edges.size))
   writer.bytes.extend(label)
@@ -49,22 +50,39 @@ pub fn write(edit writer: Writer, label: [u8], edges: [Edge]) -> Subtree {
   for edge in edges {
     writer.put_field(u64(edge.offset >> 8), widths.offset)
     writer.put_field(storage.drop_between(score, edge.child.score), widths.drop)
-    writer.put_field(u64(address.bytes - edge.child.address.bytes), widths.back)
-    writer.put_field(u64(edge.child.address.text - address.text), widths.forward)
+    widths.put_address(edit writer, address, edge.child.address)
   }
 
+  for shortlist in shortlists { widths.put_address(edit writer, address, shortlist) }
   Subtree { address, score }
 }
 
+inline fn Widths.make_room(edit self, node: Address, target: Address) {
+  @back = max(@back, storage.width_of(u64(node.bytes - target.bytes)))
+  @forward = max(@forward, storage.width_of(u64(target.text - node.text)))
+}
+
+inline fn Widths.put_address(self, edit writer: Writer, node: Address, target: Address) {
+  writer.put_field(u64(node.bytes - target.bytes), @back)
+  writer.put_field(u64(target.text - node.text), @forward)
+}
+
 // It doesn't borrow the bytes, so a search can keep it.
-pub type Node { subtree: Subtree, label_size: Size, pub readonly edge_count: Size, widths: Widths }
+pub type Node {
+  subtree: Subtree,
+  listed: u16,
+  label_size: Size,
+  pub readonly edge_count: Size,
+  widths: Widths,
+}
 
 pub inline fn Node.read(packed: Storage, subtree: Subtree) -> Node {
   header = packed.bytes[subtree.address.bytes..subtree.address.bytes + header_size]
   Node {
     subtree,
-    label_size: Int(header.load_le64(5)),
-    edge_count: Int(header.load_le64(13)),
+    listed: header.load_le16(5),
+    label_size: Int(header.load_le64(7)),
+    edge_count: Int(header.load_le64(15)),
     widths: Widths { offset: header[1], drop: header[2], back: header[3], forward: header[4] },
   }
 }
@@ -87,18 +105,26 @@ pub inline fn Node.offset(self, packed: Storage, slot: Size) -> Size {
   (Int(packed.field(@row(slot), @widths.offset)) << 8) | Int(packed.bytes[@offsets_start() + slot])
 }
 
+inline fn Node.address_at(self, packed: Storage, at: Int) -> Address {
+  Address {
+    bytes: @subtree.address.bytes - Int(packed.field(at, @widths.back)),
+    text: @subtree.address.text + Int(packed.field(at + @widths.back, @widths.forward)),
+  }
+}
+
 pub inline fn Node.child(self, packed: Storage, slot: Size) -> Subtree {
   at = @row(slot) + @widths.offset
-  drop = packed.field(at, @widths.drop)
-  back = packed.field(at + @widths.drop, @widths.back)
-  forward = packed.field(at + @widths.drop + @widths.back, @widths.forward)
   Subtree {
-    address: Address {
-      bytes: @subtree.address.bytes - Int(back),
-      text: @subtree.address.text + Int(forward),
-    },
-    score: storage.score_after(@subtree.score, drop),
+    address: @address_at(packed, at + @widths.drop),
+    score: storage.score_after(@subtree.score, packed.field(at, @widths.drop)),
   }
+}
+
+// The shortlist for a prefix that ends this far into the label.
+pub inline fn Node.shortlist(self, packed: Storage, offset: Size) -> Subtree? {
+  if offset >= @listed { return none }
+  at = @row(@edge_count) + offset * (@widths.back + @widths.forward)
+  Subtree { address: @address_at(packed, at), score: @subtree.score }
 }
 
 // Returns the slot of the edge that leaves the label at this offset with this key.

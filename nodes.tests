@@ -12,11 +12,16 @@ test "a node reads back as it was written" (label_size: u16, rows: List<(u16, u8
     Edge { offset: min(offset, label_size), key, child: leaf(edit writer, size, score) }
   })
 
+  shortlists = rows.map(row => leaf(edit writer, row.3, 0).address)
   edges.sort_by(edge => ~edge.child.score)
-  subtree = write(edit writer, List.filled(label_size, u8('x')), edges)
+  subtree = write(edit writer, List.filled(label_size, u8('x')), edges, shortlists)
   packed = writer.finish()
   node = Node.read(packed, subtree)
   expect node.label_size == label_size and node.edge_count == edges.size
+  for offset in 0..=shortlists.size {
+    expect node.shortlist(packed, offset)?.address == shortlists.get(offset)
+  }
+
   for slot, edge in edges {
     expect node.offset(packed, slot) == edge.offset and node.child(packed, slot) == edge.child
     first = edges.find_where(other => other.offset == edge.offset and other.key == edge.key)
@@ -28,7 +33,7 @@ test "an edge is found only by both its offset and its key" {
   var writer = Writer {}
   offsets = List.filled_by(40, number => 2 * number) + [258]
   edges = offsets.map(offset => Edge { offset, key: 'x', child: leaf(edit writer, 1, 0) })
-  subtree = write(edit writer, "x".repeat(600), edges)
+  subtree = write(edit writer, "x".repeat(600), edges, [])
   packed = writer.finish()
   node = Node.read(packed, subtree)
   for offset in 0..600 {

@@ -10,27 +10,41 @@ import ./completions { Entry }
 import ./nodes { Edge }
 import ./parts
 import ./paths { Phrase }
+import ./shortlists
 import ./sorting { Alphabetical, Duplicate }
 import ./storage { Address, Storage, Subtree, Writer }
 
 // These change how a trie is laid out, and never its answers. Tests pass small ones.
 pub data Layout {
   cluster_size: Int where 1 <= it <= paths.max_paths = paths.max_paths,
+  shortlist_size: u8 where it >= 1 = 64,
   part_size: Size where it >= 1 = 16_384,
 }
 
 // There's no root if there are no phrases.
 pub type Packed { pub readonly storage: Storage, pub readonly root: Subtree? }
 
+type Fork { depth: Size, shortlist: Address }
+
 // A subtree whose best path may still get more children, higher up.
 type Branch {
   best: Phrase,
   shared: Size,  // How many bytes its phrases have in common with those of the branch before.
+  count: Size,  // Its phrases.
+  first_leader: Size,  // Where its best phrases start in `Builder.leaders`.
   tail: Subtree,  // The cluster in which the path ends.
   edges: List<Edge> = [],  // Its children so far, deepest first. Offsets count from the root.
+  forks: List<Fork> = [],  // Those of its forks that have a shortlist, deepest first.
 }
 
-type Builder { writer: Writer = Writer {}, branches: List<Branch> = [] }
+type Builder {
+  layout: Layout,
+  writer: Writer = Writer {},
+  branches: List<Branch> = [],
+  leaders: List<Phrase> = [],  // Enough of each branch's best phrases for a shortlist.
+  order: List<u64> = [],       // These two are scratch space.
+  winners: List<Phrase> = [],
+}
 
 pub fn pack(entries: [Entry], layout: Layout = Layout {}) -> Packed fails Duplicate {
   divided = parts.divide(entries, layout.part_size)
@@ -38,7 +52,7 @@ pub fn pack(entries: [Entry], layout: Layout = Layout {}) -> Packed fails Duplic
     build_part(sorting.alphabetize(divided.phrases(entries, part)), divided.depths[part], layout)
   })
 
-  var builder = Builder {}
+  var builder = Builder { layout }
   builder.writer.bytes.reserve(built.sum(part => part.writer.bytes.size))
   builder.writer.text.reserve(built.sum(part => part.writer.text.size))
   for part in take built { builder.join(part) }
@@ -51,17 +65,15 @@ pub fn pack(entries: [Entry], layout: Layout = Layout {}) -> Packed fails Duplic
 fn build_part(sorted: Alphabetical, depth: Size, layout: Layout) -> Builder {
   from sorted
 
-  var builder = Builder {}, order = List<u64>(), start = 0
+  var builder = Builder { layout }, start = 0
   while start < sorted.phrases.size {
     decreases sorted.phrases.size - start
 
     shared = sorted.shared[start..]
     count = cluster_size(shared, depth, layout)
     phrases = sorted.phrases[start..start + count]
-    sorting.rank(phrases, edit order)
-    tail = clusters.write(edit builder.writer, phrases, shared[..count], order)
     builder.settle(max(shared[0], depth) + 1)
-    builder.branches.push(Branch { best: phrases[order[0]], shared: shared[0], tail })
+    builder.add_cluster(phrases, shared[..count])
     start += count
   }
 
@@ -85,6 +97,21 @@ fn cluster_size(shared: [Size], depth: Size, layout: Layout) -> Size {
   }
 
   size
+}
+
+fn Builder.add_cluster(edit self, phrases: [Phrase], shared: [Size]) {
+  from phrases
+
+  sorting.rank(phrases, edit @order)
+  @branches.push(Branch {
+    best: phrases[@order[0]],
+    shared: shared[0],
+    count: phrases.size,
+    first_leader: @leaders.size,
+    tail: clusters.write(edit @writer, phrases, shared, @order),
+  })
+
+  @leaders.extend(phrases)
 }
 
 // Joins the branches of each fork that's at least this deep, since no later phrase passes there.
@@ -121,8 +148,28 @@ fn Builder.settle_fork(edit self) {
   }
 
   @branches[best].edges = edges
+  @branches[best].count = @branches[first..].sum(branch => branch.count)
+  @branches[best].first_leader = @branches[first].first_leader
   @branches.swap(first, best)
   @branches.truncate(first + 1)
+  @add_shortlist(depth)
+}
+
+// Ranks the leaders of the branches that have just been joined, and keeps the best of them.
+fn Builder.add_shortlist(edit self, depth: Size) {
+  edit branch = @branches[@branches.size - 1]
+  sorting.rank(@leaders[branch.first_leader..], edit @order)
+  @winners.clear()
+  for index in @order.first_items(@layout.shortlist_size) {
+    @winners.push(@leaders[branch.first_leader + Int(index)])
+  }
+
+  @leaders.truncate(branch.first_leader)
+  @leaders.extend(@winners)
+  if depth <= shortlists.longest_phrase {
+    listed = @winners.first_items(max(12, branch.count / 8))
+    branch.forks.push(Fork { depth, shortlist: shortlists.write(edit @writer, listed, depth) })
+  }
 }
 
 // Writes a path that's finished, and whose label starts this far into its phrase.
@@ -130,7 +177,11 @@ fn write_path(edit writer: Writer, branch: Branch, start: Size) -> Subtree {
   deepest = branch.edges.first() else return branch.tail
   var edges = branch.edges.map(edge => Edge { ..edge, offset: edge.offset - start })
   edges.sort_by(edge => (~edge.child.score, edge.child.address.text))
-  nodes.write(edit writer, branch.best.bytes[start..deepest.offset], edges)
+
+  // A prefix that ends between two forks has the same matches as one that goes on to the second.
+  var by_offset = List<Address>()
+  for fork in reverse branch.forks { by_offset.grow_to(fork.depth - start + 1, fork.shortlist) }
+  nodes.write(edit writer, branch.best.bytes[start..deepest.offset], edges, by_offset)
 }
 
 // Adds the next part. Records only refer to each other by distance, so they can be moved as they
@@ -139,15 +190,19 @@ fn Builder.join(edit self, take part: Builder) {
   base = @writer.next_address()
   @writer.bytes.extend(part.writer.bytes)
   @writer.text.extend(part.writer.text)
-  for moved in take part.branches {
-    var branch = moved
+  for index, original in part.branches {
+    var branch = copy original
     move_by(edit branch.tail.address, base)
     for edit edge in branch.edges { move_by(edit edge.child.address, base) }
+    for edit fork in branch.forks { move_by(edit fork.shortlist, base) }
     if @branches.last() is some(last) {
       branch.shared = last.best.bytes.common_prefix(branch.best.bytes).size
     }
 
     @settle(branch.shared + 1)
+    leaders_end = part.branches.get(index + 1)?.first_leader else part.leaders.size
+    branch.first_leader = @leaders.size
+    @leaders.extend(part.leaders[original.first_leader..leaders_end])
     @branches.push(branch)
   }
 }

@@ -5,10 +5,19 @@ import ./completions { Entry }
 import ./nodes { Node }
 import ./packing { Packed }
 import ./prefixes { Prefix }
+import ./shortlists { Shortlist }
+import ./storage { Storage, Subtree }
 import ./walks { Walk }
 
 // It doesn't hold the trie, so each call has to be given the same one.
-pub type Search = finished | in_cluster(Cursor) | walking(Box<Walk>)
+pub type Search =
+  | finished
+  | in_cluster(Cursor)
+  | on_shortlist(Shortlist, Locus)
+  | walking(Box<Walk>)
+
+// Where a prefix ends in a node's label.
+pub type Locus { node: Subtree, offset: Size }
 
 // Follows the prefix down to the path that has its best completion.
 pub simd fn Search.new(trie: Packed, typed: Str) -> Search {
@@ -23,7 +32,12 @@ inline fn descend(trie: Packed, prefix: Prefix) -> Search {
     node = Node.read(packed, subtree)
     offset = node.agreement(packed, prefix, depth)
     depth += offset
-    if depth == prefix.size { return :walking(Box.of(Walk.new(packed, node, offset))) }
+    if depth == prefix.size {
+      locus = Locus { node: subtree, offset }
+      shortlist = node.shortlist(packed, offset) else return :walking(walk_from(packed, locus, 0))
+      packed.prefetch(shortlist.address)
+      return :on_shortlist(Shortlist.read(packed, shortlist), locus)
+    }
 
     slot = node.find_edge(packed, offset, prefix.key_at(depth)) else return :finished
     subtree = node.child(packed, slot)
@@ -32,6 +46,13 @@ inline fn descend(trie: Packed, prefix: Prefix) -> Search {
   }
 
   :in_cluster(Cluster.read(packed, subtree).find(packed, prefix, depth) else return :finished)
+}
+
+// Starts a walk, and passes the phrases that a shortlist has already given.
+fn walk_from(packed: Storage, locus: Locus, given: Size) -> Box<Walk> {
+  var walk = Box.of(Walk.new(packed, Node.read(packed, locus.node), locus.offset))
+  walk.skip(packed, given)
+  walk
 }
 
 // Returns the next best phrase, or none if there are no more.
@@ -46,5 +67,12 @@ pub inline fn Search.next(edit self, trie: Packed) -> Entry? {
       entry
     }
     :walking(walk) => walk.next(packed)
+    :on_shortlist(shortlist, locus) => {
+      if shortlist.next(packed) is some(entry) { return entry }
+      var walk = walk_from(packed, locus, shortlist.count)
+      entry = walk.next(packed)
+      self = :walking(walk)
+      entry
+    }
   }
 }

@@ -37,16 +37,23 @@ test "a tie with the cluster in which a path ends is alphabetical" {
   expect all_of(trie, "").map(entry => entry.phrase) == ["", "bc", "b", "ba", "bcc"]
 }
 
-test "the top ten of 5,000 matches look at two edges each" {
+test "the top ten of 5,000 matches need no walk, or else look at two edges each" {
   scores_vary = each(true, false)
-  trie = packing.pack(List.filled_by(5000, number => {
+  entries = List.filled_by(5000, number => {
     Entry { phrase: "item {number}", score: if scores_vary { number * 7919 % 5003 } else { 0 } }
-  }))
+  })
 
-  var search = Search.new(trie, "it")
-  for count in 1..=10 {
-    expect search.next(trie) is not none
-    expect search is :walking(walk) and walk.edges_seen() <= 2 * count + 1
+  for shortlist_size in [u8(1), 64] {
+    trie = packing.pack(entries, Layout { shortlist_size })
+    var search = Search.new(trie, "it")
+    for count in 1..=10 {
+      expect search.next(trie) is not none
+      if count <= shortlist_size {
+        expect search is :on_shortlist(_, _)
+      } else {
+        expect search is :walking(walk) and walk.edges_seen() <= 2 * count + 1
+      }
+    }
   }
 }
 
@@ -73,11 +80,17 @@ test "every layout agrees with sorting" (
   scores: Map<Word, Score>,
   typed: Word,
   cluster_size: Small,
+  shortlist_size: Small,
   part_size: Small,
 ) {
   entries = scores.map((word, score) => Entry { phrase: spelled(word), score })
   ranking = entries.sorted_by(entry => (-entry.score, entry.phrase[..]))
-  trie = packing.pack(entries, Layout { cluster_size, part_size: part_size * part_size })
+  trie = packing.pack(entries, Layout {
+    cluster_size,
+    shortlist_size: u8(shortlist_size),
+    part_size: part_size * part_size,
+  })
+
   var typings = Set<Text>()
   for word in scores.keys() + [typed] {
     for size in 0..=word.size {

@@ -60,24 +60,34 @@ fn Walk.follow(edit self, packed: Storage, branches: Branches) -> Cursor {
   Cluster.read(packed, subtree).whole()
 }
 
-pub simd fn Walk.next(edit self, packed: Storage) -> Entry? {
+// Moves past the best phrase that's left. Returns its score, and a cursor that's still on it.
+inline fn Walk.pop(edit self, packed: Storage) -> (Int, Cursor)? {
   best = try @candidates.pop(is_better)
-  var cursor = match @sources[best.source] {
+  cursor = match @sources[best.source] {
     :branches(branches) => @follow(packed, branches)
     :cluster(cursor) => cursor
   }
 
-  phrase = cursor.phrase(packed)
-  cursor.advance(packed)
-  if not cursor.is_finished() {
-    @sources[best.source] = :cluster(cursor)
+  var rest = cursor
+  rest.advance(packed)
+  if not rest.is_finished() {
+    @sources[best.source] = :cluster(rest)
     @candidates.push(
-      Candidate { ..best, score: cursor.score(packed), text: cursor.text_address() },
+      Candidate { ..best, score: rest.score(packed), text: rest.text_address() },
       is_better,
     )
   }
 
-  Entry { phrase, score: best.score }
+  (best.score, cursor)
+}
+
+pub simd fn Walk.next(edit self, packed: Storage) -> Entry? {
+  (score, cursor) = try @pop(packed)
+  Entry { phrase: cursor.phrase(packed), score }
+}
+
+pub simd fn Walk.skip(edit self, packed: Storage, count: Size) {
+  for _ in 0..count { _ = @pop(packed) }
 }
 
 // How much work the walk has done.
