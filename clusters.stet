@@ -63,10 +63,6 @@ pub fn write(edit writer: Writer, phrases: [Phrase], shared: [Size], order: [u64
   Subtree { address, score: best.score }
 }
 
-pub inline fn is_cluster(packed: Storage, address: Address) -> Bool {
-  packed.bytes[address.bytes] != 0
-}
-
 pub type Cluster { subtree: Subtree, count: u8, position_width: Width, drop_width: Width }
 
 pub inline fn Cluster.read(packed: Storage, subtree: Subtree) -> Cluster {

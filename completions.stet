@@ -31,7 +31,7 @@ pub fn Trie.pack(entries: [Entry]) -> Trie fails Duplicate {
 }
 
 // How many bytes the phrases and their scores take up.
-pub fn Trie.packed_size(self) -> Size { @packed.storage.bytes.size + @packed.storage.text.size }
+pub fn Trie.packed_size(self) -> Size { @packed.size_in_bytes() }
 
 // Phrases that a caller doesn't want suggested. Each hides only itself, and needn't be in the trie.
 // Copies share their memory until one changes, so a large set costs nothing to pass to `complete`.

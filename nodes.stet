@@ -1,6 +1,6 @@
 // A node is a path with too many phrases under it for a cluster. It's written after its children:
 //
-//   marker   A byte of 0, where a cluster has its count.
+//   marker   A byte that says it's a node.
 //   widths   A byte for each field of a row.
 //   listed   Two bytes: how many offsets into the label have a shortlist.
 //   sizes    The size of the label and the number of edges, in eight bytes each.
@@ -40,7 +40,13 @@ pub fn write(edit writer: Writer, label: [u8], edges: [Edge], shortlists: [Addre
   for edge in edges { widths.make_room(address, edge.child.address) }
   for shortlist in shortlists { widths.make_room(address, shortlist) }
 
-  writer.bytes.extend([0, u8(widths.offset), u8(widths.drop), u8(widths.back), u8(widths.forward)])
+  writer.bytes.extend([
+    storage.node_marker,
+    u8(widths.offset),
+    u8(widths.drop),
+    u8(widths.back),
+    u8(widths.forward),
+  ])
   writer.bytes.put_le16(u16(shortlists.size))
   writer.bytes.put_le64(u64(label.size))
   writer.bytes.put_le64(u64(edges.size))
@@ -96,6 +102,12 @@ inline fn Node.row(self, slot: Size) -> Int {
   @offsets_start() + 2 * @edge_count + slot * row_size
 }
 
+pub inline fn Node.label(self, packed: Storage) -> [u8] {
+  from packed
+
+  packed.bytes[@label_start()..@offsets_start()]
+}
+
 // How much of the label the prefix agrees with, from `depth` on.
 pub inline fn Node.agreement(self, packed: Storage, prefix: Prefix, depth: Size) -> Size {
   prefix.agreement(depth, packed.bytes, @label_start(), @label_size)
@@ -125,6 +137,15 @@ pub inline fn Node.shortlist(self, packed: Storage, offset: Size) -> Subtree? {
   if offset >= @listed { return none }
   at = @row(@edge_count) + offset * (@widths.back + @widths.forward)
   Subtree { address: @address_at(packed, at), score: @subtree.score }
+}
+
+// Passes on the key and the child of each edge that leaves the label at this offset.
+pub inline fn Node.each_edge_at(self, packed: Storage, offset: Size, visit: fn(u8, Subtree)) {
+  for slot in 0..@edge_count {
+    if @offset(packed, slot) == offset {
+      visit(packed.bytes[@offsets_start() + @edge_count + slot], @child(packed, slot))
+    }
+  }
 }
 
 // Returns the slot of the edge that leaves the label at this offset with this key.

@@ -7,6 +7,7 @@
 import parallel
 import ./clusters
 import ./completions { Entry }
+import ./directory { Directory }
 import ./nodes { Edge }
 import ./parts
 import ./paths { Phrase }
@@ -21,8 +22,10 @@ pub data Layout {
   part_size: Size where it >= 1 = 16_384,
 }
 
-// There's no root if there are no phrases.
-pub type Packed { pub readonly storage: Storage, pub readonly root: Subtree? }
+// There's no top if there are no phrases.
+pub type Packed { pub readonly storage: Storage, pub readonly top: Top? }
+
+pub data Top { root: Subtree, directory: Directory }
 
 type Fork { depth: Size, shortlist: Address }
 
@@ -58,7 +61,13 @@ pub fn pack(entries: [Entry], layout: Layout = Layout {}) -> Packed fails Duplic
   for part in take built { builder.join(part) }
   builder.settle(0)
   root = builder.branches.pop().map(branch => write_path(edit builder.writer, branch, 0))
-  Packed { storage: (take builder.writer).finish(), root }
+  packed = (take builder.writer).finish()
+  top = root.map(subtree => Top { root: subtree, directory: Directory.new(packed, subtree) })
+  Packed { storage: packed, top }
+}
+
+pub fn Packed.size_in_bytes(self) -> Size {
+  @storage.bytes.size + @storage.text.size + (@top?.directory.size_in_bytes() else 0)
 }
 
 // Builds all of a part but the fork at its crowded prefix, which other parts share.

@@ -7,7 +7,7 @@ fn packed(pairs: [(Str, Int)], layout: Layout = Layout {}) -> Packed {
 test "the root holds the best phrase, and the alternatives branch off in falling order" {
   pairs = [("dog", 1), ("cartoon", 5), ("cart", 9), ("cattle", 7), ("car", 5)]
   trie = packed(pairs, Layout { cluster_size: 1 })
-  root = Node.read(trie.storage, try trie.root)
+  root = Node.read(trie.storage, try trie.top?.root)
   edges = List.filled_by(root.edge_count, slot => {
     (root.offset(trie.storage, slot), root.child(trie.storage, slot).score)
   })
@@ -33,4 +33,4 @@ test "of the phrases that are listed twice, the first in the alphabet is named" 
   expect packed(pairs, Layout { part_size: each(1, 100) }) fails Duplicate { phrase: "b" }
 }
 
-expect packed([]).root is none
+expect packed([]).top is none

@@ -11,12 +11,12 @@ pub type Prefix { padded: [u8], pub readonly size: Size }
 // A prefix up to this size is padded on the stack.
 const short_size = 64
 
-pub inline fn with_prefix<Result: Owned>(typed: Str, use: fn(Prefix) -> Result) -> Result {
+pub inline fn with_prefix<Result: Owned>(typed: [u8], use: fn(Prefix) -> Result) -> Result {
   var short = [storage.end_key; short_size + block_size], long = List<u8>()
   if typed.size <= short_size {
-    short[..typed.size].copy_from(typed.bytes)
+    short[..typed.size].copy_from(typed)
   } else {
-    long = concat([typed.bytes, short[..block_size]])
+    long = concat([typed, short[..block_size]])
   }
 
   use(Prefix { padded: if long.is_empty() { short[..] } else { long[..] }, size: typed.size })

@@ -1,5 +1,6 @@
 // Finds the phrases that begin with a prefix, and returns them best first.
 
+import hint
 import ./clusters { Cluster, Cursor }
 import ./completions { Entry }
 import ./nodes { Node }
@@ -10,48 +11,71 @@ import ./storage { Storage, Subtree }
 import ./walks { Walk }
 
 // It doesn't hold the trie, so each call has to be given the same one.
-pub type Search =
-  | finished
-  | in_cluster(Cursor)
-  | on_shortlist(Shortlist, Locus)
-  | walking(Box<Walk>)
+pub type Search = finished | in_cluster(Cursor) | on_shortlist(Shortlist) | walking(Box<Walk>)
 
-// Where a prefix ends in a node's label.
-pub type Locus { node: Subtree, offset: Size }
-
-// Follows the prefix down to the path that has its best completion.
 pub simd fn Search.new(trie: Packed, typed: Str) -> Search {
-  prefixes.with_prefix(typed, prefix => descend(trie, prefix))
+  packed = trie.storage
+  top = trie.top else return :finished
+  (subtree, depth) = top.directory.follow(typed.bytes)
+  packed.prefetch(subtree.address)
+  match packed.kind(subtree.address) {
+    :shortlist => if depth < typed.size {
+      :finished
+    } else {
+      :on_shortlist(Shortlist.read(packed, subtree))
+    }
+    :cluster =>
+      prefixes.with_prefix(typed.bytes, prefix => in_cluster(packed, subtree, prefix, depth))
+    :node => descend(packed, subtree, typed.bytes, depth, use_shortlist: true)
+  }
 }
 
-inline fn descend(trie: Packed, prefix: Prefix) -> Search {
-  packed = trie.storage
-  var subtree = trie.root else return :finished
-  var depth = 0
-  while not clusters.is_cluster(packed, subtree.address) {
-    node = Node.read(packed, subtree)
-    offset = node.agreement(packed, prefix, depth)
-    depth += offset
-    if depth == prefix.size {
-      locus = Locus { node: subtree, offset }
-      shortlist = node.shortlist(packed, offset) else return :walking(walk_from(packed, locus, 0))
-      packed.prefetch(shortlist.address)
-      return :on_shortlist(Shortlist.read(packed, shortlist), locus)
-    }
-
-    slot = node.find_edge(packed, offset, prefix.key_at(depth)) else return :finished
-    subtree = node.child(packed, slot)
-    packed.prefetch(subtree.address)
-    depth += 1
-  }
-
+inline fn in_cluster(packed: Storage, subtree: Subtree, prefix: Prefix, depth: Size) -> Search {
   :in_cluster(Cluster.read(packed, subtree).find(packed, prefix, depth) else return :finished)
 }
 
-// Starts a walk, and passes the phrases that a shortlist has already given.
-fn walk_from(packed: Storage, locus: Locus, given: Size) -> Box<Walk> {
-  var walk = Box.of(Walk.new(packed, Node.read(packed, locus.node), locus.offset))
-  walk.skip(packed, given)
+// Follows the prefix down the nodes, from one whose label starts `known` bytes into it.
+simd fn descend(
+  packed: Storage,
+  from: Subtree,
+  typed: [u8],
+  known: Size,
+  use_shortlist: Bool,
+) -> Search {
+  hint.no_inline()
+  prefixes.with_prefix(typed, prefix => {
+    var subtree = from, depth = known
+    while packed.kind(subtree.address) == :node {
+      node = Node.read(packed, subtree)
+      offset = node.agreement(packed, prefix, depth)
+      depth += offset
+      if depth == prefix.size {
+        if use_shortlist and node.shortlist(packed, offset) is some(shortlist) {
+          packed.prefetch(shortlist.address)
+          return :on_shortlist(Shortlist.read(packed, shortlist))
+        }
+
+        return :walking(Box.of(Walk.new(packed, node, offset)))
+      }
+
+      slot = node.find_edge(packed, offset, prefix.key_at(depth)) else return :finished
+      subtree = node.child(packed, slot)
+      packed.prefetch(subtree.address)
+      depth += 1
+    }
+
+    in_cluster(packed, subtree, prefix, depth)
+  })
+}
+
+// Starts a walk of a shortlist's fork, and passes the phrases that the shortlist has given.
+fn walk_after(trie: Packed, shortlist: Shortlist) -> Box<Walk> {
+  packed = trie.storage
+  root = trie.top?.root else panic("an empty trie has no shortlists")
+  search = descend(packed, root, shortlist.prefix(packed), 0, use_shortlist: false)
+  :walking(found) = take search else panic("a shortlist's prefix ends in a node")
+  var walk = found
+  walk.skip(packed, shortlist.count(packed))
   walk
 }
 
@@ -67,9 +91,9 @@ pub inline fn Search.next(edit self, trie: Packed) -> Entry? {
       entry
     }
     :walking(walk) => walk.next(packed)
-    :on_shortlist(shortlist, locus) => {
+    :on_shortlist(shortlist) => {
       if shortlist.next(packed) is some(entry) { return entry }
-      var walk = walk_from(packed, locus, shortlist.count)
+      var walk = walk_after(trie, shortlist)
       entry = walk.next(packed)
       self = :walking(walk)
       entry

@@ -49,7 +49,7 @@ test "the top ten of 5,000 matches need no walk, or else look at two edges each"
     for count in 1..=10 {
       expect search.next(trie) is not none
       if count <= shortlist_size {
-        expect search is :on_shortlist(_, _)
+        expect search is :on_shortlist(_)
       } else {
         expect search is :walking(walk) and walk.edges_seen() <= 2 * count + 1
       }

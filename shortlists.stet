@@ -1,13 +1,13 @@
 // A shortlist has the first answers for the prefixes that end at one fork above the clusters. Those
 // match the most phrases and are typed the most, and this saves them a walk of the nodes.
 //
-//   count  A byte: the number of phrases.
-//   width  A byte: the width of a drop.
-//   stem   A byte: the size of the stem.
-//   rows   For each phrase, best first, a byte for the size of its ending, and then its drop from
-//          the node's score.
+//   marker  A byte that says it's a shortlist.
+//   count   A byte: the number of phrases.
+//   width   A byte: the width of a drop.
+//   depth   A byte: the size of the fork's prefix.
+//   rows    For each phrase, best first, a byte for its size, and then its drop from the first.
 //
-// The text is a stem that all the phrases share, and then each one's ending.
+// The text is the phrases, whole. Even if there are none, it begins with the fork's prefix.
 
 import ./completions { Entry }
 import ./paths { Phrase }
@@ -23,49 +23,52 @@ pub fn write(edit writer: Writer, best_first: [Phrase], depth: Size) -> Address 
 
   best = best_first[0]
   count = best_first.find_where(phrase => phrase.bytes.size > longest_phrase) else best_first.size
-  stem_size = storage.whole_characters(best.bytes, depth)
   width = storage.width_of(storage.drop_between(best.score, best_first[max(count - 1, 0)].score))
 
   address = writer.next_address()
-  writer.bytes.extend([u8(count), u8(width), u8(stem_size)])
-  writer.text.extend(best.bytes[..stem_size])
+  writer.bytes.extend([storage.shortlist_marker, u8(count), u8(width), u8(depth)])
   for phrase in best_first[..count] {
-    writer.bytes.push(u8(phrase.bytes.size - stem_size))
+    writer.bytes.push(u8(phrase.bytes.size))
     writer.put_field(storage.drop_between(best.score, phrase.score), width)
-    writer.text.extend(phrase.bytes[stem_size..])
+    writer.text.extend(phrase.bytes)
+  }
+
+  if count == 0 {
+    // A character has at most four bytes, so this takes in one that the fork cuts in two.
+    size = storage.whole_characters(best.bytes, min(depth + 3, best.bytes.size))
+    writer.text.extend(best.bytes[..size])
   }
 
   address
 }
 
 // What's left of a shortlist.
-pub type Shortlist {
-  next: Address,
-  stem: Span,
-  best_score: Int,
-  width: Width,
-  left: Size,
-  pub readonly count: Size,
-}
+pub type Shortlist { subtree: Subtree, next: Address, left: u8, width: Width }
 
 pub inline fn Shortlist.read(packed: Storage, subtree: Subtree) -> Shortlist {
   address = subtree.address
-  header = packed.bytes[address.bytes..address.bytes + 3]
+  header = packed.bytes[address.bytes..address.bytes + 4]
   Shortlist {
-    next: Address { bytes: address.bytes + 3, text: address.text + header[2] },
-    stem: Span { start: address.text, size: header[2] },
-    best_score: subtree.score,
-    width: header[1],
-    left: header[0],
-    count: header[0],
+    subtree,
+    next: Address { ..address, bytes: address.bytes + 4 },
+    left: header[1],
+    width: header[2],
   }
+}
+
+pub fn Shortlist.count(self, packed: Storage) -> Size { packed.bytes[@subtree.address.bytes + 1] }
+
+pub fn Shortlist.prefix(self, packed: Storage) -> [u8] {
+  from packed
+
+  packed.text.bytes[@subtree.address.text..][..packed.bytes[@subtree.address.bytes + 3]]
 }
 
 pub inline fn Shortlist.next(edit self, packed: Storage) -> Entry? {
   if @left == 0 { return none }
-  ending = Span { start: @next.text, size: packed.bytes[@next.bytes] }
+  phrase = Span { start: @next.text, size: packed.bytes[@next.bytes] }
   drop = packed.field(@next.bytes + 1, @width)
-  @next = Address { bytes: @next.bytes + 1 + @width, text: ending.start + ending.size }
+  @next = Address { bytes: @next.bytes + 1 + @width, text: phrase.start + phrase.size }
   @left -= 1
-  Entry { phrase: packed.spell(@stem, ending), score: storage.score_after(@best_score, drop) }
+  Entry { phrase: packed.copy_out(phrase), score: storage.score_after(@subtree.score, drop) }
 }

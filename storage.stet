@@ -83,6 +83,23 @@ pub fn Writer.finish(take self) -> Storage {
 
 pub type Storage { pub readonly bytes: List<u8>, pub readonly text: Text }
 
+// A record's first byte gives its kind. Any other than these two is the count of a cluster.
+pub const node_marker: u8 = 0
+pub const shortlist_marker: u8 = 0xff
+
+pub type Kind = node | shortlist | cluster
+
+pub inline fn Storage.kind(self, address: Address) -> Kind {
+  marker = @bytes[address.bytes]
+  if marker == shortlist_marker {
+    :shortlist
+  } else if marker == node_marker {
+    :node
+  } else {
+    :cluster
+  }
+}
+
 pub inline fn Storage.field(self, at: Int, width: Width) -> u64 {
   @bytes.load_le64(at) & field_masks[width]
 }
@@ -104,6 +121,16 @@ pub data Span { start: Size, size: Size }
 
 // Copying this many bytes and dropping the extra is faster than copying a number that varies.
 pub const piece_size = 32
+
+pub inline fn Storage.copy_out(self, span: Span) -> Text {
+  if span.size > 2 * piece_size or not @text.is_boundary(span.start + 2 * piece_size) {
+    return @text[span.start..span.start + span.size]
+  }
+
+  var phrase: Text = copy @text[span.start..span.start + 2 * piece_size]
+  phrase.truncate(span.size)
+  phrase
+}
 
 // Puts a phrase together from a stem, which it shares with other phrases, and its own ending.
 pub inline fn Storage.spell(self, stem: Span, ending: Span) -> Text {

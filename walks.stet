@@ -51,7 +51,7 @@ fn Walk.offer(edit self, packed: Storage, branches: Branches) {
 fn Walk.follow(edit self, packed: Storage, branches: Branches) -> Cursor {
   @offer(packed, Branches { ..branches, slot: branches.slot + 1 })
   var subtree = branches.node.child(packed, branches.slot)
-  if not clusters.is_cluster(packed, subtree.address) {
+  if packed.kind(subtree.address) == :node {
     node = Node.read(packed, subtree)
     @offer(packed, Branches { node, slot: 1, min_offset: 0 })
     subtree = node.child(packed, 0)

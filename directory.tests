@@ -1,0 +1,26 @@
+import ./completions { Entry }
+import ./packing { Layout }
+import ./storage { Kind }
+
+// The kind of record that a prefix leads to, its best score, and how much of the prefix that took.
+fn lookup(pairs: [(Str, Int)], prefix: Str) -> (Kind, Int, Size)? {
+  entries = pairs.map(((phrase, score)) => Entry { phrase, score })
+  trie = packing.pack(entries, Layout { cluster_size: 2 })
+  (target, depth) = (try trie.top).directory.follow(prefix.bytes)
+  (trie.storage.kind(target.address), target.score, depth)
+}
+
+test "a prefix leads to a shortlist, or as far as its cluster" {
+  pairs = [("car", 5), ("card", 2), ("cart", 9), ("cat", 7), ("cattle", 6), ("dog", 1)]
+  expect lookup(pairs, "") == (:shortlist, 9, 0)
+  expect lookup(pairs, "car") == (:shortlist, 9, 3)
+  expect lookup(pairs, "cab") == (:shortlist, 9, 2)
+  expect lookup(pairs, "cattle") == (:cluster, 7, 3)
+  expect lookup(pairs, "dot") == (:cluster, 1, 1)
+}
+
+test "a node that forks too deep for a shortlist is left to the search" {
+  stem = "b".repeat(300)
+  texts = [stem + "x", stem + "y", stem + "z"]
+  expect lookup([("a", 9), (texts[0], 1), (texts[1], 3), (texts[2], 2)], stem) == (:node, 3, 1)
+}
