@@ -3,23 +3,30 @@
 // the lowest.
 //
 //   count    A byte: the number of paths, which is never 0.
-//   widths   A byte: the widths of a position and of a drop, in four bits each.
+//   width    A byte: the width of a drop.
+//   stem     Six bytes: the size of the stem, which all the phrases begin with.
 //   parents  A byte for each path: the number of the path that it branches off.
 //   offsets  A byte for each path: how far past the stem it leaves its parent.
 //   keys     A byte for each path: its next byte after that.
-//   rows     For each path, the position of its ending in the cluster's text, and its drop.
-//   end      The position where that text ends.
+//   bounds   Two bytes for each path, and two more: where its ending starts, and the last one ends.
+//   drops    For each path, how far its score is below its parent's.
 //
-// The text is a stem that all the phrases share, and then each one's ending. So it begins with the
-// whole of the best phrase.
+// The text is the stem, and then each phrase's ending. So it begins with the whole of the best.
 
+import masks
+import ./completions { Entry }
 import ./paths { Phrase }
 import ./prefixes { Prefix }
 import ./storage { Address, Span, Storage, Subtree, Width, Writer }
 
-// Phrases can be in one cluster only if their forks are this close, which leaves an offset room
-// for a character that the stem had to leave out.
-pub const max_spread = 252
+const header_size = 8
+
+// Whether phrases of these sizes can be a cluster, if these are the depths of its first and last
+// forks. The stem may have to stop three bytes before the first, so as not to cut a character.
+pub inline fn has_room(count: Size, total_size: Int, shallowest: Size, deepest: Size) -> Bool {
+  stem_size = shallowest - 3
+  deepest - stem_size <= 0xff and total_size - count * stem_size <= 0xffff
+}
 
 // Appends a cluster. The phrases are alphabetical, and `order` has their positions, best first.
 pub fn write(edit writer: Writer, phrases: [Phrase], shared: [Size], order: [u64]) -> Subtree {
@@ -28,143 +35,170 @@ pub fn write(edit writer: Writer, phrases: [Phrase], shared: [Size], order: [u64
   tree = paths.split(ranks[..order.size], shared)
 
   best = phrases[order[0]]
-  stem_size = storage.whole_characters(
-    best.bytes,
-    shared[1..].min() else min(best.bytes.size, storage.piece_size),
-  )
+  stem_size = stem_size_of(best.bytes, shared)
   var offsets = [u8(0); paths.max_paths], keys = [u8(0); paths.max_paths]
-  var drops = [u64(0); paths.max_paths], largest_drop: u64 = 0, text_size = best.bytes.size
+  var drops = [u64(0); paths.max_paths], largest_drop: u64 = 0
   for rank in 1..order.size {
     phrase = phrases[order[rank]]
     offsets[rank] = u8(tree.shared[rank] - stem_size)
     keys[rank] = phrase.bytes.get(tree.shared[rank]) else storage.end_key
     drops[rank] = storage.drop_between(phrases[order[tree.parents[rank]]].score, phrase.score)
     largest_drop = max(largest_drop, drops[rank])
-    text_size += phrase.bytes.size - stem_size
   }
 
   address = writer.next_address()
-  position_width = storage.width_of(u64(text_size))
-  drop_width = storage.width_of(largest_drop)
-  writer.bytes.push(u8(order.size))
-  writer.bytes.push(u8((position_width << 4) | drop_width))
+  width = storage.width_of(largest_drop)
+  writer.bytes.put_le64((u64(stem_size) << 16) | (u64(width) << 8) | u64(order.size))
   writer.bytes.extend(tree.parents[..order.size])
   writer.bytes.extend(offsets[..order.size])
   writer.bytes.extend(keys[..order.size])
+  writer.bytes.put_le16(0)
   writer.text.extend(best.bytes[..stem_size])
-  for rank, index in order {
-    writer.put_field(u64(writer.text.size - address.text), position_width)
-    writer.put_field(drops[rank], drop_width)
+  for index in order {
     writer.text.extend(phrases[index].bytes[stem_size..])
+    writer.bytes.put_le16(u16(writer.text.size - address.text - stem_size))
   }
 
-  writer.put_field(u64(text_size), position_width)
-  if text_size == 0 { writer.text.push(0) }  // Even the empty phrase needs an address of its own.
+  for drop in drops[..order.size] { writer.put_field(drop, width) }
+
+  // Even the empty phrase needs a text address of its own.
+  if writer.text.size == address.text { writer.text.push(0) }
   Subtree { address, score: best.score }
 }
 
-pub type Cluster { subtree: Subtree, count: u8, position_width: Width, drop_width: Width }
+fn stem_size_of(best: [u8], shared: [Size]) -> Size {
+  // A phrase that's alone can be cut anywhere, and is copied fastest as two pieces.
+  alone = if best.size > 2 * storage.piece_size {
+    best.size
+  } else {
+    min(best.size, storage.piece_size)
+  }
+
+  storage.whole_characters(best, shared[1..].min() else alone)
+}
+
+type Count = Int where 1 <= it <= paths.max_paths
+type Path = Int where 0 <= it < paths.max_paths
+
+// The record is a window of a fixed size, so that it only has to be checked against the bytes once.
+pub type Cluster {
+  record: [u8],
+  text: Size,
+  score: Int,
+  count: Count,
+  width: Width,
+  stem_size: Int where 0 <= it < 1 << 48,
+} where record.size == storage.padding
 
 pub inline fn Cluster.read(packed: Storage, subtree: Subtree) -> Cluster {
-  widths = Int(packed.bytes[subtree.address.bytes + 1])
+  from packed
+
+  record = packed.bytes[subtree.address.bytes..subtree.address.bytes + storage.padding]
   Cluster {
-    subtree,
-    count: packed.bytes[subtree.address.bytes],
-    position_width: widths >> 4,
-    drop_width: widths & 15,
+    record,
+    text: subtree.address.text,
+    score: subtree.score,
+    count: record[0],
+    width: record[1],
+    stem_size: Int(record.load_le64(0) >> 16),
   }
 }
 
-type Column = parents | offsets | keys | rows
+type Column = parents | offsets | keys | bounds
 
-inline fn Cluster.start_of(self, column: Column) -> Int {
-  @subtree.address.bytes + 2 + Int(column) * Int(@count)
+inline fn Cluster.start_of(self, column: Column) -> Int { header_size + Int(column) * @count }
+
+// A bit for each path, which is set if its byte in the column passes the test. The bits past the
+// last path mean nothing.
+inline fn Cluster.paths_where(self, column: Column, test: fn(u8) -> Bool) -> u64 {
+  low = storage.bytes_where(@record, @start_of(column), test)
+  high = storage.bytes_where(@record, @start_of(column) + 32, test)
+  (u64(high) << 32) | u64(low)
 }
 
-// A bit for each path but the root, which is set if its byte in the column passes the test.
-inline fn Cluster.paths_where(self, packed: Storage, column: Column, test: fn(u8) -> Bool) -> u64 {
-  low = packed.bytes_where(@start_of(column), test)
-  high = packed.bytes_where(@start_of(column) + 32, test)
-  ((u64(high) << 32) | u64(low)) & (u64.max_value() >> (64 - Int(@count))) & ~u64(1)
-}
+// A bit for each path but the root.
+inline fn Cluster.branches(self) -> u64 { (u64.max_value() >> (64 - @count)) & ~u64(1) }
 
-inline fn Cluster.row(self, path: u8) -> Int {
-  @start_of(:rows) + Int(path) * (@position_width + @drop_width)
-}
-
-inline fn Cluster.position(self, packed: Storage, path: u8) -> Size {
-  Int(packed.field(@row(path), @position_width))
+inline fn Cluster.ending(self, path: Path) -> Span {
+  at = @start_of(:bounds) + 2 * path
+  start = Int(@record.load_le16(at))
+  Span { start: @text + @stem_size + start, size: Int(@record.load_le16(at + 2)) - start }
 }
 
 // A search of a cluster. Each mask has a bit for each path.
-pub type Cursor {
-  cluster: Cluster,
+pub data Frontier {
   pending: u64,  // The paths that may be next. Their parents have been passed.
   deep: u64,     // The paths that leave their parents after the prefix ends.
 }
 
-pub inline fn Cluster.whole(self) -> Cursor {
-  Cursor { cluster: self, pending: 1, deep: u64.max_value() }
-}
+pub inline fn Frontier.is_empty(self) -> Bool { @pending == 0 }
+
+inline fn Frontier.best(self) -> Path { @pending.trailing_zeros() }
+
+pub inline fn Cluster.whole(self) -> Frontier { Frontier { pending: 1, deep: @branches() } }
 
 // Follows the prefix to its best completion. Its first `depth` bytes are known to match.
-pub inline fn Cluster.find(self, packed: Storage, prefix: Prefix, depth: Size) -> Cursor? {
-  text = @subtree.address.text
-  stem_size = @position(packed, 0)
-  var path: u8 = 0, matched = depth
+pub inline fn Cluster.find(self, packed: Storage, prefix: Prefix, depth: Size) -> Frontier? {
+  var path: Path = 0, matched = depth
   loop {
-    // This is where the path's phrase would start, if its stem were just before its ending.
-    start = @position(packed, path) - stem_size
-    size = @position(packed, path + 1) - start
-    matched += prefix.agreement(matched, packed.text.bytes, text + start + matched, size - matched)
+    // Only the root's stem is just before its ending, but the others are past theirs by now.
+    ending = @ending(path)
+    skipped = matched - @stem_size
+    matched += prefix.agreement(
+      matched,
+      packed.text.bytes,
+      ending.start + skipped,
+      ending.size - skipped,
+    )
     if matched == prefix.size { break }
 
-    offset = try u8.of(matched - stem_size)
-    key = prefix.key_at(matched)
-    children = @paths_where(packed, :parents, parent => parent == path)
-      & @paths_where(packed, :offsets, other => other == offset)
-      & @paths_where(packed, :keys, other => other == key)
+    offset = try u8.of(matched - @stem_size)
+    (parent, key) = (u8(path), prefix.key_at(matched))
+    children = @paths_where(:parents, other => other == parent)
+      & @paths_where(:offsets, other => other == offset)
+      & @paths_where(:keys, other => other == key)
+      & @branches()
     if children == 0 { return none }
-    path = u8(children.trailing_zeros())
+    path = children.trailing_zeros()
     matched += 1
   }
 
   // A prefix that ends within the stem matches every path.
-  deep = if u8.of(max(0, matched - stem_size)) is some(offset) {
-    @paths_where(packed, :offsets, other => other >= offset)
+  deep = if u8.of(max(0, matched - @stem_size)) is some(offset) {
+    @paths_where(:offsets, other => other >= offset) & @branches()
   } else {
     0
   }
 
-  Cursor { cluster: self, pending: u64(1) << Int(path), deep }
+  Frontier { pending: u64(1) << path, deep }
 }
 
-pub inline fn Cursor.is_finished(self) -> Bool { @pending == 0 }
-
-pub inline fn Cursor.text_address(self) -> Size { @cluster.subtree.address.text }
-
-inline fn Cursor.path(self) -> u8 { u8(@pending.trailing_zeros()) }
-
-pub inline fn Cursor.score(self, packed: Storage) -> Int {
-  var path = @path(), drop: u64 = 0
+// The score of the best phrase that's left.
+pub inline fn Cluster.best_score(self, frontier: Frontier) -> Int {
+  drops = @start_of(:bounds) + 2 * @count + 2
+  var path = frontier.best(), drop: u64 = 0
   while path != 0 {
-    drop += packed.field(@cluster.row(path) + @cluster.position_width, @cluster.drop_width)
-    path = packed.bytes[@cluster.start_of(:parents) + Int(path)]
+    drop += storage.field(@record, drops + path * @width, @width)
+    path = @record[@start_of(:parents) + path]
   }
 
-  storage.score_after(@cluster.subtree.score, drop)
+  storage.score_after(@score, drop)
 }
 
-pub inline fn Cursor.phrase(self, packed: Storage) -> Text {
-  text = @cluster.subtree.address.text
-  start = @cluster.position(packed, @path())
-  ending = Span { start: text + start, size: @cluster.position(packed, @path() + 1) - start }
-  packed.spell(Span { start: text, size: @cluster.position(packed, 0) }, ending)
+pub inline fn Cluster.best_phrase(self, packed: Storage, frontier: Frontier) -> Text {
+  packed.spell(Span { start: @text, size: @stem_size }, @ending(frontier.best()))
 }
 
 // Moves past the best phrase that's left, whose children may now be next.
-pub inline fn Cursor.advance(edit self, packed: Storage) {
-  path = @path()
-  children = @cluster.paths_where(packed, :parents, parent => parent == path)
-  @pending = (@pending & (@pending - 1)) | (children & @deep)
+pub inline fn Cluster.advance(self, edit frontier: Frontier) {
+  parent = u8(frontier.best())
+  children = @paths_where(:parents, other => other == parent) & frontier.deep
+  frontier.pending = masks.clear_first_set_bit(frontier.pending) | children
+}
+
+pub inline fn Cluster.next(self, packed: Storage, edit frontier: Frontier) -> Entry {
+  current = frontier
+  @advance(edit frontier)
+  score = @best_score(current)
+  Entry { phrase: @best_phrase(packed, current), score }
 }

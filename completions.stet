@@ -95,8 +95,10 @@ pub fn Suggestions.more(edit self, count: Size) -> List<Entry> {
   claim every entry in result { not @hides(entry.phrase) }
   claim identical(@hidden, old @hidden)
 
-  var page = List<Entry>()
-  page.reserve(min(count, 16))  // The count may be far more than there are.
-  for _ in 0..count { page.push(@next() else break) }
+  var page = @search.page(@packed.value, count)
+  if @hidden is none or not page.any(entry => @hides(entry.phrase)) { return page }
+
+  page.retain(entry => not @hides(entry.phrase))
+  while page.size < count { page.push(@next() else break) }
   page
 }

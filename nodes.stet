@@ -114,13 +114,15 @@ pub inline fn Node.agreement(self, packed: Storage, prefix: Prefix, depth: Size)
 }
 
 pub inline fn Node.offset(self, packed: Storage, slot: Size) -> Size {
-  (Int(packed.field(@row(slot), @widths.offset)) << 8) | Int(packed.bytes[@offsets_start() + slot])
+  (Int(storage.field(packed.bytes, @row(slot), @widths.offset)) << 8)
+    | Int(packed.bytes[@offsets_start() + slot])
 }
 
 inline fn Node.address_at(self, packed: Storage, at: Int) -> Address {
   Address {
-    bytes: @subtree.address.bytes - Int(packed.field(at, @widths.back)),
-    text: @subtree.address.text + Int(packed.field(at + @widths.back, @widths.forward)),
+    bytes: @subtree.address.bytes - Int(storage.field(packed.bytes, at, @widths.back)),
+    text: @subtree.address.text
+      + Int(storage.field(packed.bytes, at + @widths.back, @widths.forward)),
   }
 }
 
@@ -128,7 +130,7 @@ pub inline fn Node.child(self, packed: Storage, slot: Size) -> Subtree {
   at = @row(slot) + @widths.offset
   Subtree {
     address: @address_at(packed, at + @widths.drop),
-    score: storage.score_after(@subtree.score, packed.field(at, @widths.drop)),
+    score: storage.score_after(@subtree.score, storage.field(packed.bytes, at, @widths.drop)),
   }
 }
 
@@ -153,8 +155,12 @@ pub inline fn Node.find_edge(self, packed: Storage, offset: Size, key: u8) -> Si
   low_byte = u8.wrap(offset)
   var first = 0
   while first < @edge_count {
-    hits = packed.bytes_where(@offsets_start() + first, other => other == low_byte)
-      & packed.bytes_where(@offsets_start() + @edge_count + first, other => other == key)
+    hits = storage.bytes_where(packed.bytes, @offsets_start() + first, other => other == low_byte)
+      & storage.bytes_where(
+        packed.bytes,
+        @offsets_start() + @edge_count + first,
+        other => other == key,
+      )
     if hits == 0 {
       first += 32
       continue

@@ -79,7 +79,7 @@ fn build_part(sorted: Alphabetical, depth: Size, layout: Layout) -> Builder {
     decreases sorted.phrases.size - start
 
     shared = sorted.shared[start..]
-    count = cluster_size(shared, depth, layout)
+    count = cluster_size(sorted.phrases[start..], shared, depth, layout)
     phrases = sorted.phrases[start..start + count]
     builder.settle(max(shared[0], depth) + 1)
     builder.add_cluster(phrases, shared[..count])
@@ -92,20 +92,20 @@ fn build_part(sorted: Alphabetical, depth: Size, layout: Layout) -> Builder {
 
 // How many phrases are in the largest subtree that starts at the first, and can be a cluster. It
 // has to lie below the fork at `depth`.
-fn cluster_size(shared: [Size], depth: Size, layout: Layout) -> Size {
+fn cluster_size(phrases: [Phrase], shared: [Size], depth: Size, layout: Layout) -> Size {
   var fork = max(depth, shared[0])
   if shared.size > layout.cluster_size {
     fork = max(fork, shared[1..=layout.cluster_size].min() else fork)
   }
 
-  var size = 1, shallowest = Int.max_value(), deepest = 0
+  var size = 1, total_size = phrases[0].bytes.size, shallowest = total_size, deepest = 0
   while size < shared.size and shared[size] > fork {
     (shallowest, deepest) = (min(shallowest, shared[size]), max(deepest, shared[size]))
-    if deepest - shallowest > clusters.max_spread { return 1 }
+    total_size += phrases[size].bytes.size
     size += 1
   }
 
-  size
+  if clusters.has_room(size, total_size, shallowest, deepest) { size } else { 1 }
 }
 
 fn Builder.add_cluster(edit self, phrases: [Phrase], shared: [Size]) {

@@ -1,7 +1,7 @@
 // Finds the phrases that begin with a prefix, and returns them best first.
 
 import hint
-import ./clusters { Cluster, Cursor }
+import ./clusters { Cluster, Frontier }
 import ./completions { Entry }
 import ./nodes { Node }
 import ./packing { Packed }
@@ -10,8 +10,15 @@ import ./shortlists { Shortlist }
 import ./storage { Storage, Subtree }
 import ./walks { Walk }
 
+// A page starts with this much room, since its count may be far more than there are.
+const usual_page_size = 10
+
 // It doesn't hold the trie, so each call has to be given the same one.
-pub type Search = finished | in_cluster(Cursor) | on_shortlist(Shortlist) | walking(Box<Walk>)
+pub type Search =
+  | finished
+  | in_cluster(Subtree, Frontier)
+  | on_shortlist(Shortlist)
+  | walking(Box<Walk>)
 
 pub simd fn Search.new(trie: Packed, typed: Str) -> Search {
   packed = trie.storage
@@ -31,7 +38,10 @@ pub simd fn Search.new(trie: Packed, typed: Str) -> Search {
 }
 
 inline fn in_cluster(packed: Storage, subtree: Subtree, prefix: Prefix, depth: Size) -> Search {
-  :in_cluster(Cluster.read(packed, subtree).find(packed, prefix, depth) else return :finished)
+  :in_cluster(
+    subtree,
+    Cluster.read(packed, subtree).find(packed, prefix, depth) else return :finished,
+  )
 }
 
 // Follows the prefix down the nodes, from one whose label starts `known` bytes into it.
@@ -80,23 +90,49 @@ fn walk_after(trie: Packed, shortlist: Shortlist) -> Box<Walk> {
 }
 
 // Returns the next best phrase, or none if there are no more.
-pub inline fn Search.next(edit self, trie: Packed) -> Entry? {
+pub simd fn Search.next(edit self, trie: Packed) -> Entry? {
   packed = trie.storage
   match edit self {
     :finished => none
-    :in_cluster(cursor) => {
-      if cursor.is_finished() { return none }
-      entry = Entry { phrase: cursor.phrase(packed), score: cursor.score(packed) }
-      cursor.advance(packed)
-      entry
+    :in_cluster(subtree, frontier) => {
+      if frontier.is_empty() { return none }
+      Cluster.read(packed, subtree).next(packed, edit frontier)
     }
-    :walking(walk) => walk.next(packed)
     :on_shortlist(shortlist) => {
-      if shortlist.next(packed) is some(entry) { return entry }
+      if shortlist.left > 0 { return shortlist.next(packed) }
       var walk = walk_after(trie, shortlist)
       entry = walk.next(packed)
       self = :walking(walk)
       entry
     }
+    :walking(walk) => walk.next(packed)
   }
+}
+
+// Does the same as calling `next` up to `count` times, but only finds its place once.
+pub simd fn Search.page(edit self, trie: Packed, count: Size) -> List<Entry> {
+  claim result.size <= count
+
+  packed = trie.storage
+  var page = List<Entry>()
+  match edit self {
+    :finished => return page
+    :in_cluster(subtree, frontier) => {
+      cluster = Cluster.read(packed, subtree)
+      var rest = frontier
+      page.reserve(usual_page_size)
+      while page.size < count and not rest.is_empty() { page.push(cluster.next(packed, edit rest)) }
+      frontier = rest
+      return page
+    }
+    :on_shortlist(shortlist) => {
+      var rest = shortlist
+      page = List.filled_by(min(count, rest.left), _ => rest.next(packed))
+      shortlist = rest
+    }
+    :walking(_) => page.reserve(usual_page_size)
+  }
+
+  while page.size < count { page.push(@next(trie) else break) }
+  page
 }

@@ -43,17 +43,13 @@ pub fn write(edit writer: Writer, best_first: [Phrase], depth: Size) -> Address 
 }
 
 // What's left of a shortlist.
-pub type Shortlist { subtree: Subtree, next: Address, left: u8, width: Width }
+pub type Shortlist { subtree: Subtree, row: Int, text: Int, pub readonly left: u8, width: Width }
 
 pub inline fn Shortlist.read(packed: Storage, subtree: Subtree) -> Shortlist {
-  address = subtree.address
-  header = packed.bytes[address.bytes..address.bytes + 4]
-  Shortlist {
-    subtree,
-    next: Address { ..address, bytes: address.bytes + 4 },
-    left: header[1],
-    width: header[2],
-  }
+  Address { bytes, text } = subtree.address
+  for line in 1..4 { packed.text.bytes.prefetch(text + 64 * line) }  // About ten phrases.
+  header = packed.bytes[bytes..bytes + 4]
+  Shortlist { subtree, row: bytes + 4, text, left: header[1], width: header[2] }
 }
 
 pub fn Shortlist.count(self, packed: Storage) -> Size { packed.bytes[@subtree.address.bytes + 1] }
@@ -64,11 +60,16 @@ pub fn Shortlist.prefix(self, packed: Storage) -> [u8] {
   packed.text.bytes[@subtree.address.text..][..packed.bytes[@subtree.address.bytes + 3]]
 }
 
-pub inline fn Shortlist.next(edit self, packed: Storage) -> Entry? {
-  if @left == 0 { return none }
-  phrase = Span { start: @next.text, size: packed.bytes[@next.bytes] }
-  drop = packed.field(@next.bytes + 1, @width)
-  @next = Address { bytes: @next.bytes + 1 + @width, text: phrase.start + phrase.size }
+pub inline fn Shortlist.next(edit self, packed: Storage) -> Entry {
+  require @left > 0
+
+  row = packed.bytes[@row..@row + 9]
+  phrase = Span { start: @text, size: row[0] }
+  @row += 1 + @width
+  @text += phrase.size
   @left -= 1
-  Entry { phrase: packed.copy_out(phrase), score: storage.score_after(@subtree.score, drop) }
+  Entry {
+    phrase: packed.copy_out(phrase),
+    score: storage.score_after(@subtree.score, storage.field(row, 1, @width)),
+  }
 }

@@ -27,7 +27,11 @@ pub inline fn drop_between(parent_score: Int, child_score: Int) -> u64 {
 pub inline fn score_after(parent_score: Int, drop: u64) -> Int {
   claim result == parent_score - drop
 
-  Int(i128(parent_score) - i128(drop))
+  if Int.of(drop) is some(small) {
+    parent_score - small
+  } else {
+    Int(i128(parent_score) - i128(drop))
+  }
 }
 
 pub proof fn a_drop_gives_the_score_back(parent_score: Int, child_score: Int) {
@@ -53,8 +57,9 @@ const field_masks: [u64; 9] = [
   0xffff_ffff_ffff_ffff,
 ]
 
-// Fields and text are read in whole words and vectors, which can reach this far past their end.
-const padding = 64
+// Records and text are read in whole words, vectors and windows, which can reach this far past
+// their end.
+pub const padding = 1024
 
 pub data Writer { bytes: List<u8> = [], text: List<u8> = [] }
 
@@ -100,13 +105,13 @@ pub inline fn Storage.kind(self, address: Address) -> Kind {
   }
 }
 
-pub inline fn Storage.field(self, at: Int, width: Width) -> u64 {
-  @bytes.load_le64(at) & field_masks[width]
+pub inline fn field(bytes: [u8], at: Int, width: Width) -> u64 {
+  bytes.load_le64(at) & field_masks[width]
 }
 
 // A bit for each of the 32 bytes from `at` on, which is set if the byte passes the test.
-pub inline fn Storage.bytes_where(self, at: Int, test: fn(u8) -> Bool) -> u32 {
-  block = @bytes[at..at + 32]
+pub inline fn bytes_where(bytes: [u8], at: Int, test: fn(u8) -> Bool) -> u32 {
+  block = bytes[at..at + 32]
   masks.bitmask_x32(lane => test(block[lane]))
 }
 
@@ -117,17 +122,18 @@ pub inline fn Storage.prefetch(self, address: Address) {
 }
 
 // A part of the text.
-pub data Span { start: Size, size: Size }
+pub data Span { start: Int, size: Int }
 
 // Copying this many bytes and dropping the extra is faster than copying a number that varies.
 pub const piece_size = 32
+const whole_size = 48
 
 pub inline fn Storage.copy_out(self, span: Span) -> Text {
-  if span.size > 2 * piece_size or not @text.is_boundary(span.start + 2 * piece_size) {
+  if span.size > whole_size or not @text.is_boundary(span.start + whole_size) {
     return @text[span.start..span.start + span.size]
   }
 
-  var phrase: Text = copy @text[span.start..span.start + 2 * piece_size]
+  var phrase: Text = copy @text[span.start..span.start + whole_size]
   phrase.truncate(span.size)
   phrase
 }

@@ -4,7 +4,7 @@ test "fields on both sides of every width read back" {
   var writer = Writer {}
   writer.put_field(number, width_of(number))
   writer.put_field(0xff, 1)
-  expect writer.finish().field(0, width_of(number)) == number
+  expect field(writer.finish().bytes, 0, width_of(number)) == number
 }
 
 test "a phrase is spelled the same wherever a piece would end" {

@@ -4,7 +4,7 @@
 // and the subtree that it leads to can newly be the best that's left. Those two join a heap, and
 // nothing else is looked at.
 
-import ./clusters { Cluster, Cursor }
+import ./clusters { Cluster, Frontier }
 import ./completions { Entry }
 import ./nodes { Node }
 import ./storage { Storage, Subtree }
@@ -12,7 +12,7 @@ import ./storage { Storage, Subtree }
 // A place in a node's edges. An edge that leaves the label before `min_offset` doesn't match.
 type Branches { node: Node, slot: Size, min_offset: Size }
 
-type Source = branches(Branches) | cluster(Cursor)
+type Source = branches(Branches) | cluster(Subtree, Frontier)
 
 // The best phrase that a source has left. Its `text` address says where it is in the alphabet.
 type Candidate { score: Int, text: Size, source: Size }
@@ -48,7 +48,7 @@ fn Walk.offer(edit self, packed: Storage, branches: Branches) {
 }
 
 // Takes an edge, and goes down to the cluster that has the best phrase under it.
-fn Walk.follow(edit self, packed: Storage, branches: Branches) -> Cursor {
+fn Walk.follow(edit self, packed: Storage, branches: Branches) -> Subtree {
   @offer(packed, Branches { ..branches, slot: branches.slot + 1 })
   var subtree = branches.node.child(packed, branches.slot)
   if packed.kind(subtree.address) == :node {
@@ -57,33 +57,40 @@ fn Walk.follow(edit self, packed: Storage, branches: Branches) -> Cursor {
     subtree = node.child(packed, 0)
   }
 
-  Cluster.read(packed, subtree).whole()
+  subtree
 }
 
-// Moves past the best phrase that's left. Returns its score, and a cursor that's still on it.
-inline fn Walk.pop(edit self, packed: Storage) -> (Int, Cursor)? {
+// Moves past the best phrase that's left. Returns its score, its cluster, and a frontier that's
+// still on it.
+inline fn Walk.pop(edit self, packed: Storage) -> (Int, Cluster, Frontier)? {
+  from packed
+
   best = try @candidates.pop(is_better)
-  cursor = match @sources[best.source] {
-    :branches(branches) => @follow(packed, branches)
-    :cluster(cursor) => cursor
+  (subtree, frontier) = match @sources[best.source] {
+    :branches(branches) => {
+      subtree = @follow(packed, branches)
+      (subtree, Cluster.read(packed, subtree).whole())
+    }
+    :cluster(subtree, frontier) => (subtree, frontier)
   }
 
-  var rest = cursor
-  rest.advance(packed)
-  if not rest.is_finished() {
-    @sources[best.source] = :cluster(rest)
+  cluster = Cluster.read(packed, subtree)
+  var rest = frontier
+  cluster.advance(edit rest)
+  if not rest.is_empty() {
+    @sources[best.source] = :cluster(subtree, rest)
     @candidates.push(
-      Candidate { ..best, score: rest.score(packed), text: rest.text_address() },
+      Candidate { ..best, score: cluster.best_score(rest), text: subtree.address.text },
       is_better,
     )
   }
 
-  (best.score, cursor)
+  (best.score, cluster, frontier)
 }
 
 pub simd fn Walk.next(edit self, packed: Storage) -> Entry? {
-  (score, cursor) = try @pop(packed)
-  Entry { phrase: cursor.phrase(packed), score }
+  (score, cluster, frontier) = try @pop(packed)
+  Entry { phrase: cluster.best_phrase(packed, frontier), score }
 }
 
 pub simd fn Walk.skip(edit self, packed: Storage, count: Size) {
