@@ -1,67 +1,87 @@
 // A directory leads from a prefix to its shortlist or its cluster, with one load for each byte.
 // Following the nodes gives the same answer, but takes several times as long.
 //
-// It's a double array. Each prefix has a cell, and the cell for one more byte is at its `base` plus
-// that byte. The cells of different prefixes interleave, so each one names its parent.
+// It's a double array. Each prefix has a cell, and the cell for one more byte is at its *base* plus
+// that byte. The cells of different prefixes interleave, but no two have the same base. So a cell
+// is the right one if it was put there for the same byte.
 
-import masks
 import ./nodes { Node }
-import ./storage { Storage, Subtree }
+import ./storage { Address, Storage, Subtree, Width }
 
-// A prefix ends where its target's label starts, unless the target is a shortlist. Then the
-// directory also has every prefix that's a byte longer.
-type Cell { parent: i32, base: i32, target: Subtree }
+// A cell's link has its base, and then in the low byte, the last byte of its prefix.
+inline fn link_of(base: Size, key: u8) -> u32 { (u32(base) << 8) | u32(key) }
 
-const no_parent: i32 = -1
+// The first cells are left empty, so a base of 0 leads nowhere. Nobody can type the end key.
+const no_link = link_of(0, storage.end_key)
+const first_base = 256
 
-// No cell is ever at this base, whatever the byte.
-const no_base: i32 = -256
+// The directory stops growing while a base still fits in a link. From there, the nodes lead on.
+const max_cells = (1 << 24) - (1 << 18)
 
-// The directory stops growing here, well before its positions would overflow. The nodes lead on.
-const max_cells = 1 << 30
+// A cell is a link, and then its target: an address, and a drop from the root's score. It's padded
+// to 16 or 32 bytes, so that it's in one cache line.
+pub type Directory {
+  cells: List<u8>,
+  cell_shift: Int where 4 <= it <= 5,
+  address_width: Width,
+  drop_width: Width,
+  root_score: Int,
+}
 
-pub type Directory { cells: List<Cell> }
+const link_size = 4
 
-// Returns where the longest known start of the prefix leads, and how many bytes that start has.
+// Returns where the longest known start of the prefix leads, and how many bytes that start has. If
+// it leads to a shortlist, then no phrase begins with any more of the prefix.
 pub inline fn Directory.follow(self, prefix: [u8]) -> (Subtree, Size) {
-  var at = 0, base = Int(@cells[0].base), depth = 0
+  var at = 0, link = @cells.load_le32(0), depth = 0
   while depth < prefix.size {
-    next = base + prefix[depth]
-    cell = @cells.get(next) else break
-    if Int(cell.parent) != at { break }
-    (at, base) = (next, Int(cell.base))
+    next = (Int(link >> 8) + prefix[depth]) << @cell_shift
+    link = @cells.load_le32(next)
+    if (link & 0xff) != prefix[depth] { break }
+    at = next
     depth += 1
   }
 
-  (@cells[at].target, depth)
+  (@target(at + link_size), depth)
 }
 
-pub fn Directory.size_in_bytes(self) -> Size { @cells.size * 32 }
+inline fn Directory.target(self, at: Int) -> Subtree {
+  fields = @cells[at..at + 24]
+  Subtree {
+    address: Address {
+      bytes: Int(storage.field(fields, 0, @address_width)),
+      text: Int(storage.field(fields, @address_width, @address_width)),
+    },
+    score: storage.score_after(@root_score, storage.field(fields, 2 * @address_width, @drop_width)),
+  }
+}
+
+pub fn Directory.size_in_bytes(self) -> Size { @cells.size }
 
 // A prefix that's one byte longer than another.
 type Step { key: u8, target: Subtree }
 
-// `taken` has a byte for each cell, and more after them, so that it can be read in whole vectors.
-type Builder { cells: List<Cell>, taken: List<u8> }
+// The last two have a byte for each position, which is 1 if it's in use as a cell or as a base.
+type Builder {
+  links: List<u32>,
+  targets: List<Subtree>,
+  cells: List<u8> = [],
+  bases: List<u8> = [],
+}
 
 pub simd fn Directory.new(packed: Storage, root: Subtree) -> Directory {
-  var builder = Builder {
-    cells: [Cell { parent: no_parent, base: no_base, target: root }],
-    taken: [1],
-  }
-
-  builder.cells.reserve(packed.bytes.size / 32)
+  var builder = Builder { links: [no_link], targets: [root] }
   var waiting: List<Size> = [0], steps = List<Step>()
-  while waiting.pop() is some(first) and builder.cells.size < max_cells {
-    subtree = builder.cells[first].target
+  while waiting.pop() is some(first) and builder.links.size < max_cells {
+    subtree = builder.targets[first]
     if packed.kind(subtree.address) != :node { continue }
     node = Node.read(packed, subtree)
     label = node.label(packed)
     if node.shortlist(packed, label.size) is none { continue }
 
-    var at = first
+    var cell = first
     for offset in 0..=label.size {
-      builder.cells[at].target = node.shortlist(packed, offset) else panic("a later offset has one")
+      builder.targets[cell] = node.shortlist(packed, offset) else panic("a later offset has one")
       steps.clear()
       node.each_edge_at(packed, offset, (key, target) => {
         if key != storage.end_key { steps.push(Step { key, target }) }
@@ -69,39 +89,66 @@ pub simd fn Directory.new(packed: Storage, root: Subtree) -> Directory {
 
       branches = steps.size
       if label.get(offset) is some(key) { steps.push(Step { key, target: subtree }) }
-      base = builder.place(at, steps)
+      base = builder.place(cell, steps)
       for step in reverse steps[..branches] { waiting.push(base + step.key) }
-      if label.get(offset) is some(key) { at = base + key }
+      if label.get(offset) is some(key) { cell = base + key }
     }
   }
 
-  Directory { cells: builder.cells }
+  builder.finish(root)
 }
 
 // Finds a base at which all of a prefix's steps fit, and puts them there. It only tries the newest
 // cells, where most of the gaps are.
-inline fn Builder.place(edit self, parent: Size, steps: [Step]) -> Int {
-  lowest = Int(steps.min_by(step => step.key)?.key else 0)
-  @taken.grow_to(@cells.size + 512, 0)
-  var base = max(0, @cells.size - 512) - lowest
+inline fn Builder.place(edit self, parent: Size, steps: [Step]) -> Size {
+  @cells.grow_to(@links.size + 1024, 0)
+  @bases.grow_to(@links.size + 1024, 0)
+  var base = max(first_base, @links.size - 512)
   loop {
-    var fits = u32.max_value()
+    var fits = storage.bytes_where(@bases, base, used => used == 0)
     for step in steps {
-      block = @taken[base + step.key..base + step.key + 32]
-      fits &= masks.bitmask_x32(lane => block[lane] == 0)
+      fits &= storage.bytes_where(@cells, base + step.key, used => used == 0)
     }
 
     base += fits.trailing_zeros()
     if fits != 0 { break }
   }
 
-  @cells[parent].base = i32(base)
+  @bases[base] = 1
+  @links[parent] |= link_of(base, 0)
   for step in steps {
-    at = base + step.key
-    @cells.grow_to(at + 1, Cell { parent: no_parent, base: no_base, target: step.target })
-    @cells[at] = Cell { parent: i32(parent), base: no_base, target: step.target }
-    @taken[at] = 1
+    cell = base + step.key
+    @links.grow_to(cell + 1, no_link)
+    @targets.grow_to(cell + 1, step.target)
+    (@links[cell], @targets[cell], @cells[cell]) = (link_of(0, step.key), step.target, 1)
   }
 
   base
+}
+
+fn Builder.finish(self, root: Subtree) -> Directory {
+  var farthest = 0, lowest_score = root.score
+  for target in @targets {
+    farthest = max(farthest, max(target.address.bytes, target.address.text))
+    lowest_score = min(lowest_score, target.score)
+  }
+
+  address_width = storage.width_of(u64(farthest))
+  drop_width = storage.width_of(storage.drop_between(root.score, lowest_score))
+  cell_shift = if link_size + 2 * address_width + drop_width <= 16 { 4 } else { 5 }
+
+  // A lookup can land on any of the 256 cells after the last base.
+  var cells = List<u8>.filled((@links.size + 256) << cell_shift, 0)
+  for cell in 0..@links.size + 256 {
+    // Each field is stored as a whole word, whose spare bytes the next field then overwrites.
+    at = cell << cell_shift
+    cells.store_le32(at, @links.get(cell) else no_link)
+    target = @targets.get(cell) else continue
+    fields = at + link_size
+    cells.store_le64(fields, u64(target.address.bytes))
+    cells.store_le64(fields + address_width, u64(target.address.text))
+    cells.store_le64(fields + 2 * address_width, storage.drop_between(root.score, target.score))
+  }
+
+  Directory { cells, cell_shift, address_width, drop_width, root_score: root.score }
 }
