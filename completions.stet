@@ -11,6 +11,7 @@ pub module
 
 import ./packing { Packed }
 import ./search { Search }
+import ./sieves { Sieve }
 import ./sorting
 
 // A phrase and how popular it is. A higher score is better.
@@ -35,26 +36,26 @@ pub fn Trie.packed_size(self) -> Size { @packed.size_in_bytes() }
 
 // Phrases that a caller doesn't want suggested. Each hides only itself, and needn't be in the trie.
 // Copies share their memory until one changes, so a large set costs nothing to pass to `complete`.
-pub type Hidden { phrases: Frozen<Set<Text>> }
+pub type Hidden { phrases: Frozen<Sieve> }
 
 pub fn Hidden.of(phrases: [Text]) -> Hidden {
   claim every phrase: Text { result.has(phrase) == phrases.has(phrase) }
 
-  Hidden { phrases: Frozen.of(Set.of(phrases)) }
+  Hidden { phrases: Frozen.of(Sieve.of(phrases)) }
 }
 
-pub fn Hidden.has(self, phrase: Str) -> Bool { @phrases.value.has(phrase) }
+pub inline fn Hidden.has(self, phrase: Str) -> Bool { @phrases.value.has(phrase) }
 
 pub fn Hidden.add(edit self, phrase: Str) {
   claim every other: Text { @has(other) == (other == phrase or (old self).has(other)) }
 
-  _ = @phrases.edit_value(phrases => phrases.add(phrase))
+  @phrases.edit_value(phrases => phrases.add(phrase))
 }
 
 pub fn Hidden.remove(edit self, phrase: Str) {
   claim every other: Text { @has(other) == (other != phrase and (old self).has(other)) }
 
-  _ = @phrases.edit_value(phrases => phrases.swap_remove(phrase))
+  @phrases.edit_value(phrases => phrases.remove(phrase))
 }
 
 // Starts a list of the phrases that begin with the prefix. The highest score comes first, and ties
