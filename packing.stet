@@ -18,7 +18,7 @@ import ./storage { Address, Storage, Subtree, Writer }
 // These change how a trie is laid out, and never its answers. Tests pass small ones.
 pub data Layout {
   cluster_size: Int where 1 <= it <= paths.max_paths = paths.max_paths,
-  shortlist_size: u8 where it >= 1 = 64,
+  shortlist_size: u8 where it >= 1 = 44,
   part_size: Size where it >= 1 = 16_384,
 }
 
@@ -33,7 +33,6 @@ type Fork { depth: Size, shortlist: Address }
 type Branch {
   best: Phrase,
   shared: Size,  // How many bytes its phrases have in common with those of the branch before.
-  count: Size,  // Its phrases.
   first_leader: Size,  // Where its best phrases start in `Builder.leaders`.
   tail: Subtree,  // The cluster in which the path ends.
   edges: List<Edge> = [],  // Its children so far, deepest first. Offsets count from the root.
@@ -115,7 +114,6 @@ fn Builder.add_cluster(edit self, phrases: [Phrase], shared: [Size]) {
   @branches.push(Branch {
     best: phrases[@order[0]],
     shared: shared[0],
-    count: phrases.size,
     first_leader: @leaders.size,
     tail: clusters.write(edit @writer, phrases, shared, @order),
   })
@@ -157,7 +155,6 @@ fn Builder.settle_fork(edit self) {
   }
 
   @branches[best].edges = edges
-  @branches[best].count = @branches[first..].sum(branch => branch.count)
   @branches[best].first_leader = @branches[first].first_leader
   @branches.swap(first, best)
   @branches.truncate(first + 1)
@@ -176,8 +173,7 @@ fn Builder.add_shortlist(edit self, depth: Size) {
   @leaders.truncate(branch.first_leader)
   @leaders.extend(@winners)
   if depth <= shortlists.longest_phrase {
-    listed = @winners.first_items(max(12, branch.count / 8))
-    branch.forks.push(Fork { depth, shortlist: shortlists.write(edit @writer, listed, depth) })
+    branch.forks.push(Fork { depth, shortlist: shortlists.write(edit @writer, @winners, depth) })
   }
 }
 
