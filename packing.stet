@@ -48,16 +48,21 @@ type Builder {
   winners: List<Phrase> = [],
 }
 
+// Parts are built a round at a time, so that few wait to be joined, and their memory is reused.
+const parts_per_round = 128
+
 pub fn pack(entries: [Entry], layout: Layout = Layout {}) -> Packed fails Duplicate {
   divided = parts.divide(entries, layout.part_size)
-  built = parallel.filled_by(divided.depths.size, part => {
-    build_part(sorting.alphabetize(divided.phrases(entries, part)), divided.depths[part], layout)
-  })
-
   var builder = Builder { layout }
-  builder.writer.bytes.reserve(built.sum(part => part.writer.bytes.size))
-  builder.writer.text.reserve(built.sum(part => part.writer.text.size))
-  for part in take built { builder.join(part) }
+  for first in 0..divided.depths.size by parts_per_round {
+    built = parallel.filled_by(min(parts_per_round, divided.depths.size - first), index => {
+      sorted = sorting.alphabetize(divided.phrases(entries, first + index))
+      build_part(sorted, divided.depths[first + index], layout)
+    })
+
+    for part in take built { builder.join(part) }
+  }
+
   builder.settle(0)
   root = builder.branches.pop().map(branch => write_path(edit builder.writer, branch, 0))
   packed = (take builder.writer).finish()

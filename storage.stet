@@ -73,17 +73,12 @@ pub inline fn Writer.put_field(edit self, number: u64, width: Width) {
   @bytes.truncate(end)
 }
 
+// Shrinking the lists would copy them, and the pages of their spare room have never been touched.
 pub fn Writer.finish(take self) -> Storage {
-  Writer { bytes, text } = take self
-  var padded_bytes = bytes, padded_text = text
-  padded_bytes.grow_by(padding, 0)
-  padded_bytes.shrink_to_fit()
-  padded_text.grow_by(padding, 0)
-  padded_text.shrink_to_fit()
-  Storage {
-    bytes: padded_bytes,
-    text: padded_text.into_text() else panic("phrases are only cut between characters"),
-  }
+  @bytes.grow_by(padding, 0)
+  @text.grow_by(padding, 0)
+  text = (take @text).into_text() else panic("phrases are only cut between characters")
+  Storage { bytes: take @bytes, text }
 }
 
 pub type Storage { pub readonly bytes: List<u8>, pub readonly text: Text }
