@@ -24,7 +24,7 @@ pub simd fn Search.new(trie: Packed, typed: Str) -> Search {
   packed = trie.storage
   top = trie.top else return :finished
   (subtree, depth) = top.directory.follow(typed.bytes)
-  packed.prefetch(subtree.address)
+  packed.prefetch_page(subtree.address)
   match packed.kind(subtree.address) {
     :shortlist => if depth < typed.size {
       :finished
@@ -61,7 +61,7 @@ simd fn descend(
       depth += offset
       if depth == prefix.size {
         if use_shortlist and node.shortlist(packed, offset) is some(shortlist) {
-          packed.prefetch(shortlist.address)
+          packed.prefetch_page(shortlist.address)
           return :on_shortlist(Shortlist.read(packed, shortlist))
         }
 

@@ -47,7 +47,6 @@ pub type Shortlist { subtree: Subtree, row: Int, text: Int, pub readonly left: u
 
 pub inline fn Shortlist.read(packed: Storage, subtree: Subtree) -> Shortlist {
   Address { bytes, text } = subtree.address
-  for line in 1..4 { packed.text.bytes.prefetch(text + 64 * line) }  // About ten phrases.
   header = packed.bytes[bytes..bytes + 4]
   Shortlist { subtree, row: bytes + 4, text, left: header[1], width: header[2] }
 }

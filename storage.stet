@@ -116,6 +116,14 @@ pub inline fn Storage.prefetch(self, address: Address) {
   @text.bytes.prefetch(address.text)
 }
 
+// The same for four cache lines of each, which hold about ten phrases.
+pub inline fn Storage.prefetch_page(self, address: Address) {
+  for line in 0..4 {
+    @bytes.prefetch(address.bytes + 64 * line)
+    @text.bytes.prefetch(address.text + 64 * line)
+  }
+}
+
 // A part of the text.
 pub data Span { start: Int, size: Int }
 
