@@ -11,9 +11,9 @@ import ./storage { Address, Storage, Subtree, Width }
 // A cell's link has its base, and then in the low byte, the last byte of its prefix.
 inline fn link_of(base: Size, key: u8) -> u32 { (u32(base) << 8) | u32(key) }
 
-// The first cells are left empty, so a base of 0 leads nowhere. Nobody can type the end key.
-const no_link = link_of(0, storage.end_key)
-const first_base = 256
+// The largest base is past the last cell, so it leads nowhere. Nobody can type the end key.
+const no_base = (1 << 24) - 1
+const no_link = link_of(no_base, storage.end_key)
 
 // The directory stops growing while a base still fits in a link. From there, the nodes lead on.
 const max_cells = (1 << 24) - (1 << 18)
@@ -36,7 +36,7 @@ pub inline fn Directory.follow(self, prefix: [u8]) -> (Subtree, Size) {
   var at = 0, link = @cells.load_le32(0), depth = 0
   while depth < prefix.size {
     next = (Int(link >> 8) + prefix[depth]) << @cell_shift
-    link = @cells.load_le32(next)
+    link = @cells.le32(next) else break
     if (link & 0xff) != prefix[depth] { break }
     at = next
     depth += 1
@@ -62,15 +62,10 @@ pub fn Directory.size_in_bytes(self) -> Size { @cells.size }
 type Step { key: u8, target: Subtree }
 
 // The last two have a byte for each position, which is 1 if it's in use as a cell or as a base.
-type Builder {
-  links: List<u32>,
-  targets: List<Subtree>,
-  cells: List<u8> = [],
-  bases: List<u8> = [],
-}
+type Builder { links: List<u32>, targets: List<Subtree>, cells: List<u8>, bases: List<u8> = [] }
 
 pub simd fn Directory.new(packed: Storage, root: Subtree) -> Directory {
-  var builder = Builder { links: [no_link], targets: [root] }
+  var builder = Builder { links: [no_link], targets: [root], cells: [1] }
   var waiting: List<Size> = [0], steps = List<Step>()
   while waiting.pop() is some(first) and builder.links.size < max_cells {
     subtree = builder.targets[first]
@@ -103,7 +98,7 @@ pub simd fn Directory.new(packed: Storage, root: Subtree) -> Directory {
 inline fn Builder.place(edit self, parent: Size, steps: [Step]) -> Size {
   @cells.grow_to(@links.size + 1024, 0)
   @bases.grow_to(@links.size + 1024, 0)
-  var base = max(first_base, @links.size - 512)
+  var base = max(0, @links.size - 512)
   loop {
     var fits = storage.bytes_where(@bases, base, used => used == 0)
     for step in steps {
@@ -115,12 +110,12 @@ inline fn Builder.place(edit self, parent: Size, steps: [Step]) -> Size {
   }
 
   @bases[base] = 1
-  @links[parent] |= link_of(base, 0)
+  @links[parent] = link_of(base, u8.wrap(@links[parent]))
   for step in steps {
     cell = base + step.key
     @links.grow_to(cell + 1, no_link)
     @targets.grow_to(cell + 1, step.target)
-    (@links[cell], @targets[cell], @cells[cell]) = (link_of(0, step.key), step.target, 1)
+    (@links[cell], @targets[cell], @cells[cell]) = (link_of(no_base, step.key), step.target, 1)
   }
 
   base
@@ -137,13 +132,12 @@ fn Builder.finish(self, root: Subtree) -> Directory {
   drop_width = storage.width_of(storage.drop_between(root.score, lowest_score))
   cell_shift = if link_size + 2 * address_width + drop_width <= 16 { 4 } else { 5 }
 
-  // A lookup can land on any of the 256 cells after the last base.
-  var cells = List<u8>.filled((@links.size + 256) << cell_shift, 0)
-  for cell in 0..@links.size + 256 {
+  var cells = List<u8>.filled((@links.size + 1) << cell_shift, 0)  // The last is padding.
+  cells.store_le32(@links.size << cell_shift, no_link)
+  for cell, target in @targets {
     // Each field is stored as a whole word, whose spare bytes the next field then overwrites.
     at = cell << cell_shift
-    cells.store_le32(at, @links.get(cell) else no_link)
-    target = @targets.get(cell) else continue
+    cells.store_le32(at, @links[cell])
     fields = at + link_size
     cells.store_le64(fields, u64(target.address.bytes))
     cells.store_le64(fields + address_width, u64(target.address.text))

@@ -57,7 +57,7 @@ pub fn pack(entries: [Entry], layout: Layout = Layout {}) -> Packed fails Duplic
   for first in 0..divided.depths.size by parts_per_round {
     built = parallel.filled_by(min(parts_per_round, divided.depths.size - first), index => {
       sorted = sorting.alphabetize(divided.phrases(entries, first + index))
-      build_part(sorted, divided.depths[first + index], layout)
+      build_part(sorted, divided.own_depth(first + index), layout)
     })
 
     for part in take built { builder.join(part) }
@@ -74,8 +74,8 @@ pub fn Packed.size_in_bytes(self) -> Size {
   @storage.bytes.size + @storage.text.size + (@top?.directory.size_in_bytes() else 0)
 }
 
-// Builds all of a part but the fork at its crowded prefix, which other parts share.
-fn build_part(sorted: Alphabetical, depth: Size, layout: Layout) -> Builder {
+// Builds a part's forks from `own_depth` down. It shares those above with other parts.
+fn build_part(sorted: Alphabetical, own_depth: Size, layout: Layout) -> Builder {
   from sorted
 
   var builder = Builder { layout }, start = 0
@@ -83,27 +83,28 @@ fn build_part(sorted: Alphabetical, depth: Size, layout: Layout) -> Builder {
     decreases sorted.phrases.size - start
 
     shared = sorted.shared[start..]
-    count = cluster_size(sorted.phrases[start..], shared, depth, layout)
+    min_depth = if start == 0 { own_depth } else { max(own_depth, shared[0] + 1) }
+    count = cluster_size(sorted.phrases[start..], shared, min_depth, layout)
     phrases = sorted.phrases[start..start + count]
-    builder.settle(max(shared[0], depth) + 1)
+    builder.settle(min_depth)
     builder.add_cluster(phrases, shared[..count])
     start += count
   }
 
-  builder.settle(depth + 1)
+  builder.settle(own_depth)
   builder
 }
 
-// How many phrases are in the largest subtree that starts at the first, and can be a cluster. It
-// has to lie below the fork at `depth`.
-fn cluster_size(phrases: [Phrase], shared: [Size], depth: Size, layout: Layout) -> Size {
-  var fork = max(depth, shared[0])
-  if shared.size > layout.cluster_size {
-    fork = max(fork, shared[1..=layout.cluster_size].min() else fork)
+// How many phrases are in the largest subtree that starts at the first, and can be a cluster. Its
+// forks have to be at least `min_depth` deep.
+fn cluster_size(phrases: [Phrase], shared: [Size], min_depth: Size, layout: Layout) -> Size {
+  var depth: Int = min_depth
+  if shared.size > layout.cluster_size and shared[1..=layout.cluster_size].min() is some(crowded) {
+    depth = max(depth, crowded + 1)
   }
 
   var size = 1, total_size = phrases[0].bytes.size, shallowest = total_size, deepest = 0
-  while size < shared.size and shared[size] > fork {
+  while size < shared.size and shared[size] >= depth {
     (shallowest, deepest) = (min(shallowest, shared[size]), max(deepest, shared[size]))
     total_size += phrases[size].bytes.size
     size += 1

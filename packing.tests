@@ -18,6 +18,12 @@ test "the root holds the best phrase, and the alternatives branch off in falling
   }
 }
 
+test "a short list is one cluster, and takes little room" {
+  trie = packed([("dog", 1), ("cart", 9), ("", 2), ("car", 5)])
+  expect trie.storage.kind((try trie.top).root.address) == :cluster
+  expect trie.size_in_bytes() < storage.padding + 200
+}
+
 test "large scores that are close together take no more room than small ones" {
   base = 1 << 60
   large = packed([("ant", base + 3), ("bee", base + 200), ("bat", base)])

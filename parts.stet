@@ -105,6 +105,12 @@ fn Router.deal(self, entries: [Entry]) -> Batch {
   Batch { positions, starts }
 }
 
+// The depth from which a part has its forks to itself. A list that's all one part has even the
+// root.
+pub fn Parts.own_depth(self, part: Size) -> Size {
+  if @depths.size == 1 { 0 } else { @depths[part] + 1 }
+}
+
 // The phrases of one part, in no order. It has to be given the entries that were divided.
 pub fn Parts.phrases(self, entries: [Entry], part: Size) -> List<Phrase> {
   from entries

@@ -60,6 +60,7 @@ const field_masks: [u64; 9] = [
 // Records and text are read in whole words, vectors and windows, which can reach this far past
 // their end.
 pub const padding = 1024
+const text_padding = 64
 
 pub data Writer { bytes: List<u8> = [], text: List<u8> = [] }
 
@@ -76,7 +77,7 @@ pub inline fn Writer.put_field(edit self, number: u64, width: Width) {
 // Shrinking the lists would copy them, and the pages of their spare room have never been touched.
 pub fn Writer.finish(take self) -> Storage {
   @bytes.grow_by(padding, 0)
-  @text.grow_by(padding, 0)
+  @text.grow_by(text_padding, 0)
   text = (take @text).into_text() else panic("phrases are only cut between characters")
   Storage { bytes: take @bytes, text }
 }
