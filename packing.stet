@@ -49,7 +49,7 @@ type Builder {
 }
 
 // Parts are built a round at a time, so that few wait to be joined, and their memory is reused.
-const parts_per_round = 128
+const parts_per_round = 32
 
 pub fn pack(entries: [Entry], layout: Layout = Layout {}) -> Packed fails Duplicate {
   divided = parts.divide(entries, layout.part_size)
