@@ -144,6 +144,14 @@ test "thousands of phrases agree with sorting" {
   expect_plain_answers(entries, List.filled_by(60, number => number.to_radix(7)) + [""])
 }
 
+test "phrases on both sides of the limits of a cluster and a shortlist agree with sorting" {
+  count = each(63, 64, 65)
+  ending = "x".repeat(each(0, 252, 253, 1019, 1020, 1030))
+  entries =
+    List.filled_by(count, number => Entry { phrase: "a{number}{ending}", score: number % 5 })
+  expect_plain_answers(entries, ["", "a", "a6", "a62x", "a62{ending}", "a62{ending}x"])
+}
+
 test "hiding a phrase leaves the longer phrases that begin with it" {
   trie = Trie.pack(entries_of([("car", 9), ("cart", 7), ("cartoon", 8), ("cat", 1)]))
   hidden = Hidden.of(["car", "cartoon", "ca", "unknown"])

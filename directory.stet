@@ -16,7 +16,9 @@ const no_base = (1 << 24) - 1
 const no_link = link_of(no_base, storage.end_key)
 
 // The directory stops growing while a base still fits in a link. From there, the nodes lead on.
-const max_cells = (1 << 24) - (1 << 18)
+pub const max_cells = (1 << 24) - (1 << 18)
+
+pub type CellCount = Int where 0 <= it <= max_cells
 
 // A cell is a link, and then its target: an address, and a drop from the root's score. It's padded
 // to 16 or 32 bytes, so that it's in one cache line.
@@ -64,10 +66,10 @@ type Step { key: u8, target: Subtree }
 // The last two have a byte for each position, which is 1 if it's in use as a cell or as a base.
 type Builder { links: List<u32>, targets: List<Subtree>, cells: List<u8>, bases: List<u8> = [] }
 
-pub simd fn Directory.new(packed: Storage, root: Subtree) -> Directory {
+pub simd fn Directory.new(packed: Storage, root: Subtree, enough_cells: CellCount) -> Directory {
   var builder = Builder { links: [no_link], targets: [root], cells: [1] }
   var waiting: List<Size> = [0], steps = List<Step>()
-  while waiting.pop() is some(first) and builder.links.size < max_cells {
+  while waiting.pop() is some(first) and builder.links.size < enough_cells {
     subtree = builder.targets[first]
     if packed.kind(subtree.address) != :node { continue }
     node = Node.read(packed, subtree)

@@ -7,7 +7,7 @@
 import parallel
 import ./clusters
 import ./completions { Entry }
-import ./directory { Directory }
+import ./directory { CellCount, Directory }
 import ./nodes { Edge }
 import ./parts
 import ./paths { Phrase }
@@ -20,6 +20,7 @@ pub data Layout {
   cluster_size: Int where 1 <= it <= paths.max_paths = paths.max_paths,
   shortlist_size: u8 where it >= 1 = 44,
   part_size: Size where it >= 1 = 16_384,
+  directory_size: CellCount = directory.max_cells,
 }
 
 // There's no top if there are no phrases.
@@ -66,7 +67,11 @@ pub fn pack(entries: [Entry], layout: Layout = Layout {}) -> Packed fails Duplic
   builder.settle(0)
   root = builder.branches.pop().map(branch => write_path(edit builder.writer, branch, 0))
   packed = (take builder.writer).finish()
-  top = root.map(subtree => Top { root: subtree, directory: Directory.new(packed, subtree) })
+  top = root.map(subtree => Top {
+    root: subtree,
+    directory: Directory.new(packed, subtree, layout.directory_size),
+  })
+
   Packed { storage: packed, top }
 }
 

@@ -1,3 +1,4 @@
+import ./directory
 import ./packing { Layout }
 
 fn entries_of(pairs: [(Str, Int)]) -> List<Entry> {
@@ -8,6 +9,15 @@ fn all_of(trie: Packed, prefix: Str) -> List<Entry> {
   var search = Search.new(trie, prefix), entries = List<Entry>()
   while search.next(trie) is some(entry) { entries.push(entry) }
   entries
+}
+
+fn in_pages(trie: Packed, prefix: Str, page_size: Size) -> List<Entry> {
+  var search = Search.new(trie, prefix), entries = List<Entry>()
+  loop {
+    page = search.page(trie, page_size)
+    entries.extend(page)
+    if page.size < page_size { return entries }
+  }
 }
 
 // Tries the phrases as nodes, and as clusters.
@@ -82,13 +92,17 @@ test "every layout agrees with sorting" (
   cluster_size: Small,
   shortlist_size: Small,
   part_size: Small,
+  directory_size: u8?,
+  page_size: Small,
 ) {
-  entries = scores.map((word, score) => Entry { phrase: spelled(word), score })
-  ranking = entries.sorted_by(entry => (-entry.score, entry.phrase[..]))
+  values = each([-1, 0, 1, 2], [Int.min_value(), -1, 1 << 40, Int.max_value()])
+  entries = scores.map((word, score) => Entry { phrase: spelled(word), score: values[score + 1] })
+  ranking = entries.sorted_by(entry => (-i128(entry.score), entry.phrase[..]))
   trie = packing.pack(entries, Layout {
     cluster_size,
     shortlist_size: u8(shortlist_size),
     part_size: part_size * part_size,
+    directory_size: directory_size.map(size => Int(size)) else directory.max_cells,
   })
 
   var typings = Set<Text>()
@@ -100,6 +114,8 @@ test "every layout agrees with sorting" (
   }
 
   for prefix in typings {
-    expect all_of(trie, prefix) == ranking.filter(entry => entry.phrase.starts_with(prefix))
+    matches = ranking.filter(entry => entry.phrase.starts_with(prefix))
+    expect all_of(trie, prefix) == matches
+    expect in_pages(trie, prefix, page_size) == matches
   }
 }
