@@ -1,6 +1,5 @@
 // Finds the phrases that begin with a prefix, and returns them best first.
 
-import hint
 import ./clusters { Cluster, Frontier }
 import ./completions { Entry }
 import ./nodes { Node }
@@ -52,7 +51,6 @@ simd fn descend(
   known: Size,
   use_shortlist: Bool,
 ) -> Search {
-  hint.no_inline()
   prefixes.with_prefix(typed, prefix => {
     var subtree = from, depth = known
     while packed.kind(subtree.address) == :node {
