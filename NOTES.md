@@ -19,5 +19,6 @@
 - What was typed is matched exactly: case, accents and spaces all count.
 - A phrase completes itself, and an empty prefix matches every phrase.
 - Any text is a phrase, even an empty one, and any Int is a score. Higher is better.
+- If several phrases are listed twice, packing names the one that's first in the alphabet.
 - A hidden phrase needn't be in the trie, and doesn't use up a place on a page.
 - A list skips the phrases that were hidden when it began. Later changes affect only later lists.

@@ -2,7 +2,7 @@
 
 A Stet package for the list under a search box. Give it phrases with popularity scores, and it
 returns the completions of a prefix one at a time, best first, without visiting the other matches.
-Out of a million phrases, the top ten take about a microsecond.
+Out of five million phrases, a keystroke's suggestions take about 0.3 µs.
 
 Add it to your project with `stet add PATH_TO_THIS_FOLDER search/completions`, and then:
 
@@ -43,8 +43,8 @@ order. That means by code point, so "Zoo" comes before "apple". A prefix is matc
 ignore case or accents, normalize both the phrases and what's typed.
 
 A trie never changes, and copying one is cheap. A list of suggestions borrows nothing, so you can
-keep it in your app's state until the user scrolls. It holds each phrase that it has passed, until
-it's dropped.
+keep it in your app's state until the user scrolls. Past its first 44 phrases, its memory grows with
+how far it has been read, until it's dropped.
 
 ## How it works
 It's the score-decomposed trie of Hsu and Ottaviano's "Space-Efficient Data Structures for Top-k
@@ -55,27 +55,52 @@ phrase in falling order of score. Each score is stored as a drop from the parent
               ├─ after "car": the phrase ends (-4)
               └─ after "":    dog (-8)
 
-A search follows the prefix down to one node, which is the best completion. From there it reads one
-node for each phrase that it returns or hides, and picks the next from a small heap.
+A search follows the prefix down to one path, which is the best completion. From there, only the
+alternatives of the paths that it has passed can be next. Three things make that fast:
+- **Clusters.** A subtree of up to 64 paths is one record, numbered best first, so picking the next
+  takes a bit mask and no heap.
+- **Shortlists.** Each fork above the clusters keeps its first 44 answers. A list that's read further
+  walks the nodes, with a small heap.
+- **A directory** leads from a prefix to its shortlist or cluster, with one load for each byte.
 
 | File | Its job |
 |-|-|
 | completions.stet | What callers import |
-| paths.stet | Splits the prefix tree into paths by score |
-| nodes.stet | Writes and reads a node's bytes |
-| packing.stet | Lays the nodes out, so that their addresses break ties alphabetically |
-| search.stet | Finds the prefix, and walks on from it best first |
+| parts.stet, sorting.stet | Divide the phrases into parts that fit a core's cache, and sort each |
+| paths.stet | Splits a cluster's prefix tree into paths by score |
+| packing.stet | Builds the parts on every core, and joins them |
+| storage.stet | The bytes and the text, whose addresses break ties alphabetically |
+| nodes.stet, clusters.stet, shortlists.stet | Write and read the three kinds of record |
+| directory.stet, prefixes.stet | Look up a prefix, and compare it with the trie |
+| search.stet | Starts a list, and fills its pages |
+| walks.stet | Walks the nodes best first, past the end of a shortlist |
+| sieves.stet | Holds the hidden phrases |
 
 ## Speed
-Build the benchmark with `stet build bench/main.stet -o tmp/bench`, and run tmp/bench. It makes up a
-million phrases, which are 19.7 MB of text. With their scores they pack into 16.4 MB, in about 0.3 s.
-These were the mean times for the top ten, on one core:
+Build a benchmark with `stet build bench/search_box.stet -o tmp/bench`, and run tmp/bench. It makes
+up five million phrases, which are 107 MB of text, and types a million searches a character at a
+time, with some slips, scrolling and hidden phrases. On a shared machine with four cores:
+
+| | Now | With nodes alone, before tuning |
+|-|-:|-:|
+| Packing | 0.5 s, or 1.1 s on one core | 2.2 to 2.9 s |
+| A keystroke, on one core | 0.25 to 0.34 µs | 0.9 to 1.2 µs |
+| The packed trie | 175 MB | 86 MB |
+| The benchmark's peak memory, with its input | 690 MB | 890 MB |
+
+The speed costs room, since clusters and shortlists spell their phrases out. That shows most where
+phrases are nearly alike. A million numbered ones take 20 MB, up from 6. If each of 10,000 phrases
+extends the one before, they take their full 50 MB, up from 60 KB, and ten times as long to pack.
+Reading far past a shortlist is no faster than it was, and the top 100 take about a quarter longer.
+
+bench/main.stet compares the package with sorting, on a million phrases. These were the mean times
+for the top ten:
 
 | Letters typed | This package | Sorting the matches, found by binary search |
 |-:|-:|-:|
-| 1 | 0.7 µs | 4,300 µs |
-| 3 | 1.1 µs | 68 µs |
-| 6 | 1.3 µs | 5 µs |
+| 1 | 0.3 µs | 6,300 µs |
+| 3 | 0.3 µs | 110 µs |
+| 6 | 0.7 µs | 8 µs |
 
 ## What's proved, and what's tested
 Proved, for every call that returns:
@@ -90,6 +115,6 @@ Only tested, against sorting every match:
 - Pages join up into one list, with no repeats or gaps.
 - Hiding a phrase hides nothing else.
 
-Those tests use generated lists, extreme scores, very long and deeply nested phrases, and a million
-phrases at once. Another counts the nodes that the top ten visit. Indexes and arithmetic are checked
-at run time wherever the compiler can't show that they're safe.
+Those tests use generated lists in many layouts, extreme scores, very long and deeply nested phrases,
+and five million phrases at once. Another counts the edges that the top ten look at. Indexes and
+arithmetic are checked at run time wherever the compiler can't show that they're safe.
