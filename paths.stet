@@ -20,6 +20,7 @@ type Contender { rank: u8, shared: Size }
 // Takes each phrase's rank, and how many bytes it shares with the last, in alphabetical order.
 pub fn split(ranks: [u8], shared: [Size]) -> Tree {
   require ranks.size == shared.size, ranks.size <= max_paths
+  require ranks.all(rank => rank < ranks.size)
 
   var tree = Tree { parents: [0; max_paths], shared: [0; max_paths] }
   var waiting = [Contender { rank: 0, shared: 0 }; max_paths], count = 0
