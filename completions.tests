@@ -144,6 +144,16 @@ test "thousands of phrases agree with sorting" {
   expect_plain_answers(entries, List.filled_by(60, number => number.to_radix(7)) + [""])
 }
 
+test "scores from the whole range of Int agree with sorting, where addresses take three bytes" {
+  var rng = random.new(1)
+  entries = List.filled_by(20_000, number => {
+    score = (rng.below(1 << 32) <<% 32) | rng.below(1 << 32)
+    Entry { phrase: "{number} is a phrase of thirty bytes", score }
+  })
+
+  expect_plain_answers(entries, ["1", "19", "199", "1999", "5", "77", "9 ", "9x"])
+}
+
 test "phrases on both sides of the limits of a cluster and a shortlist agree with sorting" {
   count = each(63, 64, 65)
   ending = "x".repeat(each(0, 252, 253, 1019, 1020, 1030))

@@ -29,6 +29,8 @@ pub type Directory {
   drop_width: Width,
   root_score: Int,
 }
+  // No field runs on into the next cell, whose link would overwrite it.
+  claim link_size + 2 * @address_width + @drop_width <= 1 << @cell_shift
 
 const link_size = 4
 

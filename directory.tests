@@ -24,3 +24,23 @@ test "a node that forks too deep for a shortlist is left to the search" {
   texts = [stem + "x", stem + "y", stem + "z"]
   expect lookup([("a", 9), (texts[0], 1), (texts[1], 3), (texts[2], 2)], stem) == (:node, 3, 1)
 }
+
+test "a cell holds the largest address and drop of every width" {
+  farthest = (1 << (8 * each(0..8))) - 1
+  largest_drop = u64((i128(1) << (8 * each(0..=8))) - 1)
+  root = Subtree { address: Address { bytes: 0, text: 0 }, score: Int.max_value() }
+  score = storage.score_after(root.score, largest_drop)
+  steps = [
+    Step { key: 1, target: Subtree { address: Address { bytes: farthest, text: 0 }, score } },
+    Step { key: 2, target: Subtree { address: Address { bytes: 0, text: farthest }, score } },
+  ]
+
+  var builder = Builder { links: [no_link], targets: [root], cells: [1] }
+  _ = builder.place(0, steps)
+  built = builder.finish(root)
+  for step in steps {
+    expect built.follow([step.key, step.key]) == (step.target, 1)
+  }
+
+  for key in [u8(0), 3, 4] { expect built.follow([key]) == (root, 0) }
+}
