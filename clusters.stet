@@ -24,6 +24,14 @@ const header_size = 8
 // Whether phrases of these sizes can be a cluster, if these are the depths of its first and last
 // forks. The stem may have to stop three bytes before the first, so as not to cut a character.
 pub inline fn has_room(count: Size, total_size: Int, shallowest: Size, deepest: Size) -> Bool {
+  // Wherever the stem stops, an offset fits in its byte, and the end of the last ending in its two.
+  claim every cut in 0..=3 {
+    if result {
+      deepest - (shallowest - cut) <= u8.max_value()
+        and total_size - count * (shallowest - cut) <= u16.max_value()
+    }
+  }
+
   stem_size = shallowest - 3
   deepest - stem_size <= 0xff and total_size - count * stem_size <= 0xffff
 }

@@ -162,6 +162,23 @@ test "phrases on both sides of the limits of a cluster and a shortlist agree wit
   expect_plain_answers(entries, ["", "a", "a6", "a62x", "a62{ending}", "a62{ending}x"])
 }
 
+// The characters of each pair differ only in their last byte, so a stem has to stop before them.
+const near_twins = [("b", "a"), ("é", "è"), ("杲", "東"), ("😁", "😀")]
+
+test "the deepest fork can be at a cluster's limit, when the first is inside a character" {
+  (later, earlier) = each(near_twins)
+  stem = earlier + "x".repeat(each(248..=257))
+  entries = entries_of([(later, each(0, 3)), (stem + "a", 1), (stem + "b", 2)])
+  expect_plain_answers(entries, ["", later, earlier, stem, stem + "a", stem + "b", stem + "x"])
+}
+
+test "the endings can fill a cluster, when its first fork is inside a character" {
+  (later, earlier) = each(near_twins)
+  entries =
+    entries_of([(later + "y".repeat(32_764), 1), (earlier + "x".repeat(each(32_760..=32_771)), 2)])
+  expect_plain_answers(entries, ["", later, earlier, entries[0].phrase, entries[1].phrase])
+}
+
 test "hiding a phrase leaves the longer phrases that begin with it" {
   trie = Trie.pack(entries_of([("car", 9), ("cart", 7), ("cartoon", 8), ("cat", 1)]))
   hidden = Hidden.of(["car", "cartoon", "ca", "unknown"])

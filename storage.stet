@@ -165,6 +165,10 @@ pub inline fn Storage.spell(self, stem: Span, ending: Span) -> Text {
 
 // The size of the longest stem of up to `limit` bytes that doesn't cut a character in two.
 pub inline fn whole_characters(phrase: [u8], limit: Size) -> Size {
+  claim if is_utf8(phrase) {
+    limit - 3 <= result <= limit and not is_continuation_byte(phrase, result)
+  }
+
   var size = limit
   while size < phrase.size and (phrase[size] & 0xc0) == 0x80 { size -= 1 }
   size
