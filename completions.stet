@@ -66,6 +66,8 @@ pub fn Trie.complete(self, prefix: Str, take hidden: Hidden? = none) -> Suggesti
     result.hides(phrase) == (old hidden is some(set) and set.has(phrase))
   }
 
+  claim search.phrases_visited() == 0
+
   Suggestions { packed: @packed, search: Search.new(@packed.value, prefix), hidden }
 }
 
@@ -75,14 +77,27 @@ pub type Suggestions { packed: Frozen<Packed>, search: Search, hidden: Hidden? }
 
 fn Suggestions.hides(self, phrase: Str) -> Bool { @hidden is some(hidden) and hidden.has(phrase) }
 
+// How many hidden phrases the search has come up with in a call, on pages and one at a time.
+spec fn Suggestions.hidden_met(self) -> Int {
+  Search.page.calls.sum(call => (call.result else []).count(entry => @hides(entry.phrase)))
+    + Suggestions.hides.calls.count(call => call.result == true)
+}
+
 pub Suggestions is Iterator {
   // Returns the best completion that hasn't been returned yet, or none if there are no more.
   fn next(edit self) -> Entry? {
     claim if result is some(entry) { not @hides(entry.phrase) }
     claim identical(@hidden, old @hidden)
+    claim if succeeds {
+      search.phrases_visited() + @search.revisits_left()
+        <= 1 + (old self).hidden_met() + (old @search).revisits_left()
+    }
 
     // The search knows nothing of what's hidden, so it still goes on to the longer phrases.
     while @search.next(@packed.value) is some(entry) {
+      invariant search.phrases_visited() + @search.revisits_left()
+        <= (old self).hidden_met() + (old @search).revisits_left()
+
       if not @hides(entry.phrase) { return entry }
     }
 
@@ -95,11 +110,28 @@ pub fn Suggestions.more(edit self, count: Size) -> List<Entry> {
   claim result.size <= count
   claim every entry in result { not @hides(entry.phrase) }
   claim identical(@hidden, old @hidden)
+  claim if succeeds {
+    search.phrases_visited() <= count + (old self).hidden_met() + search.most_revisited
+  }
 
   var page = @search.page(@packed.value, count)
   if @hidden is none or not page.any(entry => @hides(entry.phrase)) { return page }
 
+  spec found = page
   page.retain(entry => not @hides(entry.phrase))
-  while page.size < count { page.push(@next() else break) }
+  prove found.size == page.size + found.count(entry => (old self).hides(entry.phrase))
+  prove search.phrases_visited() + @search.revisits_left() <= found.size + search.most_revisited
+  prove Search.page.calls.size == 1
+  prove Search.page.calls[0].result == found
+  prove (old self).hidden_met() >= found.count(entry => (old self).hides(entry.phrase))
+  prove search.phrases_visited() + @search.revisits_left()
+    <= page.size + (old self).hidden_met() + search.most_revisited
+  while page.size < count {
+    invariant search.phrases_visited() + @search.revisits_left()
+      <= page.size + (old self).hidden_met() + search.most_revisited
+
+    page.push(@next() else break)
+  }
+
   page
 }

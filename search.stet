@@ -12,12 +12,22 @@ import ./walks { Walk }
 // A page starts with this much room, since its count may be far more than there are.
 const usual_page_size = 10
 
+// How many phrases a call has visited. There's no other way to move from one to the next.
+pub spec fn phrases_visited() -> Int { Cluster.advance.calls.size + Shortlist.next.calls.size }
+
+// The most phrases that a call passes a second time, as it goes on from a shortlist to a walk.
+pub const most_revisited = 255
+
 // It doesn't hold the trie, so each call has to be given the same one.
 pub type Search =
   | finished
   | in_cluster(Subtree, Frontier)
   | on_shortlist(Shortlist)
   | walking(Box<Walk>)
+
+pub spec fn Search.revisits_left(self) -> Int {
+  if self is :on_shortlist(_) { most_revisited } else { 0 }
+}
 
 pub simd fn Search.new(trie: Packed, typed: Str) -> Search {
   packed = trie.storage
@@ -89,6 +99,11 @@ fn walk_after(trie: Packed, shortlist: Shortlist) -> Box<Walk> {
 
 // Returns the next best phrase, or none if there are no more.
 pub simd fn Search.next(edit self, trie: Packed) -> Entry? {
+  claim if succeeds {
+    phrases_visited() + @revisits_left()
+      <= (if result is none { 0 } else { 1 }) + (old self).revisits_left()
+  }
+
   packed = trie.storage
   match edit self {
     :finished => none
@@ -110,6 +125,9 @@ pub simd fn Search.next(edit self, trie: Packed) -> Entry? {
 // Does the same as calling `next` up to `count` times, but only finds its place once.
 pub simd fn Search.page(edit self, trie: Packed, count: Size) -> List<Entry> {
   claim result.size <= count
+  claim if succeeds {
+    phrases_visited() + @revisits_left() <= result.size + (old self).revisits_left()
+  }
 
   packed = trie.storage
   var page = List<Entry>()
@@ -131,6 +149,11 @@ pub simd fn Search.page(edit self, trie: Packed, count: Size) -> List<Entry> {
     :walking(_) => page.reserve(usual_page_size)
   }
 
-  while page.size < count { page.push(@next(trie) else break) }
+  while page.size < count {
+    invariant phrases_visited() + @revisits_left() <= page.size + (old self).revisits_left()
+
+    page.push(@next(trie) else break)
+  }
+
   page
 }

@@ -61,9 +61,25 @@ test "the top ten of 5,000 matches need no walk, or else look at two edges each"
       if count <= shortlist_size {
         expect search is :on_shortlist(_)
       } else {
-        expect search is :walking(walk) and walk.edges_seen() <= 2 * count + 1
+        expect search is :walking(walk) and walk.edges_seen <= 2 * count + 1
       }
     }
+  }
+}
+
+test "a walk steps over each edge that doesn't match only once, however many match" {
+  // The 26 letters all branch off the best phrase before the prefix ends, and rank just below it.
+  others = List.filled_by(26, number => Entry { phrase: "{Char(u8('A' + number))}", score: 9000 })
+  matches = List.filled_by(each(500, 5000), number => {
+    Entry { phrase: "item {number}", score: if number == 0 { 9999 } else { number * 7919 % 5003 } }
+  })
+
+  trie = packing.pack(others + matches, Layout { shortlist_size: 1 })
+  var search = Search.new(trie, "it")
+  expect search.next(trie)?.phrase == "item 0"
+  for count in 2..=100 {
+    expect search.next(trie) is not none
+    expect search is :walking(walk) and others.size < walk.edges_seen <= others.size + 2 * count + 1
   }
 }
 

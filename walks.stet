@@ -21,7 +21,11 @@ inline fn is_better(a: Candidate, b: Candidate) -> Bool {
   (a.score > b.score) | ((a.score == b.score) & (a.text < b.text))
 }
 
-pub type Walk { sources: List<Source> = [], candidates: Heap<Candidate> = Heap() }
+pub type Walk {
+  sources: List<Source> = [],
+  candidates: Heap<Candidate> = Heap(),
+  pub readonly edges_seen: Int = 0,  // How much work it has done, with the edges that didn't match.
+}
 
 // Starts a walk of the phrases that share the first `min_offset` bytes of a node's label.
 pub fn Walk.new(packed: Storage, node: Node, min_offset: Size) -> Walk {
@@ -34,7 +38,13 @@ pub fn Walk.new(packed: Storage, node: Node, min_offset: Size) -> Walk {
 
 // Makes a candidate of a node's first matching edge, from this slot on.
 fn Walk.offer(edit self, packed: Storage, branches: Branches) {
+  // It only looks at another edge if none so far has matched.
+  claim before Node.offset(_, _, _) {
+    every Node.offset(_, _, _) returned offset { offset < branches.min_offset }
+  }
+
   for slot in branches.slot..branches.node.edge_count {
+    @edges_seen += 1
     if branches.node.offset(packed, slot) < branches.min_offset { continue }
     child = branches.node.child(packed, slot)
     packed.prefetch(child.address)
@@ -96,6 +106,3 @@ pub simd fn Walk.next(edit self, packed: Storage) -> Entry? {
 pub simd fn Walk.skip(edit self, packed: Storage, count: Size) {
   for _ in 0..count { _ = @pop(packed) }
 }
-
-// How much work the walk has done.
-pub fn Walk.edges_seen(self) -> Size { @sources.size }
