@@ -13,8 +13,11 @@
 //
 // The text is the stem, and then each phrase's ending. So it begins with the whole of the best.
 
+part specs/clusters
+
 import masks
 import ./completions { Entry }
+import ./model { Item }
 import ./paths { Phrase }
 import ./prefixes { Prefix }
 import ./storage { Address, Span, Storage, Subtree, Width, Writer }
@@ -101,6 +104,8 @@ pub type Cluster {
 pub inline fn Cluster.read(packed: Storage, subtree: Subtree) -> Cluster {
   from packed
 
+  claim identical(cluster_at(packed, subtree), some(result))
+
   record = packed.bytes[subtree.address.bytes..subtree.address.bytes + storage.padding]
   Cluster {
     record,
@@ -119,6 +124,8 @@ inline fn Cluster.start_of(self, column: Column) -> Int { header_size + Int(colu
 // A bit for each path, which is set if its byte in the column passes the test. The bits past the
 // last path mean nothing.
 inline fn Cluster.paths_where(self, column: Column, test: fn(u8) -> Bool) -> u64 {
+  claim every path in 0..64 { has_bit(result, path) == test(@byte(Int(column), path)) }
+
   low = storage.bytes_where(@record, @start_of(column), test)
   high = storage.bytes_where(@record, @start_of(column) + 32, test)
   (u64(high) << 32) | u64(low)
@@ -128,6 +135,9 @@ inline fn Cluster.paths_where(self, column: Column, test: fn(u8) -> Bool) -> u64
 inline fn Cluster.branches(self) -> u64 { (u64.max_value() >> (64 - @count)) & ~u64(1) }
 
 inline fn Cluster.ending(self, path: Path) -> Span {
+  claim result.start == @text + @stem_size + @bound(path)
+  claim result.size == @bound(path + 1) - @bound(path)
+
   at = @start_of(:bounds) + 2 * path
   start = Int(@record.load_le16(at))
   Span { start: @text + @stem_size + start, size: Int(@record.load_le16(at + 2)) - start }
@@ -183,9 +193,17 @@ pub inline fn Cluster.find(self, packed: Storage, prefix: Prefix, depth: Size) -
 
 // The score of the best phrase that's left.
 pub inline fn Cluster.best_score(self, frontier: Frontier) -> Int {
+  claim every packed: Storage {
+    if @is_sound(packed) and @fits(frontier) { result == @head(packed, frontier).score }
+  }
+
   drops = @start_of(:bounds) + 2 * @count + 2
   var path = frontier.best(), drop: u64 = 0
   while path != 0 {
+    invariant if frontier.best() < @count and every child in 1..@count { @parent(child) < child } {
+      path < @count and @score_of(frontier.best()) == @score_of(path) - drop
+    }
+
     drop += storage.field(@record, drops + path * @width, @width)
     path = @record[@start_of(:parents) + path]
   }
@@ -194,17 +212,37 @@ pub inline fn Cluster.best_score(self, frontier: Frontier) -> Int {
 }
 
 pub inline fn Cluster.best_phrase(self, packed: Storage, frontier: Frontier) -> Text {
+  claim if @is_sound(packed) and @fits(frontier) { result.bytes == @head(packed, frontier).phrase }
+
   packed.spell(Span { start: @text, size: @stem_size }, @ending(frontier.best()))
 }
 
 // Moves past the best phrase that's left, whose children may now be next.
 pub inline fn Cluster.advance(self, edit frontier: Frontier) {
+  claim every packed: Storage {
+    if @is_sound(packed) and @fits(old frontier) {
+      @fits(frontier) and every item: Item {
+        @has_left(packed, frontier, item)
+          == (@has_left(packed, old frontier, item) and item != @head(packed, old frontier))
+      }
+    }
+  } by {
+    only_the_head_is_passed(self, packed, old frontier, frontier)
+  }
+
   parent = u8(frontier.best())
   children = @paths_where(:parents, other => other == parent) & frontier.deep
   frontier.pending = masks.clear_first_set_bit(frontier.pending) | children
 }
 
 pub inline fn Cluster.next(self, packed: Storage, edit frontier: Frontier) -> Entry {
+  claim if @is_sound(packed) and @fits(old frontier) {
+    @fits(frontier) and model.item_of(result) == @head(packed, old frontier) and every item: Item {
+      @has_left(packed, frontier, item)
+        == (@has_left(packed, old frontier, item) and item != model.item_of(result))
+    }
+  }
+
   current = frontier
   @advance(edit frontier)
   score = @best_score(current)

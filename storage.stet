@@ -101,7 +101,26 @@ pub inline fn Storage.kind(self, address: Address) -> Kind {
   }
 }
 
+// What's stored at a position. Unlike the code, these have an answer even if that's out of range.
+pub spec fn byte_at(bytes: [u8], at: Int) -> u8 { bytes.get(at) else 0 }
+
+pub spec fn field_at(bytes: [u8], at: Int, width: Int) -> u64 {
+  opaque
+
+  if 0 <= at <= bytes.size - 8 and 0 <= width <= 8 {
+    bytes[at..at + 8].load_le64(0) & field_masks[width]
+  } else {
+    0
+  }
+}
+
+pub spec fn bytes_at(bytes: [u8], start: Int, size: Int) -> [u8] {
+  if 0 <= start <= start + size <= bytes.size { bytes[start..start + size] } else { [] }
+}
+
 pub inline fn field(bytes: [u8], at: Int, width: Width) -> u64 {
+  claim result == field_at(bytes, at, width)
+
   bytes.load_le64(at) & field_masks[width]
 }
 
@@ -144,6 +163,12 @@ pub inline fn Storage.copy_out(self, span: Span) -> Text {
 
 // Puts a phrase together from a stem, which it shares with other phrases, and its own ending.
 pub inline fn Storage.spell(self, stem: Span, ending: Span) -> Text {
+  claim if stem.size >= 0 and ending.size >= 0 {
+    result.bytes
+      == bytes_at(@text.bytes, stem.start, stem.size)
+        + bytes_at(@text.bytes, ending.start, ending.size)
+  }
+
   var phrase = ""
   if stem.size <= piece_size
       and ending.size <= piece_size
