@@ -132,7 +132,11 @@ inline fn Cluster.paths_where(self, column: Column, test: fn(u8) -> Bool) -> u64
 }
 
 // A bit for each path but the root.
-inline fn Cluster.branches(self) -> u64 { (u64.max_value() >> (64 - @count)) & ~u64(1) }
+inline fn Cluster.branches(self) -> u64 {
+  claim every path in 0..64 { has_bit(result, path) == (1 <= path < @count) }
+
+  (u64.max_value() >> (64 - @count)) & ~u64(1)
+}
 
 inline fn Cluster.ending(self, path: Path) -> Span {
   claim result.start == @text + @stem_size + @bound(path)
@@ -157,8 +161,30 @@ pub inline fn Cluster.whole(self) -> Frontier { Frontier { pending: 1, deep: @br
 
 // Follows the prefix to its best completion. Its first `depth` bytes are known to match.
 pub inline fn Cluster.find(self, packed: Storage, prefix: Prefix, depth: Size) -> Frontier? {
+  spec typed = prefix.typed()
+  spec is_sound =
+    @is_sound(packed) and model.has_no_end_key(typed) and @agreed(packed, 0, typed) >= depth
+  claim if is_sound and result is some(frontier) { @fits(frontier) }
+  claim if is_sound {
+    every item: Item {
+      (result is some(frontier) and @has_left(packed, frontier, item))
+        == (@items(packed).has(item) and item.matches(typed))
+    }
+  }
+
   var path: Path = 0, matched = depth
   loop {
+    invariant if is_sound {
+      path < @count
+        and (path == 0 or matched >= @stem_size)
+        and @is_first(packed, path, typed, matched)
+    }
+
+    proof if is_sound {
+      phrase_is_in_the_text(self, packed, path)
+      model.text_has_no_end_key(packed.text.bytes)
+    }
+
     // Only the root's stem is just before its ending, but the others are past theirs by now.
     ending = @ending(path)
     skipped = matched - @stem_size
@@ -168,14 +194,20 @@ pub inline fn Cluster.find(self, packed: Storage, prefix: Prefix, depth: Size) -
       ending.start + skipped,
       ending.size - skipped,
     )
+    prove if is_sound { matched == @agreed(packed, path, typed) }
     if matched == prefix.size { break }
 
+    proof if is_sound { only_a_child_goes_on(self, packed, typed, path, matched) }
     offset = try u8.of(matched - @stem_size)
     (parent, key) = (u8(path), prefix.key_at(matched))
     children = @paths_where(:parents, other => other == parent)
       & @paths_where(:offsets, other => other == offset)
       & @paths_where(:keys, other => other == key)
       & @branches()
+    prove every child in 0..64 {
+      has_bit(children, child) == @is_child(child, path, matched, key)
+    }
+
     if children == 0 { return none }
     path = children.trailing_zeros()
     matched += 1
@@ -188,7 +220,9 @@ pub inline fn Cluster.find(self, packed: Storage, prefix: Prefix, depth: Size) -
     0
   }
 
-  Frontier { pending: u64(1) << path, deep }
+  found = Frontier { pending: u64(1) << path, deep }
+  proof if is_sound { the_matches_are_reached(self, packed, typed, path, found) }
+  found
 }
 
 // The score of the best phrase that's left.

@@ -1,6 +1,7 @@
 // The words in which the claims state the rules of NOTES.md. Nothing here is compiled.
 
 import ./completions { Entry }
+import ./storage
 
 // An entry, as proofs see it.
 pub spec data Item { phrase: List<u8>, score: Int }
@@ -12,4 +13,53 @@ pub spec fn item_of(entry: Entry) -> Item {
 // Rule 2. UTF-8 sorts by byte as it does by code point.
 pub spec fn Item.comes_before(self, other: Item) -> Bool {
   @score > other.score or (@score == other.score and @phrase < other.phrase)
+}
+
+// How many bytes two phrases begin with in common.
+pub spec fn overlap(a: [u8], b: [u8]) -> Int {
+  opaque
+
+  decreases a.size
+
+  claim 0 <= result <= min(a.size, b.size)
+  claim every at in 0..result { a[at] == b[at] }
+  claim result == min(a.size, b.size) or a[result] != b[result]
+
+  if a.size == 0 or b.size == 0 or a[0] != b[0] { 0 } else { 1 + overlap(a[1..], b[1..]) }
+}
+
+// The key of the edge on which an item would leave another at this depth.
+pub spec fn Item.key_at(self, depth: Int) -> u8 { @phrase.get(depth) else storage.end_key }
+
+// Rule 1.
+pub spec fn Item.matches(self, typed: [u8]) -> Bool {
+  opaque
+
+  claim result == (overlap(@phrase, typed) == typed.size)
+
+  typed.is_prefix_of(@phrase)
+}
+
+// No byte is an end key, so a prefix can't be mistaken for the end of a phrase.
+pub spec fn has_no_end_key(bytes: [u8]) -> Bool {
+  every at in 0..bytes.size { bytes[at] != storage.end_key }
+}
+
+pub proof fn text_has_no_end_key(bytes: [u8]) {
+  require is_utf8(bytes)
+  decreases bytes.size
+
+  claim has_no_end_key(bytes)
+
+  if bytes.size > 0 {
+    utf8_rest(bytes)
+    text_has_no_end_key(bytes[utf8_width(bytes[0])..])
+  }
+}
+
+// Of the three overlaps between three phrases, the two smallest are equal.
+pub proof fn overlaps(a: [u8], b: [u8], c: [u8]) {
+  claim overlap(a, b) >= min(overlap(a, c), overlap(b, c))
+  claim overlap(a, c) >= min(overlap(a, b), overlap(b, c))
+  claim overlap(b, c) >= min(overlap(a, b), overlap(a, c))
 }

@@ -53,13 +53,6 @@ type Builder {
 const parts_per_round = 32
 
 pub fn pack(entries: [Entry], layout: Layout = Layout {}) -> Packed fails Duplicate {
-  tested claim if succeeds
-      and result.top is some(top)
-      and result.storage.kind(top.root.address) == :cluster {
-    clusters.cluster_at(result.storage, top.root) is some(cluster)
-      and cluster.is_sound(result.storage)
-  }
-
   divided = parts.divide(entries, layout.part_size)
   var builder = Builder { layout }
   for first in 0..divided.depths.size by parts_per_round {

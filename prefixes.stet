@@ -7,6 +7,9 @@ const block_size = 32
 
 // The prefix is followed by a block of end keys, which match no byte of any phrase.
 pub type Prefix { padded: [u8], pub readonly size: Size }
+  claim @size < @padded.size and @padded[@size] == storage.end_key
+
+pub spec fn Prefix.typed(self) -> [u8] { @padded[..@size] }
 
 // A prefix up to this size is padded on the stack.
 const short_size = 64
@@ -26,8 +29,14 @@ pub inline fn Prefix.key_at(self, depth: Size) -> u8 { @padded[depth] }
 
 // How far the prefix, from `depth` on, agrees with `size` bytes of padded storage from `start` on.
 pub inline fn Prefix.agreement(self, depth: Size, stored: [u8], start: Size, size: Size) -> Size {
+  claim result <= size
+  claim every at in 0..result { @padded[depth + at] == stored[start + at] }
+  claim result == size or @padded[depth + result] != stored[start + result]
+
   var agreed = 0
   loop {
+    invariant every at in 0..agreed { @padded[depth + at] == stored[start + at] }
+
     ours = @padded[depth + agreed..depth + agreed + block_size]
     theirs = stored[start + agreed..start + agreed + block_size]
     differences = masks.bitmask_x32(lane => ours[lane] != theirs[lane])

@@ -25,6 +25,11 @@ spec fn Cluster.byte(self, column: Int, index: Int) -> u8 {
 
 spec fn Cluster.parent(self, path: Int) -> Int { @byte(0, path) }
 
+// How many bytes a path shares with its parent.
+spec fn Cluster.depth(self, path: Int) -> Int { @stem_size + @byte(1, path) }
+
+spec fn Cluster.key(self, path: Int) -> u8 { @byte(2, path) }
+
 spec fn Cluster.bound(self, path: Int) -> Int { @byte(3, 2 * path) + 256 * @byte(3, 2 * path + 1) }
 
 spec fn Cluster.score_of(self, path: Int) -> Int {
@@ -59,10 +64,34 @@ spec fn Cluster.is_best_first(self, packed: Storage) -> Bool {
   }
 }
 
+spec fn Cluster.shared(self, packed: Storage, path: Int, other: Int) -> Int {
+  model.overlap(@item(packed, path).phrase, @item(packed, other).phrase)
+}
+
+// A path's parent is the best of the better phrases that share the most with it.
+spec fn Cluster.branches_rightly(self, packed: Storage, path: Int) -> Bool {
+  @shared(packed, path, @parent(path)) == @depth(path)
+    and @key(path) == @item(packed, path).key_at(@depth(path))
+    and every better in 0..path {
+      @shared(packed, path, better) < @depth(path) + (if better < @parent(path) { 0 } else { 1 })
+    }
+}
+
 pub spec fn Cluster.is_sound(self, packed: Storage) -> Bool {
   opaque
 
-  @is_tree(packed) and @is_best_first(packed)
+  @is_tree(packed)
+    and @is_best_first(packed)
+    and every path in 1..@count { @branches_rightly(packed, path) }
+}
+
+pub spec fn Cluster.items(self, packed: Storage) -> [Item] {
+  opaque
+
+  claim result.size == @count
+  claim every path in 0..@count { result[path] == @item(packed, path) }
+
+  range_list(0, @count).map(path => @item(packed, path))
 }
 
 // Whether a search has yet to pass a path.
@@ -89,6 +118,21 @@ pub spec fn Cluster.has_left(self, packed: Storage, frontier: Frontier, item: It
 // The item that a search would give next.
 pub spec fn Cluster.head(self, packed: Storage, frontier: Frontier) -> Item {
   @item(packed, frontier.pending.trailing_zeros())
+}
+
+// How much of what was typed a path begins with.
+spec fn Cluster.agreed(self, packed: Storage, path: Int, typed: [u8]) -> Int {
+  model.overlap(@item(packed, path).phrase, typed)
+}
+
+// Whether a path is the best that begins with this much of what was typed.
+spec fn Cluster.is_first(self, packed: Storage, path: Int, typed: [u8], size: Int) -> Bool {
+  @agreed(packed, path, typed) >= size
+    and every better in 0..path { @agreed(packed, better, typed) < size }
+}
+
+spec fn Cluster.is_child(self, child: Int, parent: Int, depth: Int, key: u8) -> Bool {
+  1 <= child < @count and @parent(child) == parent and @depth(child) == depth and @key(child) == key
 }
 
 // The head is the best that's left, and without one there's nothing left.
@@ -138,5 +182,107 @@ proof fn only_the_head_is_passed(
   prove cluster.reaches(before, best)
   prove every path in 0..cluster.count {
     cluster.reaches(after, path) == (cluster.reaches(before, path) and path != best)
+  }
+}
+
+// The search compares the text from a path's ending, and the root's stem is just before that.
+proof fn phrase_is_in_the_text(cluster: Cluster, packed: Storage, path: Int) {
+  require cluster.is_sound(packed), 0 <= path < cluster.count
+
+  spec phrase = cluster.item(packed, path).phrase
+  spec start = cluster.text + cluster.bound(path)
+  claim phrase.size == cluster.stem_size + cluster.bound(path + 1) - cluster.bound(path)
+  claim start + phrase.size <= packed.text.size
+  claim every at in 0..phrase.size {
+    if path == 0 or at >= cluster.stem_size { phrase[at] == packed.text.bytes[start + at] }
+  }
+}
+
+// Where a path stops agreeing with what was typed, only its child with the next key goes further.
+proof fn only_a_child_goes_on(
+  cluster: Cluster,
+  packed: Storage,
+  typed: [u8],
+  path: Int,
+  size: Int,
+) {
+  require cluster.is_sound(packed), model.has_no_end_key(typed), 0 <= path < cluster.count
+  require cluster.is_first(packed, path, typed, size)
+  require cluster.agreed(packed, path, typed) == size, size < typed.size
+
+  claim every child in 0..cluster.count {
+    cluster.is_child(child, path, size, typed[size])
+      == cluster.is_first(packed, child, typed, size + 1)
+  } by {
+    a_child_is_next(cluster, packed, typed, path, size, child)
+  }
+
+  claim if every child in 0..cluster.count {
+    not cluster.is_child(child, path, size, typed[size])
+  } {
+    every other in 0..cluster.count { cluster.agreed(packed, other, typed) <= size }
+  }
+}
+
+proof fn a_child_is_next(
+  cluster: Cluster,
+  packed: Storage,
+  typed: [u8],
+  path: Int,
+  size: Int,
+  child: Int,
+) {
+  require cluster.is_sound(packed), model.has_no_end_key(typed), 0 <= path < cluster.count
+  require cluster.is_first(packed, path, typed, size), 0 <= child < cluster.count
+  require cluster.agreed(packed, path, typed) == size, size < typed.size
+
+  claim cluster.is_child(child, path, size, typed[size])
+    == cluster.is_first(packed, child, typed, size + 1)
+
+  if child > 0 {
+    phrase = cluster.item(packed, child).phrase
+    prove cluster.parent(child) < child and cluster.branches_rightly(packed, child)
+    model.overlaps(phrase, cluster.item(packed, path).phrase, typed)
+    model.overlaps(phrase, cluster.item(packed, cluster.parent(child)).phrase, typed)
+    prove every better in 0..child {
+      cluster.shared(packed, child, better)
+        >= min(cluster.agreed(packed, child, typed), cluster.agreed(packed, better, typed))
+    } by {
+      model.overlaps(phrase, cluster.item(packed, better).phrase, typed)
+    }
+  }
+}
+
+// The other matches are under the best one, by way of edges that leave after the prefix ends.
+proof fn the_matches_are_reached(
+  cluster: Cluster,
+  packed: Storage,
+  typed: [u8],
+  first: Int,
+  frontier: Frontier,
+) {
+  require cluster.is_sound(packed), 0 <= first < cluster.count
+  require cluster.is_first(packed, first, typed, typed.size)
+  require every path in 0..64 { has_bit(frontier.pending, path) == (path == first) }
+  require every path in 0..64 {
+    has_bit(frontier.deep, path)
+      == (1 <= path < cluster.count and cluster.depth(path) >= typed.size)
+  }
+
+  claim every item: Item {
+    cluster.has_left(packed, frontier, item)
+      == (cluster.items(packed).has(item) and item.matches(typed))
+  }
+
+  prove every path in 0..cluster.count {
+    cluster.reaches(frontier, path) == (cluster.agreed(packed, path, typed) == typed.size)
+  } by {
+    phrase = cluster.item(packed, path).phrase
+    if path > 0 {
+      prove cluster.parent(path) < path and cluster.branches_rightly(packed, path)
+    }
+
+    model.overlaps(phrase, cluster.item(packed, first).phrase, typed)
+    model.overlaps(phrase, cluster.item(packed, cluster.parent(path)).phrase, typed)
   }
 }
