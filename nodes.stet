@@ -13,6 +13,8 @@
 //
 // The edges are in falling order of score. The first leads to the cluster in which the path ends.
 
+part specs/nodes
+
 import ./prefixes { Prefix }
 import ./storage { Address, Storage, Subtree, Width, Writer }
 
@@ -75,7 +77,7 @@ inline fn Widths.put_address(self, edit writer: Writer, node: Address, target: A
 
 // It doesn't borrow the bytes, so a search can keep it.
 pub type Node {
-  subtree: Subtree,
+  pub readonly subtree: Subtree,
   listed: u16,
   label_size: Size,
   pub readonly edge_count: Size,
@@ -83,6 +85,8 @@ pub type Node {
 }
 
 pub inline fn Node.read(packed: Storage, subtree: Subtree) -> Node {
+  claim if packed.kind(subtree.address) == :node { node_at(packed, subtree) == result }
+
   header = packed.bytes[subtree.address.bytes..subtree.address.bytes + header_size]
   Node {
     subtree,
@@ -114,6 +118,8 @@ pub inline fn Node.agreement(self, packed: Storage, prefix: Prefix, depth: Size)
 }
 
 pub inline fn Node.offset(self, packed: Storage, slot: Size) -> Size {
+  claim result == @offset_of(packed, slot)
+
   (Int(storage.field(packed.bytes, @row(slot), @widths.offset)) << 8)
     | Int(packed.bytes[@offsets_start() + slot])
 }
@@ -127,6 +133,8 @@ inline fn Node.address_at(self, packed: Storage, at: Int) -> Address {
 }
 
 pub inline fn Node.child(self, packed: Storage, slot: Size) -> Subtree {
+  claim result == @child_of(packed, slot)
+
   at = @row(slot) + @widths.offset
   Subtree {
     address: @address_at(packed, at + @widths.drop),
@@ -136,6 +144,8 @@ pub inline fn Node.child(self, packed: Storage, slot: Size) -> Subtree {
 
 // The shortlist for a prefix that ends this far into the label.
 pub inline fn Node.shortlist(self, packed: Storage, offset: Size) -> Subtree? {
+  claim result == @shortlist_of(packed, offset)
+
   if offset >= @listed { return none }
   at = @row(@edge_count) + offset * (@widths.back + @widths.forward)
   Subtree { address: @address_at(packed, at), score: @subtree.score }
@@ -152,15 +162,31 @@ pub inline fn Node.each_edge_at(self, packed: Storage, offset: Size, visit: fn(u
 
 // Returns the slot of the edge that leaves the label at this offset with this key.
 pub inline fn Node.find_edge(self, packed: Storage, offset: Size, key: u8) -> Size? {
+  claim if result is some(slot) { slot < @edge_count }
+  claim if result is some(slot) and @has_whole_label(packed) and offset <= @label_size {
+    @leaves_at(packed, slot, offset, key)
+  }
+
+  claim if result is none {
+    every slot in 0..@edge_count { not @leaves_at(packed, slot, offset, key) }
+  }
+
   low_byte = u8.wrap(offset)
   var first = 0
   while first < @edge_count {
+    invariant every slot in 0..first { not @leaves_at(packed, slot, offset, key) }
+
     hits = storage.bytes_where(packed.bytes, @offsets_start() + first, other => other == low_byte)
       & storage.bytes_where(
         packed.bytes,
         @offsets_start() + @edge_count + first,
         other => other == key,
       )
+    prove every slot in first..first + 32 {
+      has_bit(hits, slot - first)
+        == (@offset_of(packed, slot) % 256 == offset % 256 and @key_of(packed, slot) == key)
+    }
+
     if hits == 0 {
       first += 32
       continue

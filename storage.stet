@@ -12,6 +12,17 @@ pub data Address { bytes: Size, text: Size }
 // A subtree, and the score of its best phrase.
 pub data Subtree { address: Address, score: Int }
 
+// A subtree from numbers that have been read. If they're out of range, the code would panic.
+pub spec fn subtree_of(bytes: Int, text: Int, score: Int) -> Subtree {
+  if 0 <= bytes <= 1 << 56
+      and 0 <= text <= 1 << 56
+      and Int.min_value() <= score <= Int.max_value() {
+    Subtree { address: Address { bytes, text }, score }
+  } else {
+    Subtree { address: Address { bytes: 0, text: 0 }, score: 0 }
+  }
+}
+
 // The key of a phrase that stops where it leaves its parent. UTF-8 never has this byte.
 pub const end_key: u8 = 0xff
 
@@ -126,6 +137,8 @@ pub inline fn field(bytes: [u8], at: Int, width: Width) -> u64 {
 
 // A bit for each of the 32 bytes from `at` on, which is set if the byte passes the test.
 pub inline fn bytes_where(bytes: [u8], at: Int, test: fn(u8) -> Bool) -> u32 {
+  claim every lane in 0..32 { has_bit(result, lane) == test(bytes[at + lane]) }
+
   block = bytes[at..at + 32]
   masks.bitmask_x32(lane => test(block[lane]))
 }

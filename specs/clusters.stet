@@ -5,6 +5,11 @@ part of clusters
 pub spec fn cluster_at(packed: Storage, subtree: Subtree) -> Cluster? {
   opaque
 
+  claim if result is some(cluster) {
+    cluster.score == subtree.score
+      and 1 <= storage.byte_at(packed.bytes, subtree.address.bytes) <= paths.max_paths
+  }
+
   at = subtree.address.bytes
   if at + storage.padding > packed.bytes.size { return none }
   record = packed.bytes[at..at + storage.padding]
