@@ -157,7 +157,11 @@ pub inline fn Frontier.is_empty(self) -> Bool { @pending == 0 }
 
 inline fn Frontier.best(self) -> Path { @pending.trailing_zeros() }
 
-pub inline fn Cluster.whole(self) -> Frontier { Frontier { pending: 1, deep: @branches() } }
+pub inline fn Cluster.whole(self) -> Frontier {
+  claim @is_whole(result)
+
+  Frontier { pending: 1, deep: @branches() }
+}
 
 // Follows the prefix to its best completion. Its first `depth` bytes are known to match.
 pub inline fn Cluster.find(self, packed: Storage, prefix: Prefix, depth: Size) -> Frontier? {

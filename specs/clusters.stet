@@ -114,6 +114,11 @@ pub spec fn Cluster.fits(self, frontier: Frontier) -> Bool {
   }
 }
 
+pub spec fn Cluster.is_whole(self, frontier: Frontier) -> Bool {
+  frontier.pending == 1
+    and every path in 0..64 { has_bit(frontier.deep, path) == (1 <= path < @count) }
+}
+
 pub spec fn Cluster.has_left(self, packed: Storage, frontier: Frontier, item: Item) -> Bool {
   opaque
 
@@ -290,4 +295,15 @@ proof fn the_matches_are_reached(
     model.overlaps(phrase, cluster.item(packed, first).phrase, typed)
     model.overlaps(phrase, cluster.item(packed, cluster.parent(path)).phrase, typed)
   }
+}
+
+pub proof fn all_are_reached(cluster: Cluster, packed: Storage, frontier: Frontier) {
+  require cluster.is_sound(packed), cluster.is_whole(frontier)
+
+  claim cluster.fits(frontier)
+  claim every item: Item {
+    cluster.has_left(packed, frontier, item) == cluster.items(packed).has(item)
+  }
+
+  prove every path in 0..cluster.count { cluster.reaches(frontier, path) }
 }

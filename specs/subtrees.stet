@@ -32,6 +32,15 @@ pub spec fn holds(packed: Storage, subtree: Subtree, item: Item) -> Bool {
   items(packed, subtree).has(item)
 }
 
+// Whether an item is under one of the edges that leave a node's label from this offset on.
+pub spec fn holds_from(packed: Storage, node: Node, offset: Int, item: Item) -> Bool {
+  opaque
+
+  any slot in 0..node.edge_count {
+    node.offset_of(packed, slot) >= offset and holds(packed, node.child_of(packed, slot), item)
+  }
+}
+
 // The item at which a subtree's own path ends.
 pub spec fn best(packed: Storage, subtree: Subtree) -> Item {
   opaque
