@@ -40,6 +40,20 @@ pub spec fn Item.matches(self, typed: [u8]) -> Bool {
   typed.is_prefix_of(@phrase)
 }
 
+pub spec fn is_best_first(items: [Item]) -> Bool {
+  every at in 0..items.size {
+    every earlier in 0..at { items[earlier].comes_before(items[at]) }
+  }
+}
+
+// What was typed goes on from this depth with just `offset` bytes of a label.
+pub spec fn stops_at(label: [u8], offset: Int, typed: [u8], depth: Int) -> Bool {
+  0 <= depth
+    and 0 <= offset <= min(label.size, typed.size - depth)
+    and (every at in 0..offset { typed[depth + at] == label[at] })
+    and (offset == min(label.size, typed.size - depth) or typed[depth + offset] != label[offset])
+}
+
 // No byte is an end key, so a prefix can't be mistaken for the end of a phrase.
 pub spec fn has_no_end_key(bytes: [u8]) -> Bool {
   every at in 0..bytes.size { bytes[at] != storage.end_key }

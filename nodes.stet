@@ -15,6 +15,7 @@
 
 part specs/nodes
 
+import ./model
 import ./prefixes { Prefix }
 import ./storage { Address, Storage, Subtree, Width, Writer }
 
@@ -114,6 +115,11 @@ pub inline fn Node.label(self, packed: Storage) -> [u8] {
 
 // How much of the label the prefix agrees with, from `depth` on.
 pub inline fn Node.agreement(self, packed: Storage, prefix: Prefix, depth: Size) -> Size {
+  spec label = @label_of(packed)
+  claim if @has_whole_label(packed) and model.has_no_end_key(label) and depth <= prefix.size {
+    model.stops_at(label, result, prefix.typed(), depth)
+  }
+
   prefix.agreement(depth, packed.bytes, @label_start(), @label_size)
 }
 

@@ -8,11 +8,14 @@ import parallel
 import ./clusters
 import ./completions { Entry }
 import ./directory { CellCount, Directory }
+import ./model { Item }
 import ./nodes { Edge }
 import ./parts
 import ./paths { Phrase }
 import ./shortlists
 import ./sorting { Alphabetical, Duplicate }
+import ./specs/lookups
+import ./specs/subtrees
 import ./storage { Address, Storage, Subtree, Writer }
 
 // These change how a trie is laid out, and never its answers. Tests pass small ones.
@@ -25,6 +28,20 @@ pub data Layout {
 
 // There's no top if there are no phrases.
 pub type Packed { pub readonly storage: Storage, pub readonly top: Top? }
+
+pub spec fn Packed.items(self) -> [Item] {
+  opaque
+
+  if @top is some(top) { subtrees.items(@storage, top.root) } else { [] }
+}
+
+// All that the proofs of the search rely on. That `pack` gives such a trie is only tested.
+pub spec fn Packed.is_sound(self) -> Bool {
+  opaque
+
+  top = @top else return true
+  subtrees.is_ordered(@storage, top.root) and lookups.is_spelled(@storage, @items(), top.root, 0)
+}
 
 pub data Top { root: Subtree, directory: Directory }
 

@@ -1,12 +1,16 @@
 // Finds the phrases that begin with a prefix, and returns them best first.
 
+part specs/search
+
 import ./clusters { Cluster, Frontier }
 import ./completions { Entry }
+import ./model { Item }
 import ./nodes { Node }
 import ./packing { Packed }
 import ./prefixes { Prefix }
 import ./shortlists { Shortlist }
-import ./storage { Storage, Subtree }
+import ./specs/lookups
+import ./storage { Subtree }
 import ./walks { Walk }
 
 // A page starts with this much room, since its count may be far more than there are.
@@ -41,12 +45,20 @@ pub simd fn Search.new(trie: Packed, typed: Str) -> Search {
       :on_shortlist(Shortlist.read(packed, subtree))
     }
     :cluster =>
-      prefixes.with_prefix(typed.bytes, prefix => in_cluster(packed, subtree, prefix, depth))
-    :node => descend(packed, subtree, typed.bytes, depth, use_shortlist: true)
+      prefixes.with_prefix(typed.bytes, prefix => in_cluster(trie, subtree, prefix, depth))
+    :node => descend(trie, subtree, typed.bytes, depth, use_shortlist: true)
   }
 }
 
-inline fn in_cluster(packed: Storage, subtree: Subtree, prefix: Prefix, depth: Size) -> Search {
+inline fn in_cluster(trie: Packed, subtree: Subtree, prefix: Prefix, depth: Size) -> Search {
+  spec is_sound = leads_to(trie, prefix.typed(), depth, subtree)
+  claim if is_sound { result.is_all_of(trie, prefix.typed()) }
+
+  packed = trie.storage
+  proof if is_sound {
+    lookups.where_a_prefix_leads(packed, trie.items(), prefix.typed(), depth, subtree)
+  }
+
   :in_cluster(
     subtree,
     Cluster.read(packed, subtree).find(packed, prefix, depth) else return :finished,
@@ -55,17 +67,29 @@ inline fn in_cluster(packed: Storage, subtree: Subtree, prefix: Prefix, depth: S
 
 // Follows the prefix down the nodes, from one whose label starts `known` bytes into it.
 simd fn descend(
-  packed: Storage,
+  trie: Packed,
   from: Subtree,
   typed: [u8],
   known: Size,
   use_shortlist: Bool,
 ) -> Search {
+  spec is_sound = leads_to(trie, typed, known, from)
+  claim if is_sound { result.is_all_of(trie, typed) }
+
+  packed = trie.storage
   prefixes.with_prefix(typed, prefix => {
+    prove prefix.typed() == typed
     var subtree = from, depth = known
     while packed.kind(subtree.address) == :node {
+      invariant if is_sound { leads_to(trie, typed, depth, subtree) }
+
       node = Node.read(packed, subtree)
       offset = node.agreement(packed, prefix, depth)
+      proof if is_sound {
+        lookups.where_a_prefix_leads(packed, trie.items(), typed, depth, subtree)
+        lookups.a_node_narrows_the_matches(packed, trie.items(), typed, depth, node, offset)
+      }
+
       depth += offset
       if depth == prefix.size {
         if use_shortlist and node.shortlist(packed, offset) is some(shortlist) {
@@ -82,18 +106,43 @@ simd fn descend(
       depth += 1
     }
 
-    in_cluster(packed, subtree, prefix, depth)
+    in_cluster(trie, subtree, prefix, depth)
   })
 }
 
 // Starts a walk of a shortlist's fork, and passes the phrases that the shortlist has given.
 fn walk_after(trie: Packed, shortlist: Shortlist) -> Box<Walk> {
+  spec is_sound =
+    trie.is_sound() and shortlist.is_sound(trie.storage, trie.items()) and shortlist.left == 0
+  claim if is_sound {
+    result.is_sound(trie.storage) and every item: Item {
+      result.has_left(trie.storage, item) == shortlist.has_left(trie.storage, trie.items(), item)
+    }
+  }
+
   packed = trie.storage
   root = trie.top?.root else panic("an empty trie has no shortlists")
-  search = descend(packed, root, shortlist.prefix(packed), 0, use_shortlist: false)
+  prove if is_sound {
+    lookups.leads_to(packed, trie.items(), shortlists.prefix_at(packed, shortlist.subtree), 0, root)
+  }
+
+  search = descend(trie, root, shortlist.prefix(packed), 0, use_shortlist: false)
   :walking(found) = take search else panic("a shortlist's prefix ends in a node")
   var walk = found
-  walk.skip(packed, shortlist.count(packed))
+  spec rows = shortlists.rows_at(packed, shortlist.subtree)
+  prove if is_sound {
+    walk.is_sound(packed) and every item: Item {
+      walk.has_left(packed, item)
+        == shortlists.is_match(packed, trie.items(), shortlist.subtree, item)
+    }
+  }
+
+  prove if is_sound {
+    shortlists.is_sound_at(packed, trie.items(), shortlist.subtree)
+      and walk.begins_with(packed, rows)
+  }
+
+  walk.skip(packed, shortlist.count(packed), proof_only(rows))
   walk
 }
 

@@ -9,7 +9,10 @@
 //
 // The text is the phrases, whole. Even if there are none, it begins with the fork's prefix.
 
+part specs/shortlists
+
 import ./completions { Entry }
+import ./model { Item }
 import ./paths { Phrase }
 import ./storage { Address, Span, Storage, Subtree, Width, Writer }
 
@@ -43,24 +46,42 @@ pub fn write(edit writer: Writer, best_first: [Phrase], depth: Size) -> Address 
 }
 
 // What's left of a shortlist.
-pub type Shortlist { subtree: Subtree, row: Int, text: Int, pub readonly left: u8, width: Width }
+pub type Shortlist {
+  pub readonly subtree: Subtree,
+  row: Int,
+  text: Int,
+  pub readonly left: u8,
+  width: Width,
+}
 
 pub inline fn Shortlist.read(packed: Storage, subtree: Subtree) -> Shortlist {
+  claim result.subtree == subtree and result.rows_left(packed) == rows_at(packed, subtree)
+
   Address { bytes, text } = subtree.address
   header = packed.bytes[bytes..bytes + 4]
   Shortlist { subtree, row: bytes + 4, text, left: header[1], width: header[2] }
 }
 
-pub fn Shortlist.count(self, packed: Storage) -> Size { packed.bytes[@subtree.address.bytes + 1] }
+pub fn Shortlist.count(self, packed: Storage) -> Size {
+  claim result == rows_at(packed, @subtree).size
+
+  packed.bytes[@subtree.address.bytes + 1]
+}
 
 pub fn Shortlist.prefix(self, packed: Storage) -> [u8] {
   from packed
 
+  claim result == prefix_at(packed, @subtree) and model.has_no_end_key(result)
+
+  proof model.text_has_no_end_key(packed.text.bytes)
   packed.text.bytes[@subtree.address.text..][..packed.bytes[@subtree.address.bytes + 3]]
 }
 
 pub inline fn Shortlist.next(edit self, packed: Storage) -> Entry {
   require @left > 0
+
+  claim (old self).rows_left(packed) == [model.item_of(result)] + @rows_left(packed)
+  claim @subtree == old @subtree
 
   row = packed.bytes[@row..@row + 9]
   phrase = Span { start: @text, size: row[0] }

@@ -1,12 +1,9 @@
 // The proofs of the search are about a sound trie. These tests check that packing gives one.
 import ./completions { Entry }
 import ./packing { Layout, Packed }
-import ./specs/subtrees
 
 fn pack_soundly(entries: [Entry], layout: Layout) -> Packed {
-  tested claim if succeeds and result.top is some(top) {
-    subtrees.is_ordered(result.storage, top.root)
-  }
+  tested claim if succeeds { result.is_sound() }
 
   packing.pack(entries, layout)
 }

@@ -165,6 +165,8 @@ pub const piece_size = 32
 const whole_size = 48
 
 pub inline fn Storage.copy_out(self, span: Span) -> Text {
+  claim if span.size >= 0 { result.bytes == bytes_at(@text.bytes, span.start, span.size) }
+
   if span.size > whole_size or not @text.is_boundary(span.start + whole_size) {
     return @text[span.start..span.start + span.size]
   }

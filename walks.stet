@@ -244,6 +244,31 @@ pub simd fn Walk.next(edit self, packed: Storage) -> Entry? {
   Entry { phrase: cluster.best_phrase(packed, frontier), score }
 }
 
-pub simd fn Walk.skip(edit self, packed: Storage, count: Size) {
-  for _ in 0..count { _ = @pop(packed) }
+// Passes the best `count` phrases, which the proof knows as `rows`.
+pub simd fn Walk.skip(edit self, packed: Storage, count: Size, rows: ProofOnly<List<Item>>) {
+  spec is_sound =
+    (old self).is_sound(packed) and (old self).begins_with(packed, rows) and rows.size == count
+  claim if is_sound {
+    @is_sound(packed) and every item: Item {
+      @has_left(packed, item) == ((old self).has_left(packed, item) and not rows.has(item))
+    }
+  }
+
+  for done in 0..count {
+    invariant if is_sound {
+      @is_sound(packed) and every item: Item {
+        @has_left(packed, item)
+          == ((old self).has_left(packed, item) and every at in 0..done { rows[at] != item })
+      }
+    }
+
+    prove if is_sound { @has_left(packed, rows[done]) }
+    prove if is_sound {
+      every item: Item {
+        if @has_left(packed, item) { item == rows[done] or rows[done].comes_before(item) }
+      }
+    }
+
+    _ = @pop(packed)
+  }
 }

@@ -147,3 +147,14 @@ pub spec fn Walk.gave(self, packed: Storage, before: Walk, given: Item) -> Bool 
       and (not @has_left(packed, item) or given.comes_before(item))
   }
 }
+
+// Whether these are the best items that a walk has left, in order.
+pub spec fn Walk.begins_with(self, packed: Storage, rows: [Item]) -> Bool {
+  model.is_best_first(rows)
+    and (every row in rows { @has_left(packed, row) })
+    and every item: Item {
+      if @has_left(packed, item) and not rows.has(item) {
+        every row in rows { row.comes_before(item) }
+      }
+    }
+}

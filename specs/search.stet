@@ -1,0 +1,42 @@
+// What a search has left.
+
+part of search
+
+pub spec fn Search.is_sound(self, trie: Packed) -> Bool {
+  opaque
+
+  packed = trie.storage
+  match self {
+    :finished => true
+    :in_cluster(subtree, frontier) => clusters.cluster_at(packed, subtree) is some(cluster)
+      and cluster.is_sound(packed)
+      and cluster.fits(frontier)
+    :on_shortlist(shortlist) => shortlist.is_sound(packed, trie.items())
+    :walking(walk) => walk.is_sound(packed)
+  }
+}
+
+pub spec fn Search.has_left(self, trie: Packed, item: Item) -> Bool {
+  opaque
+
+  packed = trie.storage
+  match self {
+    :finished => false
+    :in_cluster(subtree, frontier) => clusters.cluster_at(packed, subtree) is some(cluster)
+      and cluster.has_left(packed, frontier, item)
+    :on_shortlist(shortlist) => shortlist.has_left(packed, trie.items(), item)
+    :walking(walk) => walk.has_left(packed, item)
+  }
+}
+
+// Whether what a search has left is exactly the phrases that begin with what was typed.
+pub spec fn Search.is_all_of(self, trie: Packed, typed: [u8]) -> Bool {
+  @is_sound(trie) and every item: Item {
+    @has_left(trie, item) == (trie.items().has(item) and item.matches(typed))
+  }
+}
+
+spec fn leads_to(trie: Packed, typed: [u8], depth: Int, subtree: Subtree) -> Bool {
+  model.has_no_end_key(typed)
+    and lookups.leads_to(trie.storage, trie.items(), typed, depth, subtree)
+}
