@@ -5,7 +5,11 @@
 // that byte. The cells of different prefixes interleave, but no two have the same base. So a cell
 // is the right one if it was put there for the same byte.
 
+part specs/directory
+
+import ./model { Item }
 import ./nodes { Node }
+import ./specs/lookups
 import ./storage { Address, Storage, Subtree, Width }
 
 // A cell's link has its base, and then in the low byte, the last byte of its prefix.
@@ -37,8 +41,14 @@ const link_size = 4
 // Returns where the longest known start of the prefix leads, and how many bytes that start has. If
 // it leads to a shortlist, then no phrase begins with any more of the prefix.
 pub inline fn Directory.follow(self, prefix: [u8]) -> (Subtree, Size) {
+  claim @is_last_stop(prefix, result.0, result.1)
+
   var at = 0, link = @cells.load_le32(0), depth = 0
   while depth < prefix.size {
+    invariant @cell_for(prefix, depth) == at
+      and 0 <= at <= @cells.size - link_size
+      and link == @cells.load_le32(at)
+
     next = (Int(link >> 8) + prefix[depth]) << @cell_shift
     link = @cells.le32(next) else break
     if (link & 0xff) != prefix[depth] { break }
@@ -50,6 +60,8 @@ pub inline fn Directory.follow(self, prefix: [u8]) -> (Subtree, Size) {
 }
 
 inline fn Directory.target(self, at: Int) -> Subtree {
+  claim result == @target_of(at - link_size)
+
   fields = @cells[at..at + 24]
   Subtree {
     address: Address {

@@ -40,7 +40,9 @@ pub spec fn Packed.is_sound(self) -> Bool {
   opaque
 
   top = @top else return true
-  subtrees.is_ordered(@storage, top.root) and lookups.is_spelled(@storage, @items(), top.root, 0)
+  subtrees.is_ordered(@storage, top.root)
+    and lookups.is_spelled(@storage, @items(), top.root, 0)
+    and top.directory.is_sound(@storage, @items())
 }
 
 pub data Top { root: Subtree, directory: Directory }

@@ -4,6 +4,7 @@ part specs/search
 
 import ./clusters { Cluster, Frontier }
 import ./completions { Entry }
+import ./directory
 import ./model { Item }
 import ./nodes { Node }
 import ./packing { Packed }
@@ -34,9 +35,23 @@ pub spec fn Search.revisits_left(self) -> Int {
 }
 
 pub simd fn Search.new(trie: Packed, typed: Str) -> Search {
+  claim if trie.is_sound() { result.is_all_of(trie, typed.bytes) }
+
+  proof model.text_has_no_end_key(typed.bytes)
   packed = trie.storage
   top = trie.top else return :finished
   (subtree, depth) = top.directory.follow(typed.bytes)
+  proof if trie.is_sound() {
+    directory.the_last_stop_is_right(
+      top.directory,
+      packed,
+      trie.items(),
+      typed.bytes,
+      subtree,
+      depth,
+    )
+  }
+
   packed.prefetch_page(subtree.address)
   match packed.kind(subtree.address) {
     :shortlist => if depth < typed.size {

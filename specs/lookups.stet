@@ -71,6 +71,17 @@ pub spec fn leads_to(
     }
 }
 
+pub spec fn is_shortlist_for(
+  packed: Storage,
+  all: [Item],
+  typed: [u8],
+  shortlist: Subtree,
+) -> Bool {
+  prefix = shortlists.prefix_at(packed, shortlist)
+  shortlists.is_sound_at(packed, all, shortlist)
+    and every item in all { item.matches(prefix) == item.matches(typed) }
+}
+
 proof fn an_edge_decides(
   packed: Storage,
   node: Node,
@@ -122,9 +133,7 @@ pub proof fn a_node_narrows_the_matches(
   }
 
   claim if end == typed.size and node.shortlist_of(packed, offset) is some(shortlist) {
-    shortlists.is_sound_at(packed, all, shortlist) and every item in all {
-      item.matches(shortlists.prefix_at(packed, shortlist)) == item.matches(typed)
-    }
+    is_shortlist_for(packed, all, typed, shortlist)
   }
 
   claim if end < typed.size {
