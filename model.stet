@@ -15,6 +15,14 @@ pub spec fn Item.comes_before(self, other: Item) -> Bool {
   @score > other.score or (@score == other.score and @phrase < other.phrase)
 }
 
+pub spec fn outranks(a: Entry, b: Entry) -> Bool { item_of(a).comes_before(item_of(b)) }
+
+pub spec fn is_ranked(page: [Entry]) -> Bool {
+  every at in 0..page.size {
+    every earlier in 0..at { outranks(page[earlier], page[at]) }
+  }
+}
+
 // How many bytes two phrases begin with in common.
 pub spec fn overlap(a: [u8], b: [u8]) -> Int {
   opaque

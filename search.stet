@@ -163,6 +163,12 @@ fn walk_after(trie: Packed, shortlist: Shortlist) -> Box<Walk> {
 
 // Returns the next best phrase, or none if there are no more.
 pub simd fn Search.next(edit self, trie: Packed) -> Entry? {
+  spec is_sound = trie.is_sound() and (old self).is_sound(trie)
+  claim if is_sound and result is some(entry) { @gave(trie, old self, [entry]) }
+  claim if is_sound and result is none {
+    @is_sound(trie) and @has_ended(trie) and (old self).has_ended(trie)
+  }
+
   claim if succeeds {
     phrases_visited() + @revisits_left()
       <= (if result is none { 0 } else { 1 }) + (old self).revisits_left()
@@ -172,11 +178,25 @@ pub simd fn Search.next(edit self, trie: Packed) -> Entry? {
   match edit self {
     :finished => none
     :in_cluster(subtree, frontier) => {
+      cluster = Cluster.read(packed, subtree)
+      spec before = frontier
+      proof if is_sound { clusters.head_is_best(cluster, packed, frontier) }
       if frontier.is_empty() { return none }
-      Cluster.read(packed, subtree).next(packed, edit frontier)
+      entry = cluster.next(packed, edit frontier)
+      proof if is_sound {
+        a_cluster_gives_its_head(trie, subtree, before, frontier, entry)
+      }
+
+      entry
     }
     :on_shortlist(shortlist) => {
-      if shortlist.left > 0 { return shortlist.next(packed) }
+      if shortlist.left > 0 {
+        spec before = shortlist
+        entry = shortlist.next(packed)
+        proof if is_sound { a_shortlist_gives_its_rows(trie, before, shortlist, [entry]) }
+        return entry
+      }
+
       var walk = walk_after(trie, shortlist)
       entry = walk.next(packed)
       self = :walking(walk)
@@ -188,6 +208,11 @@ pub simd fn Search.next(edit self, trie: Packed) -> Entry? {
 
 // Does the same as calling `next` up to `count` times, but only finds its place once.
 pub simd fn Search.page(edit self, trie: Packed, count: Size) -> List<Entry> {
+  spec is_sound = trie.is_sound() and (old self).is_sound(trie)
+  claim if is_sound {
+    @gave(trie, old self, result) and (result.size == count or @has_ended(trie))
+  }
+
   claim result.size <= count
   claim if succeeds {
     phrases_visited() + @revisits_left() <= result.size + (old self).revisits_left()
@@ -201,13 +226,48 @@ pub simd fn Search.page(edit self, trie: Packed, count: Size) -> List<Entry> {
       cluster = Cluster.read(packed, subtree)
       var rest = frontier
       page.reserve(usual_page_size)
-      while page.size < count and not rest.is_empty() { page.push(cluster.next(packed, edit rest)) }
+      while page.size < count and not rest.is_empty() {
+        invariant if is_sound { Search.in_cluster(subtree, rest).gave(trie, old self, page) }
+
+        spec before = rest
+        entry = cluster.next(packed, edit rest)
+        proof if is_sound {
+          a_cluster_gives_its_head(trie, subtree, before, rest, entry)
+          one_more(
+            trie,
+            old self,
+            :in_cluster(subtree, before),
+            :in_cluster(subtree, rest),
+            page,
+            entry,
+          )
+        }
+
+        page.push(entry)
+      }
+
+      proof if is_sound { clusters.head_is_best(cluster, packed, rest) }
       frontier = rest
       return page
     }
     :on_shortlist(shortlist) => {
       var rest = shortlist
-      page = List.filled_by(min(count, rest.left), _ => rest.next(packed))
+      size = min(count, rest.left)
+      page.reserve(size)
+      for done in 0..size {
+        spec rows = shortlist.rows_left(packed)
+
+        invariant page.size == done
+          and rest.subtree == shortlist.subtree
+          and rest.rows_left(packed) == rows[done..]
+        invariant every at in 0..done { model.item_of(page[at]) == rows[at] }
+        invariant phrases_visited() == done
+
+        page.push(rest.next(packed))
+        prove rest.rows_left(packed) == rows[done..][1..]
+      }
+
+      proof if is_sound { a_shortlist_gives_its_rows(trie, shortlist, rest, page) }
       shortlist = rest
     }
     :walking(_) => page.reserve(usual_page_size)
@@ -215,8 +275,12 @@ pub simd fn Search.page(edit self, trie: Packed, count: Size) -> List<Entry> {
 
   while page.size < count {
     invariant phrases_visited() + @revisits_left() <= page.size + (old self).revisits_left()
+    invariant if is_sound { @gave(trie, old self, page) }
 
-    page.push(@next(trie) else break)
+    spec before = self
+    entry = @next(trie) else break
+    proof if is_sound { one_more(trie, old self, before, self, page, entry) }
+    page.push(entry)
   }
 
   page
