@@ -9,6 +9,7 @@
 
 pub module
 
+import ./model
 import ./packing { Packed }
 import ./search { Search }
 import ./sieves { Sieve }
@@ -25,6 +26,13 @@ pub type Trie {
   packed: Frozen<Packed>,
   pub readonly size: Size,  // The number of phrases.
 }
+
+// Whether an entry is stored in the trie.
+pub spec fn Trie.has(self, entry: Entry) -> Bool { @packed.value.items().has(model.item_of(entry)) }
+
+// Whether the trie's bytes are laid out as a search expects. The claims about suggestions are about
+// such a trie. That `pack` gives one, which has just its entries, is tested in soundness.tests.
+pub spec fn Trie.is_sound(self) -> Bool { @packed.value.is_sound() }
 
 // Packs entries, which can be in any order.
 pub fn Trie.pack(entries: [Entry]) -> Trie fails Duplicate {
@@ -62,10 +70,21 @@ pub fn Hidden.remove(edit self, phrase: Str) {
 // are in alphabetical order, by code point. The list skips the phrases that are hidden now, and a
 // later change to `hidden` only affects later lists.
 pub fn Trie.complete(self, prefix: Str, take hidden: Hidden? = none) -> Suggestions {
+  // Rules 1, 4 and 5: the list has every match that isn't itself hidden, and nothing else.
+  claim if @is_sound() {
+    result.is_sound() and every entry: Entry {
+      result.has_left(entry)
+        == (@has(entry)
+          and entry.phrase.starts_with(prefix)
+          and not (old hidden is some(set) and set.has(entry.phrase)))
+    }
+  }
+
   claim every phrase: Text {
     result.hides(phrase) == (old hidden is some(set) and set.has(phrase))
   }
 
+  // Rule 6: starting a list visits none of its phrases.
   claim search.phrases_visited() == 0
 
   Suggestions { packed: @packed, search: Search.new(@packed.value, prefix), hidden }
@@ -77,6 +96,31 @@ pub type Suggestions { packed: Frozen<Packed>, search: Search, hidden: Hidden? }
 
 fn Suggestions.hides(self, phrase: Str) -> Bool { @hidden is some(hidden) and hidden.has(phrase) }
 
+pub spec fn Suggestions.is_sound(self) -> Bool {
+  @packed.value.is_sound() and @search.is_sound(@packed.value)
+}
+
+// Whether the list has yet to suggest an entry.
+pub spec fn Suggestions.has_left(self, entry: Entry) -> Bool {
+  @search.has_left(@packed.value, model.item_of(entry)) and not @hides(entry.phrase)
+}
+
+pub spec fn Suggestions.has_ended(self) -> Bool {
+  every entry: Entry { not @has_left(entry) }
+}
+
+// Rules 2 and 3: the page was the best of what the list had before, in order, and the list now has
+// all the rest.
+pub spec fn Suggestions.gave(self, before: Suggestions, page: [Entry]) -> Bool {
+  @is_sound()
+    and model.is_ranked(page)
+    and (every given in page { before.has_left(given) })
+    and every entry: Entry {
+      @has_left(entry) == (before.has_left(entry) and not page.has(entry))
+        and (not @has_left(entry) or every given in page { model.outranks(given, entry) })
+    }
+}
+
 // How many hidden phrases the search has come up with in a call, on pages and one at a time.
 spec fn Suggestions.hidden_met(self) -> Int {
   Search.page.calls.sum(call => (call.result else []).count(entry => @hides(entry.phrase)))
@@ -86,6 +130,9 @@ spec fn Suggestions.hidden_met(self) -> Int {
 pub Suggestions is Iterator {
   // Returns the best completion that hasn't been returned yet, or none if there are no more.
   fn next(edit self) -> Entry? {
+    spec is_sound = (old self).is_sound()
+    claim if is_sound and result is some(entry) { @gave(old self, [entry]) }
+    claim if is_sound and result is none { @gave(old self, []) and @has_ended() }
     claim if result is some(entry) { not @hides(entry.phrase) }
     claim identical(@hidden, old @hidden)
     claim if succeeds {
@@ -97,6 +144,9 @@ pub Suggestions is Iterator {
     while @search.next(@packed.value) is some(entry) {
       invariant search.phrases_visited() + @search.revisits_left()
         <= (old self).hidden_met() + (old @search).revisits_left()
+      invariant if is_sound {
+        @is_sound() and every other: Entry { @has_left(other) == (old self).has_left(other) }
+      }
 
       if not @hides(entry.phrase) { return entry }
     }
@@ -107,6 +157,11 @@ pub Suggestions is Iterator {
 
 // Returns the next `count` completions, or fewer if the list runs out.
 pub fn Suggestions.more(edit self, count: Size) -> List<Entry> {
+  spec is_sound = (old self).is_sound()
+  claim if is_sound {
+    @gave(old self, result) and (result.size == count or @has_ended())
+  }
+
   claim result.size <= count
   claim every entry in result { not @hides(entry.phrase) }
   claim identical(@hidden, old @hidden)
@@ -129,6 +184,7 @@ pub fn Suggestions.more(edit self, count: Size) -> List<Entry> {
   while page.size < count {
     invariant search.phrases_visited() + @search.revisits_left()
       <= page.size + (old self).hidden_met() + search.most_revisited
+    invariant if is_sound { @gave(old self, page) }
 
     page.push(@next() else break)
   }
