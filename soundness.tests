@@ -1,16 +1,79 @@
-// The proofs of the search are about a sound trie. These tests check that packing gives one.
-import ./completions { Entry }
+// The proofs of the search are about a sound trie, and what's stored in it. These tests check that
+// packing gives one that has just its entries. No prefix can then get a wrong answer from it.
+import random
+import ./completions { Entry, Trie }
+import ./directory
+import ./model
 import ./packing { Layout, Packed }
 
-fn pack_soundly(entries: [Entry], layout: Layout) -> Packed {
+fn pack_checked(entries: [Entry], layout: Layout) -> Packed {
   tested claim if succeeds { result.is_sound() }
+  tested claim if succeeds {
+    is_permutation(result.items(), entries.map(entry => model.item_of(entry)))
+  }
 
   packing.pack(entries, layout)
+}
+
+fn trie_checked(entries: [Entry]) -> Trie {
+  tested claim if succeeds {
+    result.is_sound() and every entry in entries { result.has(entry) }
+  }
+
+  Trie.pack(entries)
 }
 
 type Small = Int where 1 <= it <= 6
 
 test "any phrases and scores are packed soundly" (scores: Map<Text, Int>, cluster_size: Small) {
   entries = scores.map((phrase, score) => Entry { phrase, score })
-  expect pack_soundly(entries, Layout { cluster_size }) succeeds
+  expect pack_checked(entries, Layout { cluster_size }) succeeds
+  expect trie_checked(entries).size == entries.size
+}
+
+// Phrases of up to five of these pieces, which overlap and tie.
+fn crowded_entries(edit rng: random.Rng, pieces: [Text], count: Size) -> List<Entry> {
+  scores = if rng.below(2) == 0 {
+    [0, 1, 2, 300]
+  } else {
+    [Int.min_value(), -1, 1 << 40, Int.max_value()]
+  }
+
+  var phrases = Set<Text>()
+  while phrases.size < count {
+    phrases.put(List.filled_by(rng.below(6), _ => pieces[rng.below(pieces.size)][..]).join(""))
+  }
+
+  phrases.map(phrase => Entry { phrase, score: scores[rng.below(scores.size)] })
+}
+
+fn any_layout(edit rng: random.Rng) -> Layout {
+  Layout {
+    cluster_size: rng.between(1, 6),
+    shortlist_size: u8(rng.between(1, 6)),
+    part_size: rng.between(1, 30),
+    directory_size: if rng.below(3) == 0 { rng.below(200) } else { directory.max_cells },
+  }
+}
+
+test "crowded phrases are packed soundly in every layout" {
+  set_max_claim_steps(200_000_000)
+  var rng = random.new(each(0..100))
+  entries = crowded_entries(edit rng, ["a", "\u{0}", "é", "è", "😀", "😁"], rng.between(1, 25))
+  expect pack_checked(entries, any_layout(edit rng)) succeeds
+}
+
+// Two long pieces take a fork to either side of the deepest that has a shortlist.
+test "long phrases are packed soundly in every layout" {
+  set_max_claim_steps(200_000_000)
+  var rng = random.new(each(0..20))
+  entries = crowded_entries(edit rng, ["é", "è", "x".repeat(127), "x".repeat(128)], 8)
+  expect pack_checked(entries, any_layout(edit rng)) succeeds
+}
+
+test "the usual layout is sound, with full clusters and shortlists" {
+  set_max_claim_steps(200_000_000)
+  var rng = random.new(each(0..2))
+  entries = crowded_entries(edit rng, ["a", "b", "é", "è"], each(64, 200))
+  expect trie_checked(entries).size == entries.size
 }
