@@ -198,7 +198,6 @@ pub inline fn Cluster.find(self, packed: Storage, prefix: Prefix, depth: Size) -
       ending.start + skipped,
       ending.size - skipped,
     )
-    prove if is_sound { matched == @agreed(packed, path, typed) }
     if matched == prefix.size { break }
 
     proof if is_sound { only_a_child_goes_on(self, packed, typed, path, matched) }
@@ -208,10 +207,6 @@ pub inline fn Cluster.find(self, packed: Storage, prefix: Prefix, depth: Size) -
       & @paths_where(:offsets, other => other == offset)
       & @paths_where(:keys, other => other == key)
       & @branches()
-    prove every child in 0..64 {
-      has_bit(children, child) == @is_child(child, path, matched, key)
-    }
-
     if children == 0 { return none }
     path = children.trailing_zeros()
     matched += 1

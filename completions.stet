@@ -172,6 +172,7 @@ pub fn Suggestions.more(edit self, count: Size) -> List<Entry> {
   var page = @search.page(@packed.value, count)
   if @hidden is none or not page.any(entry => @hides(entry.phrase)) { return page }
 
+  // Each phrase that's dropped from the page was one of the hidden ones that the search met.
   spec found = page
   page.retain(entry => not @hides(entry.phrase))
   prove found.size == page.size + found.count(entry => (old self).hides(entry.phrase))

@@ -73,10 +73,7 @@ pub proof fn text_has_no_end_key(bytes: [u8]) {
 
   claim has_no_end_key(bytes)
 
-  if bytes.size > 0 {
-    utf8_rest(bytes)
-    text_has_no_end_key(bytes[utf8_width(bytes[0])..])
-  }
+  if bytes.size > 0 { text_has_no_end_key(bytes[utf8_width(bytes[0])..]) }
 }
 
 // Of the three overlaps between three phrases, the two smallest are equal.

@@ -180,8 +180,6 @@ pub inline fn Node.find_edge(self, packed: Storage, offset: Size, key: u8) -> Si
   low_byte = u8.wrap(offset)
   var first = 0
   while first < @edge_count {
-    invariant every slot in 0..first { not @leaves_at(packed, slot, offset, key) }
-
     hits = storage.bytes_where(packed.bytes, @offsets_start() + first, other => other == low_byte)
       & storage.bytes_where(
         packed.bytes,

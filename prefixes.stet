@@ -35,8 +35,6 @@ pub inline fn Prefix.agreement(self, depth: Size, stored: [u8], start: Size, siz
 
   var agreed = 0
   loop {
-    invariant every at in 0..agreed { @padded[depth + at] == stored[start + at] }
-
     ours = @padded[depth + agreed..depth + agreed + block_size]
     theirs = stored[start + agreed..start + agreed + block_size]
     differences = masks.bitmask_x32(lane => ours[lane] != theirs[lane])

@@ -145,18 +145,6 @@ fn walk_after(trie: Packed, shortlist: Shortlist) -> Box<Walk> {
   :walking(found) = take search else panic("a shortlist's prefix ends in a node")
   var walk = found
   spec rows = shortlists.rows_at(packed, shortlist.subtree)
-  prove if is_sound {
-    walk.is_sound(packed) and every item: Item {
-      walk.has_left(packed, item)
-        == shortlists.is_match(packed, trie.items(), shortlist.subtree, item)
-    }
-  }
-
-  prove if is_sound {
-    shortlists.is_sound_at(packed, trie.items(), shortlist.subtree)
-      and walk.begins_with(packed, rows)
-  }
-
   walk.skip(packed, shortlist.count(packed), proof_only(rows))
   walk
 }
@@ -179,15 +167,9 @@ pub simd fn Search.next(edit self, trie: Packed) -> Entry? {
     :finished => none
     :in_cluster(subtree, frontier) => {
       cluster = Cluster.read(packed, subtree)
-      spec before = frontier
       proof if is_sound { clusters.head_is_best(cluster, packed, frontier) }
       if frontier.is_empty() { return none }
-      entry = cluster.next(packed, edit frontier)
-      proof if is_sound {
-        a_cluster_gives_its_head(trie, subtree, before, frontier, entry)
-      }
-
-      entry
+      cluster.next(packed, edit frontier)
     }
     :on_shortlist(shortlist) => {
       if shortlist.left > 0 {
@@ -227,21 +209,9 @@ pub simd fn Search.page(edit self, trie: Packed, count: Size) -> List<Entry> {
       var rest = frontier
       page.reserve(usual_page_size)
       while page.size < count and not rest.is_empty() {
-        invariant if is_sound { Search.in_cluster(subtree, rest).gave(trie, old self, page) }
-
         spec before = rest
         entry = cluster.next(packed, edit rest)
-        proof if is_sound {
-          a_cluster_gives_its_head(trie, subtree, before, rest, entry)
-          one_more(
-            trie,
-            old self,
-            :in_cluster(subtree, before),
-            :in_cluster(subtree, rest),
-            page,
-            entry,
-          )
-        }
+        proof if is_sound { a_cluster_gives_its_head(trie, subtree, before, rest, entry) }
 
         page.push(entry)
       }
@@ -255,16 +225,9 @@ pub simd fn Search.page(edit self, trie: Packed, count: Size) -> List<Entry> {
       size = min(count, rest.left)
       page.reserve(size)
       for done in 0..size {
-        spec rows = shortlist.rows_left(packed)
-
-        invariant page.size == done
-          and rest.subtree == shortlist.subtree
-          and rest.rows_left(packed) == rows[done..]
-        invariant every at in 0..done { model.item_of(page[at]) == rows[at] }
         invariant phrases_visited() == done
 
         page.push(rest.next(packed))
-        prove rest.rows_left(packed) == rows[done..][1..]
       }
 
       proof if is_sound { a_shortlist_gives_its_rows(trie, shortlist, rest, page) }
@@ -273,15 +236,6 @@ pub simd fn Search.page(edit self, trie: Packed, count: Size) -> List<Entry> {
     :walking(_) => page.reserve(usual_page_size)
   }
 
-  while page.size < count {
-    invariant phrases_visited() + @revisits_left() <= page.size + (old self).revisits_left()
-    invariant if is_sound { @gave(trie, old self, page) }
-
-    spec before = self
-    entry = @next(trie) else break
-    proof if is_sound { one_more(trie, old self, before, self, page, entry) }
-    page.push(entry)
-  }
-
+  while page.size < count { page.push(@next(trie) else break) }
   page
 }

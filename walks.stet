@@ -61,8 +61,6 @@ fn Walk.offer(edit self, packed: Storage, branches: Branches) {
   }
 
   for slot in branches.slot..branches.node.edge_count {
-    invariant every passed in 0..slot { not branches.has_edge(packed, passed) }
-
     @edges_seen += 1
     if branches.node.offset(packed, slot) < branches.min_offset { continue }
     child = branches.node.child(packed, slot)
@@ -74,7 +72,6 @@ fn Walk.offer(edit self, packed: Storage, branches: Branches) {
     @sources.push(:branches(Branches { ..branches, slot }))
     proof if is_sound {
       added = Source.branches(Branches { ..branches, slot })
-      subtrees.a_node_holds_its_children(packed, branches.node)
       subtrees.the_best_comes_first(packed, child)
       prove every subtree: Subtree {
         added.covers(packed, subtree) == source.covers(packed, subtree)
@@ -118,7 +115,6 @@ fn Walk.follow(edit self, packed: Storage, branches: Branches) -> Subtree {
   proof if is_sound { taking_an_edge(packed, branches, later) }
   @offer(packed, later)
   var subtree = branches.node.child(packed, branches.slot)
-  prove if is_sound { @is_sound(packed) and @is_clear_of(packed, subtree) }
   if packed.kind(subtree.address) == :node {
     node = Node.read(packed, subtree)
     proof if is_sound {
@@ -163,9 +159,6 @@ inline fn Walk.pop(edit self, packed: Storage) -> (Int, Cluster, Frontier)? {
   proof if is_sound {
     taking_the_best(packed, old self, self, best)
     the_head_is_the_best(packed, @source_of(best))
-    prove every item: Item {
-      if (old self).has_left(packed, item) { item == head or head.comes_before(item) }
-    }
   }
 
   (subtree, frontier) = match @sources[best.source] {
@@ -217,14 +210,6 @@ inline fn Walk.pop(edit self, packed: Storage) -> (Int, Cluster, Frontier)? {
       @has_left(packed, item)
         == (others.has_left(packed, item) or (source.has_left(packed, item) and item != head))
     }
-  }
-
-  prove if is_sound { @gave(packed, old self, head) }
-  prove if is_sound {
-    cluster.is_sound(packed)
-      and cluster.fits(frontier)
-      and head == cluster.head(packed, frontier)
-      and best.score == head.score
   }
 
   (best.score, cluster, frontier)

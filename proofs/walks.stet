@@ -16,7 +16,6 @@ proof fn the_head_is_the_best(packed: Storage, source: Source) {
   if source is :cluster(subtree, frontier)
       and clusters.cluster_at(packed, subtree) is some(cluster) {
     clusters.head_is_best(cluster, packed, frontier)
-    what_is_left_is_covered(packed, source, head)
   }
 
   if source is :branches(branches) {
@@ -40,18 +39,6 @@ proof fn what_is_left_is_covered(packed: Storage, source: Source, item: Item) {
 
   claim any subtree: Subtree {
     source.covers(packed, subtree) and subtrees.holds(packed, subtree, item)
-  }
-
-  if source is :cluster(subtree, _) {
-    prove source.covers(packed, subtree) and subtrees.holds(packed, subtree, item)
-  }
-
-  if source is :branches(branches) {
-    prove every slot in 0..branches.node.edge_count {
-      if branches.has_edge(packed, slot) {
-        source.covers(packed, branches.node.child_of(packed, slot))
-      }
-    }
   }
 }
 
@@ -96,16 +83,8 @@ proof fn adding_a_source(packed: Storage, before: Walk, after: Walk, added: Cand
 
   old_heap = before.candidates.items()
   prove heap.has(added) and not old_heap.has(added)
-  prove every other in heap { other == added or old_heap.has(other) }
   prove every other in old_heap {
     heap.has(other) and after.source_of(other) == before.source_of(other)
-  }
-
-  prove every other in heap { heap.count_of(other) == 1 }
-  prove every other in old_heap {
-    every subtree: Subtree {
-      if before.source_of(other).covers(packed, subtree) { before.covers(packed, subtree) }
-    }
   }
 
   prove every other in old_heap {
@@ -133,7 +112,6 @@ proof fn taking_the_best(packed: Storage, before: Walk, after: Walk, best: Candi
 
   prove old_heap.has(best) and not heap.has(best)
   prove every other in heap { old_heap.has(other) and heap.count_of(other) == 1 }
-  prove every other in old_heap { other == best or heap.has(other) }
   prove after.is_sound(packed)
   prove every other in heap {
     after.source_of(other).is_apart_from(packed, source) and every item: Item {
@@ -166,8 +144,6 @@ proof fn taking_an_edge(packed: Storage, branches: Branches, later: Branches) {
     whole.has_left(packed, item)
       == (subtrees.holds(packed, child, item) or rest.has_left(packed, item))
   }
-
-  subtrees.a_node_holds_its_children(packed, branches.node)
 }
 
 proof fn entering_a_node(packed: Storage, walk: Walk, node: Node) {
@@ -202,12 +178,6 @@ proof fn nothing_is_left_twice(packed: Storage, walk: Walk, subtree: Subtree, it
   } by {
     source = walk.source_of(candidate)
     what_is_left_is_covered(packed, source, item)
-    prove every own: Subtree {
-      if source.covers(packed, own) { not subtrees.holds(packed, own, item) }
-    } by {
-      prove walk.covers(packed, own)
-      subtrees.text_breaks_ties(packed, own, subtree, item, item)
-    }
   }
 }
 

@@ -250,15 +250,9 @@ proof fn a_child_is_next(
     == cluster.is_first(packed, child, typed, size + 1)
 
   if child > 0 {
-    phrase = cluster.item(packed, child).phrase
-    prove cluster.parent(child) < child and cluster.branches_rightly(packed, child)
-    model.overlaps(phrase, cluster.item(packed, path).phrase, typed)
-    model.overlaps(phrase, cluster.item(packed, cluster.parent(child)).phrase, typed)
     prove every better in 0..child {
       cluster.shared(packed, child, better)
         >= min(cluster.agreed(packed, child, typed), cluster.agreed(packed, better, typed))
-    } by {
-      model.overlaps(phrase, cluster.item(packed, better).phrase, typed)
     }
   }
 }

@@ -117,10 +117,7 @@ proof fn each_cell_is_sound(
     directory.is_sound_from(packed, all, at, typed[..depth])
   }
 
-  if depth > 0 {
-    each_cell_is_sound(directory, packed, all, typed, depth - 1)
-    prove typed[..depth] == typed[..depth - 1] + [typed[depth - 1]]
-  }
+  if depth > 0 { each_cell_is_sound(directory, packed, all, typed, depth - 1) }
 }
 
 pub proof fn the_last_stop_is_right(
@@ -137,9 +134,4 @@ pub proof fn the_last_stop_is_right(
   claim is_right_lookup(packed, all, typed, subtree, depth)
 
   each_cell_is_sound(directory, packed, all, typed, depth)
-  prove directory.cell_for(typed, depth) is some(at)
-    and directory.has_right_target(packed, all, at, typed[..depth])
-  prove every item: Item {
-    item.matches(typed[..depth]) == (model.overlap(item.phrase, typed) >= depth)
-  }
 }

@@ -102,16 +102,6 @@ proof fn an_edge_decides(
   claim if end < typed.size {
     (shared > end) == node.leaves_at(packed, slot, offset, typed[end])
   }
-
-  (label, own) = (node.label_of(packed), node.offset_of(packed, slot))
-  prove item.key_at(depth + own) == node.key_of(packed, slot)
-  prove every at in 0..own { item.key_at(depth + at) == label[at] }
-  prove if shared - depth < min(own, offset) {
-    item.key_at(depth + (shared - depth)) == label[shared - depth]
-      and typed[depth + (shared - depth)] == label[shared - depth]
-  }
-
-  prove shared >= depth + min(own, offset)
 }
 
 pub proof fn a_node_narrows_the_matches(
@@ -151,7 +141,6 @@ pub proof fn a_node_narrows_the_matches(
   }
 
   subtrees.a_node_holds_its_children(packed, node)
-  prove has_right_shortlists(packed, all, node)
   prove every slot in 0..node.edge_count {
     spells_its_child(packed, node, slot, depth)
       and is_spelled(

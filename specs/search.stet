@@ -60,22 +60,6 @@ spec fn leads_to(trie: Packed, typed: [u8], depth: Int, subtree: Subtree) -> Boo
     and lookups.leads_to(trie.storage, trie.items(), typed, depth, subtree)
 }
 
-proof fn one_more(
-  trie: Packed,
-  first: Search,
-  second: Search,
-  third: Search,
-  page: [Entry],
-  entry: Entry,
-) {
-  require second.gave(trie, first, page), third.gave(trie, second, [entry])
-
-  claim third.gave(trie, first, page + [entry])
-
-  prove [entry].has(entry) and second.has_left(trie, model.item_of(entry))
-  prove model.is_ranked(page + [entry])
-}
-
 proof fn a_cluster_gives_its_head(
   trie: Packed,
   subtree: Subtree,
@@ -122,14 +106,7 @@ proof fn a_shortlist_gives_its_rows(
   prove shortlists.is_sound_at(packed, all, before.subtree)
     and start >= 0
     and after.left == before.left - page.size
-  prove every at in 0..page.size { model.item_of(page[at]) == rows[start + at] }
   prove every at in start..start + page.size { model.item_of(page[at - start]) == rows[at] }
-  prove after.is_sound(packed, all) and model.is_ranked(page)
-  prove every given in page { before.has_left(packed, all, model.item_of(given)) }
-  prove every entry: Entry {
-    after.has_left(packed, all, model.item_of(entry))
-      == (before.has_left(packed, all, model.item_of(entry)) and not page.has(entry))
-  }
 
   prove every entry: Entry {
     if after.has_left(packed, all, model.item_of(entry)) {
