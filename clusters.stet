@@ -13,7 +13,7 @@
 //
 // The text is the stem, and then each phrase's ending. So it begins with the whole of the best.
 
-part specs/clusters
+part specs/clusters, proofs/clusters
 
 import masks
 import ./completions { Entry }

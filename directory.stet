@@ -5,11 +5,11 @@
 // that byte. The cells of different prefixes interleave, but no two have the same base. So a cell
 // is the right one if it was put there for the same byte.
 
-part specs/directory
+part specs/directory, proofs/directory
 
+import ./lookups
 import ./model { Item }
 import ./nodes { Node }
-import ./specs/lookups
 import ./storage { Address, Storage, Subtree, Width }
 
 // A cell's link has its base, and then in the low byte, the last byte of its prefix.

@@ -1,16 +1,16 @@
 // Finds the phrases that begin with a prefix, and returns them best first.
 
-part specs/search
+part specs/search, proofs/search
 
 import ./clusters { Cluster, Frontier }
 import ./completions { Entry }
 import ./directory
+import ./lookups
 import ./model { Item }
 import ./nodes { Node }
 import ./packing { Packed }
 import ./prefixes { Prefix }
 import ./shortlists { Shortlist }
-import ./specs/lookups
 import ./storage { Subtree }
 import ./walks { Walk }
 

@@ -1,86 +1,6 @@
-// What following a prefix down the nodes relies on. `all` is every item in the trie.
+// Lemmas for the claims about following a prefix down the nodes.
 
-import ../clusters
-import ../model { Item }
-import ../nodes { Node }
-import ../shortlists
-import ../storage { Storage, Subtree }
-import ./subtrees
-
-// The labels and keys spell the phrases under them from this depth on, and the shortlists are
-// right.
-pub spec fn is_spelled(packed: Storage, all: [Item], subtree: Subtree, depth: Int) -> Bool {
-  opaque
-
-  decreases subtree.address.bytes
-
-  node = nodes.node_at(packed, subtree) else return true
-  node.has_whole_label(packed)
-    and model.has_no_end_key(node.label_of(packed))
-    and has_right_shortlists(packed, all, node)
-    and every slot in 0..node.edge_count {
-      child = node.child_of(packed, slot)
-      spells_its_child(packed, node, slot, depth)
-        and child.address.bytes < subtree.address.bytes
-        and is_spelled(packed, all, child, depth + node.offset_of(packed, slot) + 1)
-    }
-}
-
-// An edge leaves the label in a way of its own, as every phrase under it does.
-spec fn spells_its_child(packed: Storage, node: Node, slot: Int, depth: Int) -> Bool {
-  (label, offset, key) =
-    (node.label_of(packed), node.offset_of(packed, slot), node.key_of(packed, slot))
-  offset <= label.size
-    and label.get(offset) != key
-    and (every other in 0..slot { not node.leaves_at(packed, other, offset, key) })
-    and every item in subtrees.items(packed, node.child_of(packed, slot)) {
-      item.key_at(depth + offset) == key
-        and every at in 0..offset { item.key_at(depth + at) == label[at] }
-    }
-}
-
-spec fn has_right_shortlists(packed: Storage, all: [Item], node: Node) -> Bool {
-  every offset in 0..node.label_of(packed).size + 1 {
-    if node.shortlist_of(packed, offset) is some(shortlist) {
-      shortlists.is_sound_at(packed, all, shortlist) and every item in all {
-        item.matches(shortlists.prefix_at(packed, shortlist))
-          == subtrees.holds_from(packed, node, offset, item)
-      }
-    }
-  }
-}
-
-// A subtree has every match, and only phrases that begin with `depth` bytes of what was typed.
-pub spec fn leads_to(
-  packed: Storage,
-  all: [Item],
-  typed: [u8],
-  depth: Int,
-  subtree: Subtree,
-) -> Bool {
-  opaque
-
-  0 <= depth <= typed.size
-    and subtrees.is_ordered(packed, subtree)
-    and is_spelled(packed, all, subtree, depth)
-    and (every item in subtrees.items(packed, subtree) {
-      all.has(item) and model.overlap(item.phrase, typed) >= depth
-    })
-    and every item in all {
-      if item.matches(typed) { subtrees.holds(packed, subtree, item) }
-    }
-}
-
-pub spec fn is_shortlist_for(
-  packed: Storage,
-  all: [Item],
-  typed: [u8],
-  shortlist: Subtree,
-) -> Bool {
-  prefix = shortlists.prefix_at(packed, shortlist)
-  shortlists.is_sound_at(packed, all, shortlist)
-    and every item in all { item.matches(prefix) == item.matches(typed) }
-}
+part of lookups
 
 proof fn an_edge_decides(
   packed: Storage,
