@@ -179,6 +179,14 @@ test "the endings can fill a cluster, when its first fork is inside a character"
   expect_plain_answers(entries, ["", later, earlier, entries[0].phrase, entries[1].phrase])
 }
 
+// Such a fork's shortlist is empty, so the walk that follows it has only its prefix to go by.
+test "phrases too long for a shortlist can fork after any byte of a character" {
+  other = each("𠀀", "🎉", "😁")  // These share one, two and three bytes with "😀".
+  stem = "😀" + "x".repeat(300)
+  entries = entries_of([("a", 0), (other, 1), (stem + "a", 2), (stem + "b", 3)])
+  expect_plain_answers(entries[each(0, 1)..], ["", other, "😀", stem])
+}
+
 test "hiding a phrase leaves the longer phrases that begin with it" {
   trie = Trie.pack(entries_of([("car", 9), ("cart", 7), ("cartoon", 8), ("cat", 1)]))
   hidden = Hidden.of(["car", "cartoon", "ca", "unknown"])
