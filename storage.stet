@@ -130,6 +130,8 @@ pub spec fn bytes_at(bytes: [u8], start: Int, size: Int) -> [u8] {
 }
 
 pub inline fn field(bytes: [u8], at: Int, width: Width) -> u64 {
+  require 0 <= at <= bytes.size - 8  // It loads a whole word, however narrow the field is.
+
   claim result == field_at(bytes, at, width)
 
   bytes.load_le64(at) & field_masks[width]
