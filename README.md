@@ -75,6 +75,9 @@ alternatives of the paths that it has passed can be next. Three things make that
 | search.stet | Starts a list, and fills its pages |
 | walks.stet | Walks the nodes best first, past the end of a shortlist |
 | sieves.stet | Holds the hidden phrases |
+| proved.stet | Claims the rules of a whole list |
+| model.stet, subtrees.stet, lookups.stet, specs/ | Define the claims' words, such as a sound trie |
+| proofs/ | Lemmas, and saved proofs |
 
 ## Speed
 Build a benchmark with `stet build bench/search_box.stet -o tmp/bench`, and run tmp/bench. It makes
@@ -103,18 +106,36 @@ for the top ten:
 | 6 | 0.7 µs | 8 µs |
 
 ## What's proved, and what's tested
-Proved, for every call that returns:
+Searching is proved, and packing is only tested. They meet at a *sound* trie, one whose records are
+in the right order, spell the phrases under them, and have the right shortlists and directory.
+
+### Proved
+On a sound trie, for any prefix, hidden phrases and page sizes:
+- The suggestions are exactly the trie's phrases that begin with the prefix and aren't hidden, each
+  with its stored score. So hiding a phrase hides nothing else.
+- They come best first, with ties in the order of their UTF-8 bytes, which is that of code points.
+- Calls of `next` and `more` continue one list, with no repeats or gaps. A page is only short if the
+  list has ended.
+
+That covers the directory, clusters, shortlists, walks and the step from a shortlist to a walk, down
+to the bytes that they read. And on any trie:
 - A list never suggests a phrase that was hidden when it began.
 - A `Hidden` holds exactly the phrases that were put in it and not removed.
 - `more` never returns more than was asked for.
-- Turning a score into a drop and back gives the same score. Storing the drop in bytes is only tested.
+- `complete` steps past no phrases. `next` and `more` step past no more than were asked for, plus the
+  hidden ones that they meet, plus up to 255 to get past a shortlist again when it runs out.
 
-Only tested, against sorting every match:
-- The suggestions are all of the matches and no others, with their own scores, best first and with
-  ties in alphabetical order.
-- Pages join up into one list, with no repeats or gaps.
-- Hiding a phrase hides nothing else.
+The proofs are about calls that return, and don't rule out a panic or a loop that never ends. Indexes
+and arithmetic are checked at run time wherever the compiler can't show that they're safe.
 
-Those tests use generated lists in many layouts, extreme scores, very long and deeply nested phrases,
-and five million phrases at once. Another counts the edges that the top ten look at. Indexes and
-arithmetic are checked at run time wherever the compiler can't show that they're safe.
+### Only tested
+- **That `Trie.pack` gives a sound trie, with just the phrases and scores that it was given.**
+  soundness.tests checks that directly, on small lists in many layouts. It isn't checked at run time.
+  Larger lists are compared with sorting every match, with extreme scores, very long and deeply nested
+  phrases, forks inside a character, and five million phrases at once. Three pieces are proved: a
+  score survives being turned into a drop and back, a directory's cell has room for its fields, and
+  the size test for a cluster allows for a stem that stops up to three bytes early.
+- **That packing refuses a phrase that's listed twice,** and names the right one.
+- **That the rest of a search's work doesn't grow with the matches.** The proof counts phrases, and not
+  edges, bytes or the heap's work. search.tests counts the edges that a walk looks at or steps over.
+  test/top_few.stet times a caller's calls on 5,000 matches and on a million.
