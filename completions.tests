@@ -234,3 +234,13 @@ test "lists that share a trie and hidden phrases can be read at the same time" {
     expect lists[index] == matches.filter(entry => entry.phrase != "1" and entry.phrase != "20")
   }
 }
+
+// The bytes that a caller handed over, with eight for each score.
+fn input_size(entries: [Entry]) -> Int { entries.sum(entry => entry.phrase.size + 8) }
+
+test "a log of every keystroke of a long search packs into a few times its size" {
+  entries = prefixes_of("how to boil an egg ".repeat(13))
+    .map(typed => { Entry { phrase: typed, score: typed.size } })
+
+  expect Trie.pack(entries).packed_size() <= 5 * input_size(entries)
+}
