@@ -244,3 +244,36 @@ test "a log of every keystroke of a long search packs into a few times its size"
 
   expect Trie.pack(entries).packed_size() <= 5 * input_size(entries)
 }
+
+// Adds a trunk that forks again and again, and returns its tip. Its measurements are drawn on a
+// log scale, so they fall on both sides of the limits of a cluster and a shortlist.
+fn add_trunk(edit rng: random.Rng, edit phrases: Set<Text>, root: Str) -> Text {
+  forks = rng.below(1 << rng.between(4, 8))
+  gap = rng.between(1, 1 << rng.below(9))
+  twigs = rng.between(1, 1 << rng.below(4))
+  twig_size = rng.below(1 << rng.below(10))
+  var trunk: Text = copy root
+  for _ in 0..=forks {
+    trunk.add("-".repeat(gap))
+    for number in 0..twigs { phrases.put(trunk + "{number}".repeat(twig_size)) }
+    if trunk.size > 600 { break }
+  }
+
+  trunk
+}
+
+test "phrases of any shape pack into a few times their size" (seed: u64) {
+  var rng = random.new(seed), phrases = Set<Text>(), tips: List<Text> = [""]
+  for number in 0..rng.between(1, 6) {
+    root = tips[rng.below(tips.size)] + "{number}"
+    tips.push(add_trunk(edit rng, edit phrases, root))
+  }
+
+  (slope, spread) = (rng.between(-1, 1), 1 << rng.below(62))
+  entries = phrases.map(phrase => {
+    Entry { phrase, score: if slope == 0 { rng.below(spread) } else { slope * phrase.size } }
+  })
+
+  // The 8 KB is for the padding, and for the gaps in a small directory.
+  expect Trie.pack(entries).packed_size() <= 8 * input_size(entries) + 8192
+}
