@@ -243,6 +243,7 @@ test "a log of every keystroke of a long search packs into a few times its size"
     .map(typed => { Entry { phrase: typed, score: typed.size } })
 
   expect Trie.pack(entries).packed_size() <= 5 * input_size(entries)
+  expect_plain_answers(entries, phrases_of(entries))
 }
 
 // Adds a trunk that forks again and again, and returns its tip. Its measurements are drawn on a

@@ -55,6 +55,7 @@ type Branch {
   shared: Size,  // How many bytes its phrases have in common with those of the branch before.
   first_leader: Size,  // Where its best phrases start in `Builder.leaders`.
   tail: Subtree,  // The cluster in which the path ends.
+  allowance: Size,  // The bytes that its phrases have left to spend on shortlists.
   edges: List<Edge> = [],  // Its children so far, deepest first. Offsets count from the root.
   forks: List<Fork> = [],  // Those of its forks that have a shortlist, deepest first.
 }
@@ -146,6 +147,7 @@ fn Builder.add_cluster(edit self, phrases: [Phrase], shared: [Size]) {
     shared: shared[0],
     first_leader: @leaders.size,
     tail: clusters.write(edit @writer, phrases, shared, @order),
+    allowance: shortlists.allowance_of(phrases),
   })
 
   @leaders.extend(phrases)
@@ -186,6 +188,7 @@ fn Builder.settle_fork(edit self) {
 
   @branches[best].edges = edges
   @branches[best].first_leader = @branches[first].first_leader
+  @branches[best].allowance = @branches[first..].sum(branch => branch.allowance)
   @branches.swap(first, best)
   @branches.truncate(first + 1)
   @add_shortlist(depth)
@@ -203,7 +206,8 @@ fn Builder.add_shortlist(edit self, depth: Size) {
   @leaders.truncate(branch.first_leader)
   @leaders.extend(@winners)
   if depth <= shortlists.longest_phrase {
-    branch.forks.push(Fork { depth, shortlist: shortlists.write(edit @writer, @winners, depth) })
+    shortlist = shortlists.write(edit @writer, @winners, depth, edit branch.allowance)
+    branch.forks.push(Fork { depth, shortlist })
   }
 }
 

@@ -67,6 +67,17 @@ test "the top ten of 5,000 matches need no walk, or else look at two edges each"
   }
 }
 
+test "an ordinary list can pay for full shortlists, in one part or in many" {
+  entries = List.filled_by(5000, number => {
+    Entry { phrase: "item {number}", score: number * 7919 % 5003 }
+  })
+
+  trie = packing.pack(entries, Layout { part_size: each(500, 16_384) })
+  for prefix in ["", "item 1", "item 12", "item 7"] {
+    expect Search.new(trie, prefix) is :on_shortlist(shortlist) and shortlist.left == 44
+  }
+}
+
 test "a walk steps over each edge that doesn't match only once, however many match" {
   // The 26 letters all branch off the best phrase before the prefix ends, and rank just below it.
   others = List.filled_by(26, number => Entry { phrase: "{Char(u8('A' + number))}", score: 9000 })

@@ -20,12 +20,37 @@ import ./storage { Address, Span, Storage, Subtree, Width, Writer }
 // of room. A shortlist stops at the first that's longer than this, and a deeper fork has none.
 pub const longest_phrase = 255
 
-// Appends a shortlist. The phrases are best first, and share their first `depth` bytes.
-pub fn write(edit writer: Writer, best_first: [Phrase], depth: Size) -> Address {
+// Forks can nest as deeply as there are phrases, and each could repeat the same ones. So a phrase
+// pays for this many rows of its own size, and a shortlist stops when the phrases under it can't
+// pay for more. A walk finds the rest.
+const rows_per_phrase = 2
+
+// The most bytes that a phrase's row and text can take up.
+inline fn cost_of(phrase: Phrase) -> Size { 9 + phrase.bytes.size }
+
+// How many bytes these phrases give to the shortlists of the forks above them.
+pub fn allowance_of(phrases: [Phrase]) -> Size {
+  rows_per_phrase * phrases.sum(phrase => cost_of(phrase))
+}
+
+// Appends a shortlist, and takes its rows out of the allowance. The phrases are best first, and
+// share their first `depth` bytes.
+pub fn write(
+  edit writer: Writer,
+  best_first: [Phrase],
+  depth: Size,
+  edit allowance: Size,
+) -> Address {
   require not best_first.is_empty(), depth <= longest_phrase
 
+  var count = 0
+  for phrase in best_first {
+    if phrase.bytes.size > longest_phrase or cost_of(phrase) > allowance { break }
+    allowance -= cost_of(phrase)
+    count += 1
+  }
+
   best = best_first[0]
-  count = best_first.find_where(phrase => phrase.bytes.size > longest_phrase) else best_first.size
   width = storage.width_of(storage.drop_between(best.score, best_first[max(count - 1, 0)].score))
 
   address = writer.next_address()
