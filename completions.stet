@@ -166,7 +166,8 @@ pub fn Suggestions.more(edit self, count: Size) -> List<Entry> {
   claim every entry in result { not @hides(entry.phrase) }
   claim identical(@hidden, old @hidden)
   claim if succeeds {
-    search.phrases_visited() <= count + (old self).hidden_met() + search.most_revisited
+    search.phrases_visited() + @search.revisits_left()
+      <= count + (old self).hidden_met() + (old @search).revisits_left()
   }
 
   var page = @search.page(@packed.value, count)
@@ -176,15 +177,16 @@ pub fn Suggestions.more(edit self, count: Size) -> List<Entry> {
   spec found = page
   page.retain(entry => not @hides(entry.phrase))
   prove found.size == page.size + found.count(entry => (old self).hides(entry.phrase))
-  prove search.phrases_visited() + @search.revisits_left() <= found.size + search.most_revisited
+  prove search.phrases_visited() + @search.revisits_left()
+    <= found.size + (old @search).revisits_left()
   prove Search.page.calls.size == 1
   prove Search.page.calls[0].result == found
   prove (old self).hidden_met() >= found.count(entry => (old self).hides(entry.phrase))
   prove search.phrases_visited() + @search.revisits_left()
-    <= page.size + (old self).hidden_met() + search.most_revisited
+    <= page.size + (old self).hidden_met() + (old @search).revisits_left()
   while page.size < count {
     invariant search.phrases_visited() + @search.revisits_left()
-      <= page.size + (old self).hidden_met() + search.most_revisited
+      <= page.size + (old self).hidden_met() + (old @search).revisits_left()
     invariant if is_sound { @gave(old self, page) }
 
     page.push(@next() else break)

@@ -21,7 +21,7 @@ const usual_page_size = 10
 pub spec fn phrases_visited() -> Int { Cluster.advance.calls.size + Shortlist.next.calls.size }
 
 // The most phrases that a call passes a second time, as it goes on from a shortlist to a walk.
-pub const most_revisited = 255
+const most_revisited = 255
 
 // It doesn't hold the trie, so each call has to be given the same one.
 pub type Search =
