@@ -5,6 +5,13 @@
   compared by Unicode code point, so "Zoo" comes before "apple", and "zoo" before "éclair".
 - **What does a phrase that's listed twice mean?** Its scores could be added, or the highest or the
   last could win. Packing refuses the list and names the phrase, so that the caller chooses.
+- **How small is "packed"?** Tuning traded room for speed. An ordinary list takes 1.6 times the size
+  of its text, where nodes alone took 0.8 and were about four times as slow. Deeply nested phrases
+  take three times, and a list that's made to fill the directory takes eight. Smaller shortlists or
+  a smaller directory would save room, and slow a keystroke.
+- **May a search step over phrases that don't match?** SPEC.md only rules out visiting the other
+  matches. A walk skips the branches that leave the prefix one at a time, which can take 0.5 ms for
+  a prefix of thousands of bytes. An index of each node's edges would avoid that, and take more room.
 
 ## Rules that must always hold
 1. The suggestions are exactly the phrases that begin with what was typed, each with the score that

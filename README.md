@@ -43,8 +43,9 @@ order. That means by code point, so "Zoo" comes before "apple". A prefix is matc
 ignore case or accents, normalize both the phrases and what's typed.
 
 A trie never changes, and copying one is cheap. A list of suggestions borrows nothing, so you can
-keep it in your app's state until the user scrolls. Past its first 44 phrases, its memory grows with
-how far it has been read, until it's dropped.
+keep it in your app's state until the user scrolls. Its memory grows with how far it has been read,
+until it's dropped. Changing a `Hidden` copies it if a list still holds it, which takes about 3 ms
+for half a million phrases.
 
 ## How it works
 It's the score-decomposed trie of Hsu and Ottaviano's "Space-Efficient Data Structures for Top-k
@@ -59,8 +60,8 @@ A search follows the prefix down to one path, which is the best completion. From
 alternatives of the paths that it has passed can be next. Three things make that fast:
 - **Clusters.** A subtree of up to 64 paths is one record, numbered best first, so picking the next
   takes a bit mask and no heap.
-- **Shortlists.** Each fork above the clusters keeps its first 44 answers. A list that's read further
-  walks the nodes, with a small heap.
+- **Shortlists.** Each fork above the clusters keeps its first 44 answers, or fewer where phrases are
+  very long or deeply nested. A list that's read further walks the nodes, with a small heap.
 - **A directory** leads from a prefix to its shortlist or cluster, with one load for each byte.
 
 | File | Its job |
@@ -96,6 +97,11 @@ phrases are nearly alike. A million numbered ones take 20 MB, up from 6. If each
 extends the one before, they take their full 50 MB, up from 60 KB, and ten times as long to pack.
 Reading far past a shortlist is no faster than it was, and the top 100 take about a quarter longer.
 
+Shortlists get only about twice the room of the phrases themselves. So a log of every keystroke of
+long searches packs into three times its size, and a search of it takes up to 4 µs. The worst list
+that we know of takes a little over eight times its size. It has thousands of 250-byte stems that
+each lead to a few 500-byte phrases, and the room goes to the directory, which stops at 540 MB.
+
 bench/main.stet compares the package with sorting, on a million phrases. These were the mean times
 for the top ten:
 
@@ -122,8 +128,9 @@ to the bytes that they read. And on any trie:
 - A list never suggests a phrase that was hidden when it began.
 - A `Hidden` holds exactly the phrases that were put in it and not removed.
 - `more` never returns more than was asked for.
-- `complete` steps past no phrases. `next` and `more` step past no more than were asked for, plus the
-  hidden ones that they meet, plus up to 255 to get past a shortlist again when it runs out.
+- `complete` steps past no phrases. `next` and `more` step past no more than were asked for, plus one
+  for each time that they find a phrase to be hidden. A whole list may step past up to 255 more, to
+  get past its shortlist again when that runs out.
 
 The proofs are about calls that return, and don't rule out a panic or a loop that never ends. Indexes
 and arithmetic are checked at run time wherever the compiler can't show that they're safe.
@@ -136,6 +143,10 @@ and arithmetic are checked at run time wherever the compiler can't show that the
   score survives being turned into a drop and back, a directory's cell has room for its fields, and
   the size test for a cluster allows for a stem that stops up to three bytes early.
 - **That packing refuses a phrase that's listed twice,** and names the right one.
+- **That a trie takes only a few times the room of its entries.** completions.tests draws nested
+  lists of many shapes, and allows eight times.
 - **That the rest of a search's work doesn't grow with the matches.** The proof counts phrases, and not
   edges, bytes or the heap's work. search.tests counts the edges that a walk looks at or steps over.
-  test/top_few.stet times a caller's calls on 5,000 matches and on a million.
+  test/top_few.stet times a caller's calls on 5,000 matches and on a million. The work can grow with
+  the phrases that *don't* match, since a walk may step over an edge for each way of leaving the
+  prefix. A 3,000-byte prefix that 93 other phrases leave at every byte takes 0.5 ms.

@@ -275,6 +275,7 @@ test "phrases of any shape pack into a few times their size" (seed: u64) {
     Entry { phrase, score: if slope == 0 { rng.below(spread) } else { slope * phrase.size } }
   })
 
-  // The 8 KB is for the padding, and for the gaps in a small directory.
+  // The 8 KB is for the padding, and for the gaps in a small directory. A much longer list that's
+  // made to fill the directory can go a little past this limit, as the README says.
   expect Trie.pack(entries).packed_size() <= 8 * input_size(entries) + 8192
 }
