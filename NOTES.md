@@ -1,31 +1,45 @@
 # Notes
 
 ## Open questions
-- **Which alphabet?** SPEC.md breaks ties "in alphabetical order", and names no language. Phrases are
-  compared by Unicode code point, so "Zoo" comes before "apple", and "zoo" before "éclair".
-- **What does a phrase that's listed twice mean?** Its scores could be added, or the highest or the
-  last could win. Packing refuses the list and names the phrase, so that the caller chooses.
-- **How small is "packed"?** Tuning traded room for speed. An ordinary list takes 1.6 times the size
-  of its text, where nodes alone took 0.8 and were about four times as slow. Deeply nested phrases
-  take three times, and a list that's made to fill the directory takes eight. Smaller shortlists or
-  a smaller directory would save room, and slow a keystroke.
-- **May a search step over phrases that don't match?** SPEC.md only rules out visiting the other
-  matches. A walk skips the branches that leave the prefix one at a time, which can take 0.5 ms for
-  a prefix of thousands of bytes. An index of each node's edges would avoid that, and take more room.
+- **Should more characters have a plainer form?** The ticket's lists are followed to the letter. So
+  "xaghra" doesn't find "Xagħra", nor does "semkir" find "Şəmkir". The ʻokina (U+02BB) and
+  the modifier apostrophe (U+02BC) stay, so "hawaii" doesn't find "Hawaiʻi". Unicode's own hyphen
+  (U+2010) and double quotes stay too, and don't start a word.
 
 ## Rules that must always hold
-1. The suggestions are exactly the phrases that begin with what was typed, each with the score that
-   it was given.
-2. They come best first, with ties in alphabetical order.
+1. The suggestions are exactly the phrases that match what was typed, each once, spelled as it was
+   listed and with the score that it was given.
+2. They come best first, with ties in the order of the code points of the whole phrase as listed.
 3. Asking for more continues the same list. Nothing is repeated, and nothing is missed.
 4. A hidden phrase is never suggested.
-5. Hiding a phrase hides nothing else, not even the longer phrases that begin with it.
-6. Getting the top few doesn't visit the other matches, however many there are.
+5. Hiding a phrase hides nothing else, not even the longer phrases that begin with it, or those
+   with the same plain form.
+6. Getting the top few doesn't visit the other matches, however many there are, and however many
+   share a plain form, an ending or a score. A search may step over phrases that don't match.
+7. Loose matching never loses a phrase. It finds all that exact matching finds for the same typing,
+   and typing one more character never brings in a phrase that didn't match before.
 
 ## Other rules
-- What was typed is matched exactly: case, accents and spaces all count.
-- A phrase completes itself, and an empty prefix matches every phrase.
+- Matching is exact unless the list was packed for loose matching. A phrase matches exactly if it
+  begins with what was typed, and case, accents and spaces all count.
+- A phrase matches loosely if, from the start of one of its first 16 words, its plain form begins
+  with that of what was typed. The match may run on past the sixteenth word. A word starts at the
+  beginning of the plain form, and after each space.
+- A plain form is made in this order:
+  1. Each character, by itself, is replaced by its compatibility decomposition (NFKD).
+  2. The accents U+0300 to U+036F are dropped. Other marks stay.
+  3. Case is folded in full, so ß becomes ss.
+  4. ø becomes o, ł becomes l, đ and ð become d, ı becomes i, æ becomes ae, œ becomes oe, and þ
+     becomes th. The apostrophes ' ‘ ’ are dropped.
+  5. Each run of white space and the characters `- – — . , : / ( ) [ ]` becomes one space. A space
+     at the start is dropped, and one at the end stays.
+- White space is what Unicode calls White_Space, so a zero-width space isn't any.
+- A phrase completes itself. An empty prefix matches every phrase, and in loose matching so does
+  one whose plain form is empty.
 - Any text is a phrase, even an empty one, and any Int is a score. Higher is better.
-- If several phrases are listed twice, packing names the one that's first in the alphabet.
+- Packing refuses a phrase that's listed twice with exactly the same spelling. If there are several,
+  it names the one that's first by code point. Phrases that only share a plain form are all kept.
+- A trie's size counts each phrase once, and its packed size counts all that it keeps.
+- Hiding goes by exact spelling, and hides a phrase at all of its words.
 - A hidden phrase needn't be in the trie, and doesn't use up a place on a page.
 - A list skips the phrases that were hidden when it began. Later changes affect only later lists.
