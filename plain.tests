@@ -1,0 +1,42 @@
+import ./slow_model
+
+test form_of {
+  "São Paulo"                 => "sao paulo"
+  "Cafe\u{301} CAF\u{c9}"     => "cafe cafe"
+  "ﬁ ① Ｎｏ. ™"               => "fi 1 no tm"
+  "Straße STRAẞE"             => "strasse strasse"
+  "ΟΔΌΣ οδός"                 => "οδοσ οδοσ"
+  "İı ØøǾ Łł ĐđÐð ÆæǼ Œœ Þþ"  => "ii ooo ll dddd aeaeae oeoe thth"
+  "'o‘a’＇s"                  => "oas"
+  "a-b–c—d.e,f:g/h(i)j[k]l"   => "a b c d e f g h i j k l"
+  "a\t\n\u{85}\u{2028}　b"    => "a b"
+  "  new -y"                  => "new y"
+  "new, "                     => "new "
+  "' a ' \u{301} b"           => "a b"
+  "...…"                      => ""
+  "C++ C# a_b&\"c\"\u{0}"     => "c++ c# a_b&\"c\"\u{0}"
+  "ħə\u{2bb}\u{2010}\u{200b}" => "ħə\u{2bb}\u{2010}\u{200b}"
+}
+
+// The accents go before case is folded, which would turn U+0345 into a letter.
+expect form_of("ᾳ\u{2ff}\u{300}\u{36f}\u{371}") == "α\u{2ff}\u{371}"
+
+// Other marks stay, and in the order that they were typed, which here isn't Unicode's.
+expect form_of("が\u{5c1}\u{5b4}") == "か\u{3099}\u{5c1}\u{5b4}"
+
+test "each character of the commonest blocks has the form that the five steps give" {
+  start = each(0, 0x400, 0x1c00, 0x2000, 0x3000, 0xac00, 0xfb00, 0xfc00, 0x1_d400)
+  for code in start..start + 0x400 {
+    char = try Char.of(u32(code))
+    text = "{char}a{char}{char}"
+    expect form_of(text) == slow_model.plain_form(text)
+  }
+}
+
+test "any text has the form that the five steps give, and typing more only extends it" (
+  typed: Text,
+  more: Text,
+) {
+  expect form_of(typed + more) == slow_model.plain_form(typed + more)
+  expect form_of(typed + more).starts_with(form_of(typed))
+}

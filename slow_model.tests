@@ -1,0 +1,29 @@
+// Loose matching as slowly and plainly as NOTES.md words it. It shares no code with the package.
+import unicode
+
+const replacements = [
+  ("ø", "o"),
+  ("ł", "l"),
+  ("đ", "d"),
+  ("ð", "d"),
+  ("ı", "i"),
+  ("æ", "ae"),
+  ("œ", "oe"),
+  ("þ", "th"),
+  ("'", ""),
+  ("‘", ""),
+  ("’", ""),
+]
+
+pub fn plain_form(text: Str) -> Text {
+  decomposed = text.char_list().map(char => unicode.nfkd("{char}")).join("")
+  bare = Text.from_chars(decomposed.char_list().filter(char => not (0x300 <= Int(char) <= 0x36f)))
+  var form = unicode.fold_full(bare)
+  for (letter, replacement) in replacements { form = form.replace(letter, replacement) }
+  form = Text.from_chars(form.char_list().map(char => {
+    if char.is_space() or "-–—.,:/()[]".contains("{char}") { ' ' } else { char }
+  }))
+
+  while form.contains("  ") { form = form.replace("  ", " ") }
+  form.trim_prefix(" ")
+}
