@@ -1,5 +1,6 @@
 // Loose matching as slowly and plainly as NOTES.md words it. It shares no code with the package.
 import unicode
+import ./completions { Entry }
 
 const replacements = [
   ("ø", "o"),
@@ -26,4 +27,19 @@ pub fn plain_form(text: Str) -> Text {
 
   while form.contains("  ") { form = form.replace("  ", " ") }
   form.trim_prefix(" ")
+}
+
+fn is_match(phrase: Str, typed: Str) -> Bool {
+  (words, wanted) = (plain_form(phrase).split(' ').list(), plain_form(typed))
+  for first in 0..min(16, words.size) {
+    if words[first..].join(" ").starts_with(wanted) { return true }
+  }
+
+  false
+}
+
+pub fn suggestions(entries: [Entry], typed: Str) -> List<Entry> {
+  entries
+    .filter(entry => is_match(entry.phrase, typed))
+    .sorted_by(entry => (-i128(entry.score), entry.phrase.char_list()))
 }

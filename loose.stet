@@ -1,0 +1,78 @@
+// Loose matching, by way of an exact trie of *keys*. A phrase has a key for each of its first
+// words, which is its plain form from that word on, and then a tag that sets it apart from other
+// phrases'.
+// If "New York" has rank 2:
+//
+//     new york/2  (-32)
+//     york/2      (-33)
+//
+// A key's score counts down through the ranks and their words. So a search of the keys finds the
+// phrases in the right order, ties included, and a phrase's keys come one after another.
+
+import parallel
+import ./completions { Entry }
+import ./packing { Layout, Packed }
+import ./plain
+import ./rankings { Ranking }
+import ./search { Search }
+import ./sorting { Duplicate }
+
+const max_words = 16
+
+// No plain form has this character, so what's typed can't run on into a tag.
+const tag_mark = '/'
+
+pub type LooseTrie { keys: Packed, ranking: Ranking }
+
+pub fn LooseTrie.pack(entries: [Entry], layout: Layout = Layout {}) -> LooseTrie fails Duplicate {
+  ranking = Ranking.of(entries)
+  var keys = List<Entry>()
+  for own in take parallel.filled_by(ranking.count(), rank => keys_of(ranking, rank)) {
+    keys.append(own)
+  }
+
+  packed = packing.pack(keys, layout) catch _ { panic("keys differ in their tags or their sizes") }
+  LooseTrie { keys: packed, ranking }
+}
+
+fn keys_of(ranking: Ranking, rank: Size) -> List<Entry> {
+  var key = plain.form_of(ranking.entry(rank).phrase), keys = List<Entry>()
+  key.push(tag_mark)
+  key.add_number(rank, 36)
+
+  var rest: Str = key
+  for word in 0..max_words {
+    keys.push(Entry { phrase: rest, score: -(rank * max_words + word) })
+    rest = rest.cut(' ').1 else break
+  }
+
+  keys
+}
+
+pub fn LooseTrie.size_in_bytes(self) -> Size { @keys.size_in_bytes() + @ranking.size_in_bytes() }
+
+// It doesn't hold the trie, so each call has to be given the same one.
+pub type LooseSearch { keys: Search, next_rank: Size = 0 }
+
+pub fn LooseSearch.new(trie: LooseTrie, typed: Str) -> LooseSearch {
+  LooseSearch { keys: Search.new(trie.keys, plain.form_of(typed)) }
+}
+
+// Returns the next best phrase, or none if there are no more.
+pub fn LooseSearch.next(edit self, trie: LooseTrie) -> Entry? {
+  while @keys.next(trie.keys) is some(key) {
+    rank = -key.score / max_words
+    if rank >= @next_rank {
+      @next_rank = rank + 1
+      return trie.ranking.entry(rank)
+    }
+  }
+
+  none
+}
+
+pub fn LooseSearch.page(edit self, trie: LooseTrie, count: Size) -> List<Entry> {
+  var page = List<Entry>()
+  while page.size < count { page.push(@next(trie) else break) }
+  page
+}
