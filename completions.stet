@@ -9,9 +9,11 @@
 
 pub module
 
+import ./indexes { Index, Matches }
+import ./loose { LooseTrie }
 import ./model
-import ./packing { Packed }
-import ./search { Search }
+import ./packing
+import ./search
 import ./sieves { Sieve }
 import ./sorting
 
@@ -21,29 +23,41 @@ pub data Entry { phrase: Text, score: Int }
 // The failure of `Trie.pack`. Its `phrase` was listed more than once.
 pub type Duplicate = sorting.Duplicate
 
+// How a phrase is compared with what was typed.
+// - `exact`: it begins with just those characters.
+// - `loose`: it does from one of its first 16 words on, whatever the case and the accents, and the
+//   spaces or punctuation between the words. So "sao p" and "PAULO" both find "São Paulo".
+pub type Matching = exact | loose
+
 // A list of phrases, packed for searching. It never changes, and its copies share their memory.
 pub type Trie {
-  packed: Frozen<Packed>,
+  index: Index,
   pub readonly size: Size,  // The number of phrases.
 }
 
 // Whether an entry is stored in the trie.
-pub spec fn Trie.has(self, entry: Entry) -> Bool { @packed.value.items().has(model.item_of(entry)) }
+pub spec fn Trie.has(self, entry: Entry) -> Bool { @index.has(entry) }
 
 // Whether the trie's bytes are laid out as a search expects. The claims about suggestions are about
 // such a trie. That `pack` gives one, which has just its entries, is tested in soundness.tests.
-pub spec fn Trie.is_sound(self) -> Bool { @packed.value.is_sound() }
+pub spec fn Trie.is_sound(self) -> Bool { @index.is_sound() }
 
 // Packs entries, which can be in any order.
-pub fn Trie.pack(entries: [Entry]) -> Trie fails Duplicate {
-  Trie { packed: Frozen.of(packing.pack(entries)), size: entries.size }
+pub fn Trie.pack(entries: [Entry], matching: Matching = :exact) -> Trie fails Duplicate {
+  index: Index = match matching {
+    :exact => :exact(Frozen.of(packing.pack(entries)))
+    :loose => :loose(Frozen.of(LooseTrie.pack(entries)))
+  }
+
+  Trie { index, size: entries.size }
 }
 
-// How many bytes the phrases and their scores take up.
-pub fn Trie.packed_size(self) -> Size { @packed.size_in_bytes() }
+// How many bytes the phrases and their scores take up, with all that's kept to find them.
+pub fn Trie.packed_size(self) -> Size { @index.size_in_bytes() }
 
-// Phrases that a caller doesn't want suggested. Each hides only itself, and needn't be in the trie.
-// Copies share their memory until one changes, so a large set costs nothing to pass to `complete`.
+// Phrases that a caller doesn't want suggested. Each hides only itself, spelled just so, and
+// needn't be in the trie. Copies share their memory until one changes, so a large set costs nothing
+// to pass to `complete`.
 pub type Hidden { phrases: Frozen<Sieve> }
 
 pub fn Hidden.of(phrases: [Text]) -> Hidden {
@@ -66,7 +80,7 @@ pub fn Hidden.remove(edit self, phrase: Str) {
   @phrases.edit_value(phrases => phrases.remove(phrase))
 }
 
-// Starts a list of the phrases that begin with the prefix. The highest score comes first, and ties
+// Starts a list of the phrases that match the prefix. The highest score comes first, and ties
 // are in alphabetical order, by code point. The list skips the phrases that are hidden now, and a
 // later change to `hidden` only affects later lists.
 pub fn Trie.complete(self, prefix: Str, take hidden: Hidden? = none) -> Suggestions {
@@ -87,22 +101,20 @@ pub fn Trie.complete(self, prefix: Str, take hidden: Hidden? = none) -> Suggesti
   // Rule 6: starting a list visits none of its phrases.
   claim search.phrases_visited() == 0
 
-  Suggestions { packed: @packed, search: Search.new(@packed.value, prefix), hidden }
+  Suggestions { matches: @index.find(prefix), hidden }
 }
 
 // A list of completions, each of which is only found when it's asked for. It borrows nothing, so it
 // can be kept until the user scrolls. A copy carries on from the same place by itself.
-pub type Suggestions { packed: Frozen<Packed>, search: Search, hidden: Hidden? }
+pub type Suggestions { matches: Matches, hidden: Hidden? }
 
 fn Suggestions.hides(self, phrase: Str) -> Bool { @hidden is some(hidden) and hidden.has(phrase) }
 
-pub spec fn Suggestions.is_sound(self) -> Bool {
-  @packed.value.is_sound() and @search.is_sound(@packed.value)
-}
+pub spec fn Suggestions.is_sound(self) -> Bool { @matches.is_sound() }
 
 // Whether the list has yet to suggest an entry.
 pub spec fn Suggestions.has_left(self, entry: Entry) -> Bool {
-  @search.has_left(@packed.value, model.item_of(entry)) and not @hides(entry.phrase)
+  @matches.has_left(entry) and not @hides(entry.phrase)
 }
 
 pub spec fn Suggestions.has_ended(self) -> Bool {
@@ -123,7 +135,7 @@ pub spec fn Suggestions.gave(self, before: Suggestions, page: [Entry]) -> Bool {
 
 // How many hidden phrases the search has come up with in a call, on pages and one at a time.
 spec fn Suggestions.hidden_met(self) -> Int {
-  Search.page.calls.sum(call => (call.result else []).count(entry => @hides(entry.phrase)))
+  Matches.page.calls.sum(call => (call.result else []).count(entry => @hides(entry.phrase)))
     + Suggestions.hides.calls.count(call => call.result == true)
 }
 
@@ -136,14 +148,14 @@ pub Suggestions is Iterator {
     claim if result is some(entry) { not @hides(entry.phrase) }
     claim identical(@hidden, old @hidden)
     claim if succeeds {
-      search.phrases_visited() + @search.revisits_left()
-        <= 1 + (old self).hidden_met() + (old @search).revisits_left()
+      search.phrases_visited() + @matches.revisits_left()
+        <= 1 + (old self).hidden_met() + (old @matches).revisits_left()
     }
 
     // The search knows nothing of what's hidden, so it still goes on to the longer phrases.
-    while @search.next(@packed.value) is some(entry) {
-      invariant search.phrases_visited() + @search.revisits_left()
-        <= (old self).hidden_met() + (old @search).revisits_left()
+    while @matches.next() is some(entry) {
+      invariant search.phrases_visited() + @matches.revisits_left()
+        <= (old self).hidden_met() + (old @matches).revisits_left()
       invariant if is_sound {
         @is_sound() and every other: Entry { @has_left(other) == (old self).has_left(other) }
       }
@@ -166,27 +178,27 @@ pub fn Suggestions.more(edit self, count: Size) -> List<Entry> {
   claim every entry in result { not @hides(entry.phrase) }
   claim identical(@hidden, old @hidden)
   claim if succeeds {
-    search.phrases_visited() + @search.revisits_left()
-      <= count + (old self).hidden_met() + (old @search).revisits_left()
+    search.phrases_visited() + @matches.revisits_left()
+      <= count + (old self).hidden_met() + (old @matches).revisits_left()
   }
 
-  var page = @search.page(@packed.value, count)
+  var page = @matches.page(count)
   if @hidden is none or not page.any(entry => @hides(entry.phrase)) { return page }
 
   // Each phrase that's dropped from the page was one of the hidden ones that the search met.
   spec found = page
   page.retain(entry => not @hides(entry.phrase))
   prove found.size == page.size + found.count(entry => (old self).hides(entry.phrase))
-  prove search.phrases_visited() + @search.revisits_left()
-    <= found.size + (old @search).revisits_left()
-  prove Search.page.calls.size == 1
-  prove Search.page.calls[0].result == found
+  prove search.phrases_visited() + @matches.revisits_left()
+    <= found.size + (old @matches).revisits_left()
+  prove Matches.page.calls.size == 1
+  prove Matches.page.calls[0].result == found
   prove (old self).hidden_met() >= found.count(entry => (old self).hides(entry.phrase))
-  prove search.phrases_visited() + @search.revisits_left()
-    <= page.size + (old self).hidden_met() + (old @search).revisits_left()
+  prove search.phrases_visited() + @matches.revisits_left()
+    <= page.size + (old self).hidden_met() + (old @matches).revisits_left()
   while page.size < count {
-    invariant search.phrases_visited() + @search.revisits_left()
-      <= page.size + (old self).hidden_met() + (old @search).revisits_left()
+    invariant search.phrases_visited() + @matches.revisits_left()
+      <= page.size + (old self).hidden_met() + (old @matches).revisits_left()
     invariant if is_sound { @gave(old self, page) }
 
     page.push(@next() else break)

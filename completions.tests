@@ -1,5 +1,6 @@
 import random
 import tasks
+import ./slow_model
 
 // What SPEC.md asks for, in its own words: sort every matching phrase.
 fn plain_completions(entries: [Entry], prefix: Str) -> List<Entry> {
@@ -219,7 +220,7 @@ test "pages skip just the hidden phrases" (rows: Map<Word, (Score, Bool)>, typed
 
 test "lists that share a trie and hidden phrases can be read at the same time" {
   entries = List.filled_by(200, number => Entry { phrase: "{number}", score: number % 7 })
-  trie = Trie.pack(entries)
+  trie = Trie.pack(entries, each(Matching.all))
   hidden = Hidden.of(["1", "20"])
   prefixes: List<Text> = ["", "1", "1", "2"]
   lists = tasks.map(prefixes, prefix => {
@@ -278,4 +279,129 @@ test "phrases of any shape pack into a few times their size" (seed: u64) {
   // The 8 KB is for the padding, and for the gaps in a small directory. A much longer list that's
   // made to fill the directory can go a little past this limit, as the README says.
   expect Trie.pack(entries).packed_size() <= 8 * input_size(entries) + 8192
+}
+
+fn loose_trie(pairs: [(Str, Int)]) -> Trie { Trie.pack(entries_of(pairs), :loose) }
+
+fn found(trie: Trie, typed: Str, unwanted: [Text] = []) -> List<Text> {
+  phrases_of(trie.complete(typed, Hidden.of(unwanted)).list())
+}
+
+test "loose matching finds a phrase in any case, and from any of its words" {
+  pairs = [("Yorkshire Dales", 95), ("New York", 90), ("Newark", 70), ("York", 50), ("New", 40)]
+  trie = loose_trie(pairs)
+  expect found(trie, "NEW") == ["New York", "Newark", "New"]
+  for typed in ["new y", "new ", "  new -y"] { expect found(trie, typed) == ["New York"] }
+  expect found(trie, "york") == ["Yorkshire Dales", "New York", "York"]
+  expect found(trie, "ork").is_empty() and found(trie, "york new").is_empty()
+
+  exact = Trie.pack(entries_of(pairs))
+  expect found(exact, "new y").is_empty()
+  expect found(exact, "York") == ["Yorkshire Dales", "York"]
+}
+
+test "loose matching ignores accents, and suggests a phrase as it was listed" {
+  cafes = [("Caf\u{e9}", 5), ("Cafe\u{301}", 4)]
+  trie = loose_trie(cafes + [("Straße", 3), ("Łódź", 2), ("İstanbul", 1)])
+  expect trie.complete(each("cafe", "CAFÉ")).list() == entries_of(cafes)
+  expect found(trie, "strass") == ["Straße"]
+  expect found(trie, "lodz") == ["Łódź"]
+  expect found(trie, each("ist", "ıst")) == ["İstanbul"]
+}
+
+test "loose matching ignores some punctuation, and keeps the rest" {
+  trie = loose_trie([("St. Louis", 4), ("Macy’s", 3), ("C++", 2), ("C#", 1), ("...", 0)])
+  expect found(trie, "st l") == ["St. Louis"]
+  expect found(trie, each("macys", "macy's")) == ["Macy’s"]
+  expect found(trie, "c") == ["C++", "C#"]
+  expect found(trie, "c+") == ["C++"]
+  expect found(trie, each("", "-")) == ["St. Louis", "Macy’s", "C++", "C#", "..."]
+}
+
+test "a phrase that matches at two words counts once, even at the end of a page" {
+  trie = loose_trie([("Bora Bora", 9), ("Bora", 8), ("Tora Bora", 7), ("Bordeaux", 6)])
+  expect trie.size == 4
+  var suggestions = trie.complete("bor")
+  expect phrases_of(suggestions.more(1)) == ["Bora Bora"]
+  bookmark = copy suggestions
+  expect phrases_of(suggestions.more(2)) == ["Bora", "Tora Bora"]
+  expect phrases_of(suggestions.more(5)) == ["Bordeaux"]
+  expect suggestions.next() is none
+  expect phrases_of(bookmark.list()) == ["Bora", "Tora Bora", "Bordeaux"]
+  expect found(trie, "bora b") == ["Bora Bora"]
+}
+
+test "loose ties go by the whole phrase as it was listed" {
+  trie = loose_trie([("apple", 1), ("Zone A", 1), ("\u{c1}lamo", 1), ("Avenue", 1)])
+  expect found(trie, "a") == ["Avenue", "Zone A", "apple", "\u{c1}lamo"]
+}
+
+test "loose hiding and duplicates go by exact spelling" {
+  pairs = [("Polish", 7), ("polish", 6), ("Polish food", 5), ("nail polish", 4)]
+  (trie, all) = (loose_trie(pairs), phrases_of(entries_of(pairs)))
+  expect found(trie, "pol") == all
+  expect found(trie, "pol", ["Polish"]) == all[1..]
+  expect found(trie, "pol", ["nail polish"]) == all[..3]
+  expect found(trie, "pol", ["POLISH"]) == all
+  expect loose_trie(pairs + [("polish", 1)]) fails Duplicate { phrase: "polish" }
+}
+
+test "a loose match starts in the first 16 words, and may run on past them" {
+  phrase = "a b c d e f g h i j k l m n o p q r"
+  trie = loose_trie([(phrase, 1)])
+  expect found(trie, each("p", "p q r")) == [phrase]
+  expect found(trie, "q").is_empty()
+}
+
+expect loose_trie([]).complete("").first() is none
+
+table Keystroke | text: Str {
+  a             | "a"
+  capital       | "Á"
+  ligature      | "æ"
+  accent        | "\u{301}"
+  space         | " "
+  hyphen        | "-"
+  apostrophe    | "'"
+}
+
+type Typing = List<Keystroke> where it.size <= 6
+
+fn typed_out(keys: Typing) -> Text { keys.map(key => "{key.text}").join("") }
+
+test "loose pages are what sorting the matches that aren't hidden would give" (
+  rows: Map<Typing, (Score, Bool)>,
+  typing: Typing,
+  counts: List<Score>,
+) {
+  entries = rows.map((keys, row) => Entry { phrase: typed_out(keys), score: row.0 })
+  unwanted = rows.filter_map((keys, row) => if row.1 { typed_out(keys) } else { none })
+  trie = Trie.pack(entries, :loose)
+  expect trie.size == entries.size
+  for typed in prefixes_of(typed_out(typing)) {
+    var suggestions = trie.complete(typed, Hidden.of(unwanted))
+    var left =
+      slow_model.suggestions(entries, typed).filter(entry => not unwanted.has(entry.phrase))
+    for count in counts.map(count => count + 1) {
+      page = copy left.first_items(count)
+      expect suggestions.more(count) == page
+      left.remove_range(0, page.size)
+    }
+
+    expect (take suggestions).list() == left
+  }
+}
+
+test "loose matching never loses a phrase" (texts: Set<Text>, typings: Set<Typing>, slip: Text) {
+  texts_and_typings = Set.of(texts.keys() + typings.map(keys => typed_out(keys)))
+  entries = texts_and_typings.map(phrase => Entry { phrase, score: 0 })
+  (loosely, exactly) = (Trie.pack(entries, :loose), Trie.pack(entries))
+  for entry in entries {
+    var before = Set.of(phrases_of(entries))
+    for typed in prefixes_of(entry.phrase + slip) {
+      now = Set.of(found(loosely, typed))
+      expect now.has_all(Set.of(found(exactly, typed))) and before.has_all(now)
+      before = now
+    }
+  }
 }
