@@ -1,9 +1,10 @@
 // Times a busy search box: a log of phrases is packed once, and then searches are typed a character
 // at a time. It prints a digest of the suggestions, so that two builds can be compared.
 //
-//     search_box [PHRASES [SEARCHES [flat]]]
+//     search_box [PHRASES [SEARCHES [flat] [loose]]]
 //
 // With `flat`, rare phrases are searched for as often as popular ones, which defeats the caches.
+// With `loose`, the log is packed for loose matching.
 import completions { Entry, Hidden, Trie }
 import random
 
@@ -88,7 +89,8 @@ fn count_argument(position: Size, usual: Int) -> Int {
 fn main() {
   phrase_count = count_argument(0, 5_000_000)
   search_count = count_argument(1, 1_000_000)
-  is_flat = Env.args().size > 2
+  is_flat = Env.args().any(argument => argument == "flat")
+  is_loose = Env.args().any(argument => argument == "loose")
 
   var rng = random.new(1)
   var entries = made_up_log(edit rng, phrase_count)
@@ -103,7 +105,7 @@ fn main() {
 
   rng.shuffle(edit entries)
   start = Clock.monotonic()
-  trie = Trie.pack(entries)
+  trie = Trie.pack(entries, if is_loose { :loose } else { :exact })
   packed = Clock.monotonic()
 
   var tally = Tally {}

@@ -17,8 +17,28 @@ fn trie_of(count: Size, top_score: Int) -> Trie {
   }))
 }
 
-fn read_top(trie: Trie, hidden: Hidden?, reading: Reading) {
-  var suggestions = trie.complete("it", hidden)
+// Every phrase has the same score and the same last word.
+fn shops(count: Size) -> Trie {
+  entries =
+    List.filled_by(count, number => Entry { phrase: "Item {number.zero_pad(6)} Shop", score: 0 })
+  trie = Trie.pack(entries, :loose)
+  var suggestions = trie.complete("shop")
+  if suggestions.more(3) != entries[..3] { panic("the first shops aren't the first listed") }
+  trie
+}
+
+// Every phrase has the same score and the same plain form, and matches at each of its 16 words.
+fn lookalikes(count: Size) -> Trie {
+  entries = List.filled_by(count, number => {
+    marks = number.to_radix(2, 18).replace("0", ".").replace("1", "-")
+    Entry { phrase: marks + "Shop ".repeat(16), score: 0 }
+  })
+
+  Trie.pack(entries, :loose)
+}
+
+fn read_top(trie: Trie, typed: Str, hidden: Hidden?, reading: Reading) {
+  var suggestions = trie.complete(typed, hidden)
   is_full = match reading {
     :first_page => suggestions.more(10).size == 10
     :scrolling => List.filled_by(10, _ => suggestions.more(10)).all(page => page.size == 10)
@@ -29,32 +49,39 @@ fn read_top(trie: Trie, hidden: Hidden?, reading: Reading) {
 }
 
 // A busy machine can slow some rounds, but not all of them.
-fn best_time(trie: Trie, is_hiding: Bool, reading: Reading) -> Duration {
-  var best = trie.complete("it"), fastest = 1h
-  unwanted = best.more(100).filter(entry => entry.phrase.ends_with("0")).map(entry => entry.phrase)
+fn best_time(trie: Trie, typed: Str, is_hiding: Bool, reading: Reading) -> Duration {
+  var best = trie.complete(typed), fastest = 1h
+  unwanted = best.more(100).chunks(10).map(page => page[9].phrase)
   hidden = if is_hiding { some(Hidden.of(unwanted)) } else { none }
   for _ in 0..20 {
     start = Clock.monotonic()
-    for _ in 0..10 { read_top(trie, hidden, reading) }
+    for _ in 0..10 { read_top(trie, typed, hidden, reading) }
     fastest = min(fastest, Clock.monotonic() - start)
   }
 
   fastest
 }
 
-fn main() {
-  // With a top score of 1, every phrase ties.
-  for top_score in [1, 1_000_003] {
-    (small, large) = (trie_of(few_matches, top_score), trie_of(many_matches, top_score))
-    for reading in Reading.all {
-      for is_hiding in [false, true] {
-        few = best_time(small, is_hiding, reading)
-        many = best_time(large, is_hiding, reading)
-        Console.print("{reading}: {few} with few matches, and {many} with many")
-        if many > (few + 1us) * largest_ratio {
-          panic("{reading}: the time grows with the matches")
-        }
+fn compare(name: Str, small: Trie, large: Trie, typed: Str) {
+  for reading in Reading.all {
+    for is_hiding in [false, true] {
+      few = best_time(small, typed, is_hiding, reading)
+      many = best_time(large, typed, is_hiding, reading)
+      Console.print("{name}, {reading}: {few} with few matches, and {many} with many")
+      if many > (few + 1us) * largest_ratio {
+        panic("{name}, {reading}: the time grows with the matches")
       }
     }
   }
+}
+
+fn main() {
+  // With a top score of 1, every phrase ties.
+  for top_score in [1, 1_000_003] {
+    compare("exact", trie_of(few_matches, top_score), trie_of(many_matches, top_score), "it")
+  }
+
+  // Here, work that grew with the matches would take 100 times as long.
+  compare("one ending", shops(2000), shops(200_000), "shop")
+  compare("one plain form", lookalikes(2000), lookalikes(200_000), "shop")
 }
