@@ -1,16 +1,23 @@
 // The plain form of a text, by which loose matching compares a phrase with what was typed. NOTES.md
 // lists the five steps that make it.
 
+part specs/plain, proofs/plain
+
 import unicode
+import unicode/forms
 
 pub fn form_of(text: Str) -> Text {
+  claim result.bytes == spelling(text.bytes)
+
   var form = ""
   form.reserve(text.size)
   for char in text.chars {
+    invariant with_chars(form.bytes, utf8_chars(_rest)) == with_chars([], utf8_chars(text.bytes))
+
     if char <= '\u{7f}' {
       add(edit form, char.lower_ascii())
     } else {
-      for part in folded(char).chars { add(edit form, part) }
+      add_all(edit form, folded(char))
     }
   }
 
@@ -20,16 +27,40 @@ pub fn form_of(text: Str) -> Text {
 // Steps 1 to 3. Decomposing a whole text would reorder its marks, and then the form of what has
 // been typed so far might not begin that of the phrase.
 fn folded(char: Char) -> Text {
+  claim utf8_chars(result.bytes) == folded_codes(Int(char))
+
   var bare = ""
-  for part in unicode.nfkd("{char}").chars {
+  decomposed = unicode.nfkd("{char}")
+  proof utf8_one(Int(char))
+  proof forms.form_matches_spec(:nfkd, utf8_of(Int(char)))
+  prove utf8_chars(decomposed.bytes) == forms.normalize_spec(:nfkd, [Int(char)])
+  for part in decomposed.chars {
+    invariant utf8_chars(bare.bytes) + without_accents(utf8_chars(_rest))
+      == without_accents(utf8_chars(decomposed.bytes))
+
+    proof utf8_push(bare.bytes, Int(part))
     if part is not '\u{300}'..='\u{36f}' { bare.push_char(part) }
   }
 
+  proof forms.mapping_matches_utf8(:fold_full, bare.bytes)
   unicode.fold_full(bare)
+}
+
+fn add_all(edit form: Text, parts: Str) {
+  claim form.bytes == with_parts((old form).bytes, utf8_chars(parts.bytes))
+
+  for part in parts.chars {
+    invariant with_parts(form.bytes, utf8_chars(_rest))
+      == with_parts((old form).bytes, utf8_chars(parts.bytes))
+
+    add(edit form, part)
+  }
 }
 
 // Steps 4 and 5, for a character that has been through the others.
 inline fn add(edit form: Text, char: Char) {
+  claim form.bytes == with_part((old form).bytes, Int(char))
+
   match char {
     'ø' => form.add("o")
     'ł' => form.add("l")

@@ -1,0 +1,64 @@
+// The plain form, as proofs see it. Characters are their code points.
+
+part of plain
+
+pub spec fn spelling(text: [u8]) -> [u8] {
+  opaque
+
+  with_chars([], utf8_chars(text))
+}
+
+// What a form becomes when these characters are typed after it.
+spec fn with_chars(form: [u8], codes: [Int]) -> [u8] {
+  decreases codes.size
+
+  code = codes.first() else return form
+  next = if code > 0x7f {
+    with_parts(form, folded_codes(code))
+  } else {
+    with_part(form, if 0x41 <= code <= 0x5a { code + 0x20 } else { code })
+  }
+
+  with_chars(next, codes[1..])
+}
+
+// Steps 1 to 3.
+spec fn folded_codes(code: Int) -> [Int] {
+  opaque
+
+  forms.apply_mapping(:fold_full, without_accents(forms.normalize_spec(:nfkd, [code])))
+}
+
+spec fn without_accents(codes: [Int]) -> [Int] {
+  codes.filter(code => not (0x300 <= code <= 0x36f))
+}
+
+spec fn with_parts(form: [u8], codes: [Int]) -> [u8] {
+  decreases codes.size
+
+  code = codes.first() else return form
+  with_parts(with_part(form, code), codes[1..])
+}
+
+// Steps 4 and 5.
+spec fn with_part(form: [u8], code: Int) -> [u8] {
+  opaque
+
+  if not (0 <= code <= 0x10_ffff) { return form }
+  char = Char.of(u32(code)) else return form
+  if char.is_space() or char is '-' | '–' | '—' | '.' | ',' | ':' | '/' | '(' | ')' | '[' | ']' {
+    return if form.size == 0 or form[form.size - 1] == ' ' { form } else { form + [' '] }
+  }
+
+  form + match char {
+    'ø' => "o".bytes
+    'ł' => "l".bytes
+    'đ' | 'ð' => "d".bytes
+    'ı' => "i".bytes
+    'æ' => "ae".bytes
+    'œ' => "oe".bytes
+    'þ' => "th".bytes
+    '\'' | '‘' | '’' => "".bytes
+    else => utf8_of(code)
+  }
+}
