@@ -9,8 +9,11 @@
 // A key's score counts down through the ranks and their words. So a search of the keys finds the
 // phrases in the right order, ties included, and a phrase's keys come one after another.
 
+part specs/loose, proofs/loose
+
 import parallel
 import ./completions { Entry }
+import ./model { Item }
 import ./packing { Layout, Packed }
 import ./plain
 import ./rankings { Ranking }
@@ -55,16 +58,51 @@ pub fn LooseTrie.size_in_bytes(self) -> Size { @keys.size_in_bytes() + @ranking.
 pub type LooseSearch { keys: Search, next_rank: Size = 0 }
 
 pub fn LooseSearch.new(trie: LooseTrie, typed: Str) -> LooseSearch {
-  LooseSearch { keys: Search.new(trie.keys, plain.form_of(typed)) }
+  claim if trie.is_sound() { result.is_all_of(trie, typed.bytes) }
+
+  found = LooseSearch { keys: Search.new(trie.keys, plain.form_of(typed)) }
+  proof if trie.is_sound() { the_keys_lead_to_the_matches(trie, found, typed.bytes) }
+  found
 }
 
 // Returns the next best phrase, or none if there are no more.
 pub fn LooseSearch.next(edit self, trie: LooseTrie) -> Entry? {
-  while @keys.next(trie.keys) is some(key) {
+  spec is_sound = trie.is_sound() and (old self).is_sound(trie)
+  claim if is_sound and result is some(entry) { @gave(trie, old self, [entry]) }
+  claim if is_sound and result is none {
+    @is_sound(trie) and @has_ended(trie) and (old self).has_ended(trie)
+  }
+
+  // Rule 6: it passes at most the other keys of the last phrase, and one of the next.
+  claim if is_sound and succeeds {
+    search.phrases_visited() + @revisits_left() <= max_words + (old self).revisits_left()
+  }
+
+  spec var passed = (@next_rank - 1) * max_words
+  loop {
+    invariant @next_rank == old @next_rank
+    invariant if is_sound {
+      @is_sound(trie)
+        and @is_past(trie, passed)
+        and @has_same_ranks(trie, old self)
+        and (@next_rank - 1) * max_words <= passed < @next_rank * max_words
+    }
+
+    invariant if is_sound {
+      search.phrases_visited() + @revisits_left()
+        <= passed - (@next_rank - 1) * max_words + (old self).revisits_left()
+    }
+
+    spec before = self
+    key = @keys.next(trie.keys) else break
+    proof if is_sound { passing_a_key(trie, before, self, key, passed) }
+    spec passed += -key.score - passed
     rank = -key.score / max_words
     if rank >= @next_rank {
       @next_rank = rank + 1
-      return trie.ranking.entry(rank)
+      entry = trie.ranking.entry(rank)
+      proof if is_sound { giving_a_rank(trie, old self, self, rank, entry) }
+      return entry
     }
   }
 
@@ -72,7 +110,26 @@ pub fn LooseSearch.next(edit self, trie: LooseTrie) -> Entry? {
 }
 
 pub fn LooseSearch.page(edit self, trie: LooseTrie, count: Size) -> List<Entry> {
+  spec is_sound = trie.is_sound() and (old self).is_sound(trie)
+  claim if is_sound {
+    @gave(trie, old self, result) and (result.size == count or @has_ended(trie))
+  }
+
+  claim result.size <= count
+  claim if is_sound and succeeds {
+    search.phrases_visited() + @revisits_left() <= max_words * count + (old self).revisits_left()
+  }
+
   var page = List<Entry>()
-  while page.size < count { page.push(@next(trie) else break) }
+  while page.size < count {
+    invariant if is_sound { @gave(trie, old self, page) }
+    invariant if is_sound {
+      search.phrases_visited() + @revisits_left()
+        <= max_words * page.size + (old self).revisits_left()
+    }
+
+    page.push(@next(trie) else break)
+  }
+
   page
 }

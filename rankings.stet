@@ -2,8 +2,10 @@
 // order is its *rank*, and the best has rank 0.
 
 import ./completions { Entry }
+import ./model { Item }
 import ./paths { Phrase }
 import ./sorting { Duplicate }
+import ./storage
 
 // Where a phrase ends in the text, which is where the next one starts.
 type Row { end: Size, score: Int }
@@ -30,8 +32,24 @@ pub fn Ranking.of(entries: [Entry]) -> Ranking fails Duplicate {
 pub inline fn Ranking.count(self) -> Size { @rows.size }
 
 pub inline fn Ranking.entry(self, rank: Size) -> Entry {
+  claim model.item_of(result) == @item(rank)
+
   start = if rank == 0 { 0 } else { @rows[rank - 1].end }
   Entry { phrase: @text[start..@rows[rank].end], score: @rows[rank].score }
+}
+
+pub spec fn Ranking.item(self, rank: Int) -> Item {
+  opaque
+
+  row = @rows.get(rank) else return Item { phrase: [], score: 0 }
+  start = @rows.get(rank - 1)?.end else 0
+  Item { phrase: storage.bytes_at(@text.bytes, start, row.end - start), score: row.score }
+}
+
+pub spec fn Ranking.is_best_first(self) -> Bool {
+  every rank in 0..@count() {
+    every better in 0..rank { @item(better).comes_before(@item(rank)) }
+  }
 }
 
 pub fn Ranking.size_in_bytes(self) -> Size { row_size * @rows.size + @text.size }

@@ -3,6 +3,7 @@
 import random
 import ./completions { Entry, Trie }
 import ./directory
+import ./loose { LooseTrie }
 import ./model
 import ./packing { Layout, Packed }
 
@@ -21,6 +22,15 @@ fn trie_checked(entries: [Entry]) -> Trie {
   }
 
   Trie.pack(entries)
+}
+
+fn loose_checked(entries: [Entry], layout: Layout) -> LooseTrie {
+  tested claim if succeeds { result.is_sound() }
+  tested claim if succeeds {
+    result.count() == entries.size and every entry in entries { result.has(model.item_of(entry)) }
+  }
+
+  LooseTrie.pack(entries, layout)
 }
 
 type Small = Int where 1 <= it <= 6
@@ -76,4 +86,19 @@ test "the usual layout is sound, with full clusters and shortlists" {
   var rng = random.new(each(0..2))
   entries = crowded_entries(edit rng, ["a", "b", "é", "è"], each(64, 200))
   expect trie_checked(entries).size == entries.size
+}
+
+test "crowded phrases are packed soundly for loose matching" {
+  set_max_claim_steps(200_000_000)
+  var rng = random.new(each(0..60))
+  pieces: List<Text> = ["a", "Á", "ß", " ", "/", "'", "\u{0}", "東"]
+  entries = crowded_entries(edit rng, pieces, rng.between(0, 12))
+  expect loose_checked(entries, any_layout(edit rng)) succeeds
+}
+
+test "phrases on both sides of 16 words are packed soundly for loose matching" {
+  set_max_claim_steps(200_000_000)
+  ending = each("", "b")
+  entries = List.filled_by(4, more => Entry { phrase: "a ".repeat(14 + more) + ending, score: 0 })
+  expect loose_checked(entries, Layout {}) succeeds
 }
