@@ -29,11 +29,20 @@ pub type Duplicate = sorting.Duplicate
 //   spaces or punctuation between the words. So "sao p" and "PAULO" both find "São Paulo".
 pub type Matching = exact | loose
 
+pub spec fn Matching.finds(self, phrase: Str, typed: Str) -> Bool {
+  match self {
+    :exact => phrase.starts_with(typed)
+    :loose => loose.is_match(phrase.bytes, typed.bytes)
+  }
+}
+
 // A list of phrases, packed for searching. It never changes, and its copies share their memory.
 pub type Trie {
   index: Index,
   pub readonly size: Size,  // The number of phrases.
 }
+
+pub spec fn Trie.matching(self) -> Matching { @index.matching() }
 
 // Whether an entry is stored in the trie.
 pub spec fn Trie.has(self, entry: Entry) -> Bool { @index.has(entry) }
@@ -44,6 +53,10 @@ pub spec fn Trie.is_sound(self) -> Bool { @index.is_sound() }
 
 // Packs entries, which can be in any order.
 pub fn Trie.pack(entries: [Entry], matching: Matching = :exact) -> Trie fails Duplicate {
+  claim if succeeds {
+    result.matching() == matching and result.size == entries.size
+  }
+
   index: Index = match matching {
     :exact => :exact(Frozen.of(packing.pack(entries)))
     :loose => :loose(Frozen.of(LooseTrie.pack(entries)))
@@ -89,7 +102,7 @@ pub fn Trie.complete(self, prefix: Str, take hidden: Hidden? = none) -> Suggesti
     result.is_sound() and every entry: Entry {
       result.has_left(entry)
         == (@has(entry)
-          and entry.phrase.starts_with(prefix)
+          and @matching().finds(entry.phrase, prefix)
           and not (old hidden is some(set) and set.has(entry.phrase)))
     }
   }
@@ -97,6 +110,8 @@ pub fn Trie.complete(self, prefix: Str, take hidden: Hidden? = none) -> Suggesti
   claim every phrase: Text {
     result.hides(phrase) == (old hidden is some(set) and set.has(phrase))
   }
+
+  claim result.matching() == @matching()
 
   // Rule 6: starting a list visits none of its phrases.
   claim search.phrases_visited() == 0
@@ -109,6 +124,8 @@ pub fn Trie.complete(self, prefix: Str, take hidden: Hidden? = none) -> Suggesti
 pub type Suggestions { matches: Matches, hidden: Hidden? }
 
 fn Suggestions.hides(self, phrase: Str) -> Bool { @hidden is some(hidden) and hidden.has(phrase) }
+
+pub spec fn Suggestions.matching(self) -> Matching { @matches.matching() }
 
 pub spec fn Suggestions.is_sound(self) -> Bool { @matches.is_sound() }
 
@@ -143,19 +160,25 @@ pub Suggestions is Iterator {
   // Returns the best completion that hasn't been returned yet, or none if there are no more.
   fn next(edit self) -> Entry? {
     spec is_sound = (old self).is_sound()
+    spec is_exact = (old self).matching() == :exact
     claim if is_sound and result is some(entry) { @gave(old self, [entry]) }
     claim if is_sound and result is none { @gave(old self, []) and @has_ended() }
     claim if result is some(entry) { not @hides(entry.phrase) }
     claim identical(@hidden, old @hidden)
-    claim if succeeds {
+    claim @matching() == (old self).matching()
+    claim if succeeds and is_exact {
       search.phrases_visited() + @matches.revisits_left()
         <= 1 + (old self).hidden_met() + (old @matches).revisits_left()
     }
 
     // The search knows nothing of what's hidden, so it still goes on to the longer phrases.
     while @matches.next() is some(entry) {
-      invariant search.phrases_visited() + @matches.revisits_left()
-        <= (old self).hidden_met() + (old @matches).revisits_left()
+      invariant @matching() == (old self).matching()
+      invariant if is_exact {
+        search.phrases_visited() + @matches.revisits_left()
+          <= (old self).hidden_met() + (old @matches).revisits_left()
+      }
+
       invariant if is_sound {
         @is_sound() and every other: Entry { @has_left(other) == (old self).has_left(other) }
       }
@@ -170,6 +193,7 @@ pub Suggestions is Iterator {
 // Returns the next `count` completions, or fewer if the list runs out.
 pub fn Suggestions.more(edit self, count: Size) -> List<Entry> {
   spec is_sound = (old self).is_sound()
+  spec is_exact = (old self).matching() == :exact
   claim if is_sound {
     @gave(old self, result) and (result.size == count or @has_ended())
   }
@@ -177,7 +201,8 @@ pub fn Suggestions.more(edit self, count: Size) -> List<Entry> {
   claim result.size <= count
   claim every entry in result { not @hides(entry.phrase) }
   claim identical(@hidden, old @hidden)
-  claim if succeeds {
+  claim @matching() == (old self).matching()
+  claim if succeeds and is_exact {
     search.phrases_visited() + @matches.revisits_left()
       <= count + (old self).hidden_met() + (old @matches).revisits_left()
   }
@@ -189,16 +214,26 @@ pub fn Suggestions.more(edit self, count: Size) -> List<Entry> {
   spec found = page
   page.retain(entry => not @hides(entry.phrase))
   prove found.size == page.size + found.count(entry => (old self).hides(entry.phrase))
-  prove search.phrases_visited() + @matches.revisits_left()
-    <= found.size + (old @matches).revisits_left()
+  prove if is_exact {
+    search.phrases_visited() + @matches.revisits_left()
+      <= found.size + (old @matches).revisits_left()
+  }
+
   prove Matches.page.calls.size == 1
   prove Matches.page.calls[0].result == found
   prove (old self).hidden_met() >= found.count(entry => (old self).hides(entry.phrase))
-  prove search.phrases_visited() + @matches.revisits_left()
-    <= page.size + (old self).hidden_met() + (old @matches).revisits_left()
-  while page.size < count {
-    invariant search.phrases_visited() + @matches.revisits_left()
+  prove if is_exact {
+    search.phrases_visited() + @matches.revisits_left()
       <= page.size + (old self).hidden_met() + (old @matches).revisits_left()
+  }
+
+  while page.size < count {
+    invariant @matching() == (old self).matching()
+    invariant if is_exact {
+      search.phrases_visited() + @matches.revisits_left()
+        <= page.size + (old self).hidden_met() + (old @matches).revisits_left()
+    }
+
     invariant if is_sound { @gave(old self, page) }
 
     page.push(@next() else break)

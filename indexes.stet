@@ -1,6 +1,8 @@
 // A trie and its search, for either way of matching. Nothing here knows what's hidden.
 
-import ./completions { Entry }
+part specs/indexes
+
+import ./completions { Entry, Matching }
 import ./loose { LooseSearch, LooseTrie }
 import ./model
 import ./packing { Packed }
@@ -19,6 +21,13 @@ pub fn Index.size_in_bytes(self) -> Size {
 }
 
 pub inline fn Index.find(self, typed: Str) -> Matches {
+  claim result.matching() == @matching()
+  claim if @is_sound() {
+    result.is_sound() and every entry: Entry {
+      result.has_left(entry) == (@has(entry) and @matching().finds(entry.phrase, typed))
+    }
+  }
+
   match self {
     :exact(trie) => :exact(trie, Search.new(trie.value, typed))
     :loose(trie) => :loose(trie, LooseSearch.new(trie.value, typed))
@@ -26,33 +35,34 @@ pub inline fn Index.find(self, typed: Str) -> Matches {
 }
 
 pub inline fn Matches.next(edit self) -> Entry? {
+  spec is_sound = (old self).is_sound()
+  claim if is_sound and result is some(entry) { @gave(old self, [entry]) }
+  claim if is_sound and result is none { @gave(old self, []) and @has_ended() }
+  claim @matching() == (old self).matching()
+  claim if succeeds and @matching() == :exact {
+    search.phrases_visited() + @revisits_left()
+      <= (if result is none { 0 } else { 1 }) + (old self).revisits_left()
+  }
+
   match edit self {
-    :exact(trie, search) => search.next(trie.value)
-    :loose(trie, search) => search.next(trie.value)
+    :exact(trie, rest) => rest.next(trie.value)
+    :loose(trie, rest) => rest.next(trie.value)
   }
 }
 
 pub inline fn Matches.page(edit self, count: Size) -> List<Entry> {
-  match edit self {
-    :exact(trie, search) => search.page(trie.value, count)
-    :loose(trie, search) => search.page(trie.value, count)
+  claim if (old self).is_sound() {
+    @gave(old self, result) and (result.size == count or @has_ended())
   }
-}
 
-pub spec fn Index.has(self, entry: Entry) -> Bool {
-  self is :exact(trie) and trie.value.items().has(model.item_of(entry))
-}
+  claim result.size <= count
+  claim @matching() == (old self).matching()
+  claim if succeeds and @matching() == :exact {
+    search.phrases_visited() + @revisits_left() <= result.size + (old self).revisits_left()
+  }
 
-pub spec fn Index.is_sound(self) -> Bool { self is :exact(trie) and trie.value.is_sound() }
-
-pub spec fn Matches.is_sound(self) -> Bool {
-  self is :exact(trie, search) and trie.value.is_sound() and search.is_sound(trie.value)
-}
-
-pub spec fn Matches.has_left(self, entry: Entry) -> Bool {
-  self is :exact(trie, search) and search.has_left(trie.value, model.item_of(entry))
-}
-
-pub spec fn Matches.revisits_left(self) -> Int {
-  if self is :exact(_, search) { search.revisits_left() } else { 0 }
+  match edit self {
+    :exact(trie, rest) => rest.page(trie.value, count)
+    :loose(trie, rest) => rest.page(trie.value, count)
+  }
 }

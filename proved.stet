@@ -1,7 +1,8 @@
 // What a user of the search box relies on, proved of the calls that an app makes. Like the claims
 // in completions.stet, these are about a sound trie.
 
-import ./completions { Entry, Hidden, Trie }
+import ./completions { Entry, Hidden, Matching, Trie }
+import ./loose
 
 // Reads pages of any sizes, and then the rest of the list one at a time.
 pub fn read_all(trie: Trie, prefix: Str, hidden: Hidden, page_sizes: [Size]) -> List<Entry> {
@@ -9,7 +10,9 @@ pub fn read_all(trie: Trie, prefix: Str, hidden: Hidden, page_sizes: [Size]) -> 
   claim if trie.is_sound() {
     every entry: Entry {
       result.has(entry)
-        == (trie.has(entry) and entry.phrase.starts_with(prefix) and not hidden.has(entry.phrase))
+        == (trie.has(entry)
+          and trie.matching().finds(entry.phrase, prefix)
+          and not hidden.has(entry.phrase))
     }
   }
 
@@ -50,5 +53,21 @@ pub fn longer_phrases_survive(trie: Trie, unwanted: Text, longer: Entry) -> Bool
     result
   }
 
+  proof loose_finds_what_exact_does(longer.phrase, unwanted)
   read_all(trie, unwanted, Hidden.of([unwanted]), [10]).has(longer)
+}
+
+// Rule 7. By `read_all`, a list has just the phrases that its way of matching finds.
+pub proof fn loose_finds_what_exact_does(phrase: Str, typed: Str) {
+  claim if Matching.exact.finds(phrase, typed) { Matching.loose.finds(phrase, typed) }
+
+  if phrase.starts_with(typed) { loose.a_prefix_matches(phrase.bytes, typed.bytes) }
+}
+
+pub proof fn typing_more_finds_nothing_new(phrase: Str, typed: Str, longer: Str) {
+  require longer.starts_with(typed)
+
+  claim if Matching.loose.finds(phrase, longer) { Matching.loose.finds(phrase, typed) }
+
+  loose.less_typing_still_matches(phrase.bytes, typed.bytes, longer.bytes)
 }

@@ -1,7 +1,7 @@
 // The proofs of the search are about a sound trie, and what's stored in it. These tests check that
 // packing gives one that has just its entries. No prefix can then get a wrong answer from it.
 import random
-import ./completions { Entry, Trie }
+import ./completions { Entry, Matching, Trie }
 import ./directory
 import ./loose { LooseTrie }
 import ./model
@@ -16,12 +16,12 @@ fn pack_checked(entries: [Entry], layout: Layout) -> Packed {
   packing.pack(entries, layout)
 }
 
-fn trie_checked(entries: [Entry]) -> Trie {
+fn trie_checked(entries: [Entry], matching: Matching = :exact) -> Trie {
   tested claim if succeeds {
     result.is_sound() and every entry in entries { result.has(entry) }
   }
 
-  Trie.pack(entries)
+  Trie.pack(entries, matching)
 }
 
 fn loose_checked(entries: [Entry], layout: Layout) -> LooseTrie {
@@ -38,7 +38,7 @@ type Small = Int where 1 <= it <= 6
 test "any phrases and scores are packed soundly" (scores: Map<Text, Int>, cluster_size: Small) {
   entries = scores.map((phrase, score) => Entry { phrase, score })
   expect pack_checked(entries, Layout { cluster_size }) succeeds
-  expect trie_checked(entries).size == entries.size
+  expect trie_checked(entries, each(Matching.all)).size == entries.size
 }
 
 // Phrases of up to five of these pieces, which overlap and tie.

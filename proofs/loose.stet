@@ -2,6 +2,23 @@
 
 part of loose
 
+pub proof fn a_prefix_matches(phrase: [u8], typed: [u8]) {
+  require is_utf8(typed), typed.is_prefix_of(phrase)
+
+  claim is_match(phrase, typed)
+
+  plain.typing_extends_a_form(typed, phrase)
+  prove starts_word(plain.spelling(phrase), 0)
+}
+
+pub proof fn less_typing_still_matches(phrase: [u8], typed: [u8], longer: [u8]) {
+  require is_utf8(typed), typed.is_prefix_of(longer)
+
+  claim if is_match(phrase, longer) { is_match(phrase, typed) }
+
+  plain.typing_extends_a_form(typed, longer)
+}
+
 // What's typed has no tag mark, so it can only match the part of a key before that.
 proof fn a_key_matches_as_its_word_does(key: Item, form: [u8], at: Int, typed: [u8]) {
   require is_key(key.phrase, form, at)

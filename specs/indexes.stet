@@ -1,0 +1,66 @@
+// What a trie holds and what a search has left, for either way of matching.
+
+part of indexes
+
+pub spec fn Index.matching(self) -> Matching {
+  if self is :exact(_) { :exact } else { :loose }
+}
+
+pub spec fn Index.has(self, entry: Entry) -> Bool {
+  match self {
+    :exact(trie) => trie.value.items().has(model.item_of(entry))
+    :loose(trie) => trie.value.has(model.item_of(entry))
+  }
+}
+
+pub spec fn Index.is_sound(self) -> Bool {
+  match self {
+    :exact(trie) => trie.value.is_sound()
+    :loose(trie) => trie.value.is_sound()
+  }
+}
+
+pub spec fn Matches.matching(self) -> Matching {
+  if self is :exact(_, _) { :exact } else { :loose }
+}
+
+pub spec fn Matches.is_sound(self) -> Bool {
+  opaque
+
+  match self {
+    :exact(trie, rest) => trie.value.is_sound() and rest.is_sound(trie.value)
+    :loose(trie, rest) => trie.value.is_sound() and rest.is_sound(trie.value)
+  }
+}
+
+pub spec fn Matches.has_left(self, entry: Entry) -> Bool {
+  opaque
+
+  match self {
+    :exact(trie, rest) => rest.has_left(trie.value, model.item_of(entry))
+    :loose(trie, rest) => rest.has_left(trie.value, model.item_of(entry))
+  }
+}
+
+pub spec fn Matches.has_ended(self) -> Bool {
+  every entry: Entry { not @has_left(entry) }
+}
+
+// Whether the step from an earlier state gave the best entries that were left, in order, and passed
+// only those.
+pub spec fn Matches.gave(self, before: Matches, page: [Entry]) -> Bool {
+  @is_sound()
+    and model.is_ranked(page)
+    and (every given in page { before.has_left(given) })
+    and every entry: Entry {
+      @has_left(entry) == (before.has_left(entry) and not page.has(entry))
+        and (not @has_left(entry) or every given in page { model.outranks(given, entry) })
+    }
+}
+
+pub spec fn Matches.revisits_left(self) -> Int {
+  match self {
+    :exact(_, rest) => rest.revisits_left()
+    :loose(_, rest) => rest.revisits_left()
+  }
+}
