@@ -171,12 +171,23 @@ pub Suggestions is Iterator {
         <= 1 + (old self).hidden_met() + (old @matches).revisits_left()
     }
 
+    // A loose list visits a phrase at each of its words that match.
+    claim if succeeds and is_sound {
+      search.phrases_visited() + @matches.revisits_left()
+        <= 16 * (1 + (old self).hidden_met()) + (old @matches).revisits_left()
+    }
+
     // The search knows nothing of what's hidden, so it still goes on to the longer phrases.
     while @matches.next() is some(entry) {
       invariant @matching() == (old self).matching()
       invariant if is_exact {
         search.phrases_visited() + @matches.revisits_left()
           <= (old self).hidden_met() + (old @matches).revisits_left()
+      }
+
+      invariant if is_sound {
+        search.phrases_visited() + @matches.revisits_left()
+          <= 16 * (old self).hidden_met() + (old @matches).revisits_left()
       }
 
       invariant if is_sound {
@@ -207,6 +218,11 @@ pub fn Suggestions.more(edit self, count: Size) -> List<Entry> {
       <= count + (old self).hidden_met() + (old @matches).revisits_left()
   }
 
+  claim if succeeds and is_sound {
+    search.phrases_visited() + @matches.revisits_left()
+      <= 16 * (count + 1 + (old self).hidden_met()) + (old @matches).revisits_left()
+  }
+
   var page = @matches.page(count)
   if @hidden is none or not page.any(entry => @hides(entry.phrase)) { return page }
 
@@ -227,7 +243,17 @@ pub fn Suggestions.more(edit self, count: Size) -> List<Entry> {
       <= page.size + (old self).hidden_met() + (old @matches).revisits_left()
   }
 
+  prove if is_sound {
+    search.phrases_visited() + @matches.revisits_left()
+      <= 16 * (page.size + 1 + (old self).hidden_met()) + (old @matches).revisits_left()
+  }
+
   while page.size < count {
+    invariant if is_sound {
+      search.phrases_visited() + @matches.revisits_left()
+        <= 16 * (page.size + 1 + (old self).hidden_met()) + (old @matches).revisits_left()
+    }
+
     invariant @matching() == (old self).matching()
     invariant if is_exact {
       search.phrases_visited() + @matches.revisits_left()

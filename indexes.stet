@@ -44,6 +44,10 @@ pub inline fn Matches.next(edit self) -> Entry? {
       <= (if result is none { 0 } else { 1 }) + (old self).revisits_left()
   }
 
+  claim if succeeds and is_sound {
+    search.phrases_visited() + @revisits_left() <= 16 + (old self).revisits_left()
+  }
+
   match edit self {
     :exact(trie, rest) => rest.next(trie.value)
     :loose(trie, rest) => rest.next(trie.value)
@@ -59,6 +63,11 @@ pub inline fn Matches.page(edit self, count: Size) -> List<Entry> {
   claim @matching() == (old self).matching()
   claim if succeeds and @matching() == :exact {
     search.phrases_visited() + @revisits_left() <= result.size + (old self).revisits_left()
+  }
+
+  claim if succeeds and (old self).is_sound() {
+    search.phrases_visited() + @revisits_left()
+      <= 16 * (result.size + 1) + (old self).revisits_left()
   }
 
   match edit self {

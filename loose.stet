@@ -117,7 +117,8 @@ pub fn LooseSearch.page(edit self, trie: LooseTrie, count: Size) -> List<Entry> 
 
   claim result.size <= count
   claim if is_sound and succeeds {
-    search.phrases_visited() + @revisits_left() <= max_words * count + (old self).revisits_left()
+    search.phrases_visited() + @revisits_left()
+      <= max_words * min(count, result.size + 1) + (old self).revisits_left()
   }
 
   var page = List<Entry>()
