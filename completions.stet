@@ -238,15 +238,6 @@ pub fn Suggestions.more(edit self, count: Size) -> List<Entry> {
   prove Matches.page.calls.size == 1
   prove Matches.page.calls[0].result == found
   prove (old self).hidden_met() >= found.count(entry => (old self).hides(entry.phrase))
-  prove if is_exact {
-    search.phrases_visited() + @matches.revisits_left()
-      <= page.size + (old self).hidden_met() + (old @matches).revisits_left()
-  }
-
-  prove if is_sound {
-    search.phrases_visited() + @matches.revisits_left()
-      <= 16 * (page.size + 1 + (old self).hidden_met()) + (old @matches).revisits_left()
-  }
 
   while page.size < count {
     invariant if is_sound {

@@ -1,7 +1,6 @@
 // Loose matching, by way of an exact trie of *keys*. A phrase has a key for each of its first
-// words, which is its plain form from that word on, and then a tag that sets it apart from other
-// phrases'.
-// If "New York" has rank 2:
+// 16 words. That's its plain form from the word on, and then its rank as a tag, since other phrases
+// may end the same way. If "New York" has rank 2, its keys and their scores are:
 //
 //     new york/2  (-32)
 //     york/2      (-33)
@@ -78,9 +77,9 @@ pub fn LooseSearch.next(edit self, trie: LooseTrie) -> Entry? {
     search.phrases_visited() + @revisits_left() <= max_words + (old self).revisits_left()
   }
 
+  // A key's number is its score, negated. All that are left have higher ones than this.
   spec var passed = (@next_rank - 1) * max_words
   loop {
-    invariant @next_rank == old @next_rank
     invariant if is_sound {
       @is_sound(trie)
         and @is_past(trie, passed)
@@ -96,8 +95,10 @@ pub fn LooseSearch.next(edit self, trie: LooseTrie) -> Entry? {
     spec before = self
     key = @keys.next(trie.keys) else break
     proof if is_sound { passing_a_key(trie, before, self, key, passed) }
-    spec passed += -key.score - passed
+    spec passed = -key.score
     rank = -key.score / max_words
+
+    // A lower rank is that of the last phrase, which matched at another word too.
     if rank >= @next_rank {
       @next_rank = rank + 1
       entry = trie.ranking.entry(rank)

@@ -33,7 +33,6 @@ fn folded(char: Char) -> Text {
   decomposed = unicode.nfkd("{char}")
   proof utf8_one(Int(char))
   proof forms.form_matches_spec(:nfkd, utf8_of(Int(char)))
-  prove utf8_chars(decomposed.bytes) == forms.normalize_spec(:nfkd, [Int(char)])
   for part in decomposed.chars {
     invariant utf8_chars(bare.bytes) + without_accents(utf8_chars(_rest))
       == without_accents(utf8_chars(decomposed.bytes))

@@ -8,7 +8,7 @@ pub proof fn a_prefix_matches(phrase: [u8], typed: [u8]) {
   claim is_match(phrase, typed)
 
   plain.typing_extends_a_form(typed, phrase)
-  prove starts_word(plain.spelling(phrase), 0)
+  prove starts_word(plain.spelling(phrase), 0)  // It matches at its first word.
 }
 
 pub proof fn less_typing_still_matches(phrase: [u8], typed: [u8], longer: [u8]) {
@@ -26,8 +26,6 @@ proof fn a_key_matches_as_its_word_does(key: Item, form: [u8], at: Int, typed: [
   claim key.matches(plain.spelling(typed)) == plain.spelling(typed).is_prefix_of(form[at..])
 
   plain.a_form_has_no_slash(typed)
-  prove key.phrase[form.size - at] == tag_mark
-  prove key.phrase[..form.size - at] == form[at..]
 }
 
 proof fn a_key_has_its_rank(trie: LooseTrie, found: LooseSearch, key: Item) {
@@ -72,6 +70,7 @@ proof fn a_match_has_a_matching_key(trie: LooseTrie, found: LooseSearch, typed: 
     prove every key in trie.keys.items() {
       if rank_of(key.score) == rank and is_key(key.phrase, form, at) { found.has_rank(trie, rank) }
     } by {
+      // The key for the word that matches is one that the search finds.
       a_key_matches_as_its_word_does(key, form, at, typed)
       a_key_has_its_rank(trie, found, key)
     }
@@ -97,10 +96,6 @@ proof fn the_keys_lead_to_the_matches(trie: LooseTrie, found: LooseSearch, typed
   } by {
     a_match_has_a_matching_key(trie, found, typed, rank)
   }
-
-  prove every rank in 0..trie.ranking.count() {
-    if found.has_rank(trie, rank) { is_match(trie.ranking.item(rank).phrase, typed) }
-  }
 }
 
 proof fn passing_a_key(
@@ -122,15 +117,6 @@ proof fn passing_a_key(
     (other == rank or after.has_rank(trie, other) == before.has_rank(trie, other))
       and (other >= rank or not after.has_rank(trie, other))
   }
-
-  prove before.has_key(trie, key)
-  prove every other: Entry {
-    after.has_key(trie, other) == (before.has_key(trie, other) and other != key)
-  }
-
-  prove every other: Entry {
-    if after.has_key(trie, other) { other.score < key.score }
-  }
 }
 
 proof fn giving_a_rank(
@@ -148,12 +134,4 @@ proof fn giving_a_rank(
   }
 
   claim after.gave(trie, before, [entry])
-
-  prove every item: Item {
-    if after.has_left(trie, item) { model.item_of(entry).comes_before(item) }
-  }
-
-  prove every item: Item {
-    after.has_left(trie, item) == (before.has_left(trie, item) and item != model.item_of(entry))
-  }
 }

@@ -2,21 +2,13 @@
 
 part of plain
 
-proof fn a_part_extends_a_form(form: [u8], code: Int) {
-  claim form.is_prefix_of(with_part(form, code))
-  claim with_part(form, code).has('/') == form.has('/')
-}
-
 proof fn parts_extend_a_form(form: [u8], codes: [Int]) {
   decreases codes.size
 
   claim form.is_prefix_of(with_parts(form, codes))
   claim with_parts(form, codes).has('/') == form.has('/')
 
-  if codes.size > 0 {
-    a_part_extends_a_form(form, codes[0])
-    parts_extend_a_form(with_part(form, codes[0]), codes[1..])
-  }
+  if codes.size > 0 { parts_extend_a_form(with_part(form, codes[0]), codes[1..]) }
 }
 
 proof fn chars_extend_a_form(form: [u8], codes: [Int]) {
@@ -27,7 +19,6 @@ proof fn chars_extend_a_form(form: [u8], codes: [Int]) {
 
   if codes.size > 0 {
     code = codes[0]
-    a_part_extends_a_form(form, if 0x41 <= code <= 0x5a { code + 0x20 } else { code })
     parts_extend_a_form(form, folded_codes(code))
     chars_extend_a_form(with_chars(form, [code]), codes[1..])
   }
@@ -39,7 +30,6 @@ proof fn chars_are_taken_in_turn(form: [u8], first: [Int], rest: [Int]) {
   claim with_chars(form, first + rest) == with_chars(with_chars(form, first), rest)
 
   if first.size > 0 {
-    prove (first + rest)[1..] == first[1..] + rest
     chars_are_taken_in_turn(with_chars(form, [first[0]]), first[1..], rest)
   }
 }
@@ -57,7 +47,6 @@ pub proof fn typing_extends_a_form(typed: [u8], longer: [u8]) {
 
   more = longer[typed.size..]
   prove longer == typed + more
-  utf8_chars_join(typed, more)
   chars_are_taken_in_turn([], utf8_chars(typed), utf8_chars(more))
   chars_extend_a_form(spelling(typed), utf8_chars(more))
 }

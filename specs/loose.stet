@@ -105,7 +105,7 @@ pub spec fn LooseSearch.has_left(self, trie: LooseTrie, item: Item) -> Bool {
   any rank in 0..trie.ranking.count() { @has_rank(trie, rank) and trie.ranking.item(rank) == item }
 }
 
-// The next four say what those of a `Search` do, but of phrases and not of keys.
+// The next three say what those of a `Search` do, but of phrases and not of keys.
 pub spec fn LooseSearch.is_all_of(self, trie: LooseTrie, typed: [u8]) -> Bool {
   @is_sound(trie) and every item: Item {
     @has_left(trie, item) == (trie.has(item) and is_match(item.phrase, typed))
