@@ -38,7 +38,7 @@ type Small = Int where 1 <= it <= 6
 test "any phrases and scores are packed soundly" (scores: Map<Text, Int>, cluster_size: Small) {
   entries = scores.map((phrase, score) => Entry { phrase, score })
   expect pack_checked(entries, Layout { cluster_size }) succeeds
-  expect trie_checked(entries, each(Matching.all)).size == entries.size
+  expect trie_checked(entries).size == entries.size
 }
 
 // Phrases of up to five of these pieces, which overlap and tie.
@@ -94,6 +94,7 @@ test "crowded phrases are packed soundly for loose matching" {
   pieces: List<Text> = ["a", "Á", "ß", " ", "/", "'", "\u{0}", "東"]
   entries = crowded_entries(edit rng, pieces, rng.between(0, 12))
   expect loose_checked(entries, any_layout(edit rng)) succeeds
+  expect trie_checked(entries, :loose).size == entries.size
 }
 
 test "phrases on both sides of 16 words are packed soundly for loose matching" {
