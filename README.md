@@ -31,16 +31,48 @@ tmp/demo.
 
 | Call | What it does |
 |-|-|
-| `Trie.pack(entries)` | Packs the phrases, once. Fails with `Duplicate` if one is listed twice. |
+| `Trie.pack(entries)`, `Trie.pack(entries, :loose)` | Packs the phrases, once. Fails with `Duplicate` if one is listed twice. |
 | `trie.complete(prefix)`, `trie.complete(prefix, hidden)` | Starts a list of suggestions. |
 | `suggestions.next()` | Returns the next entry, or none. A `for` loop works too. |
 | `suggestions.more(count)` | Returns the next `count` entries, or fewer at the end of the list. |
 | `Hidden.of(phrases)`, with `add`, `remove` and `has` | Holds the phrases that a caller doesn't want. |
-| `trie.size`, `trie.packed_size()` | The number of phrases, and the bytes that they take up. |
+| `trie.size`, `trie.packed_size()` | The number of phrases, and all the bytes that the trie keeps. |
 
 The suggestions are those that sorting every match by score would give, with ties in alphabetical
-order. That means by code point, so "Zoo" comes before "apple". A prefix is matched exactly. To
-ignore case or accents, normalize both the phrases and what's typed.
+order. That means by code point, so "Zoo" comes before "apple". A prefix is matched exactly,
+unless you pack the list for loose matching:
+
+```stet
+import search/completions { Entry, Trie }
+
+fn main() {
+  places = [
+    Entry { phrase: "New York", score: 90 },
+    Entry { phrase: "São Paulo", score: 80 },
+    Entry { phrase: "York", score: 50 },
+  ]
+
+  trie = Trie.pack(places, :loose)
+  for entry in trie.complete("sao p") { Console.print(entry.phrase) }  // São Paulo
+  for entry in trie.complete("YORK") { Console.print(entry.phrase) }   // New York, and York
+}
+```
+
+A loose list finds a phrase from any of its first 16 words. It ignores case, accents and apostrophes,
+and takes a run of spaces and common punctuation as one space. NOTES.md has the exact steps that make
+this *plain form*. Each phrase is suggested once, as it was listed. Ties, hiding and duplicates go by
+that spelling too, so "Para" and "Pará" are two phrases. It costs some time and more room:
+
+| A million phrases of one to five words, in 21 MB of text | Exact | Loose |
+|-|-:|-:|
+| Packing, on four cores | 0.12 s | 0.7 to 0.9 s, or 1.9 s on one |
+| A keystroke | 0.2 to 0.3 µs | 0.6 to 1 µs |
+| The packed trie | 36 MB | 155 MB |
+| The benchmark's peak memory, with its input | 145 MB | 490 MB |
+
+The room grows with the words, since a phrase is spelled out again from each. The 4,963 names of
+regions take 360 KB, or seven times their text. A million phrases of 16 words take 1.3 GB, or 13
+times, and phrases of 200 words take 17 times.
 
 A trie never changes, and copying one is cheap. A list of suggestions borrows nothing, so you can
 keep it in your app's state until the user scrolls. Its memory grows with how far it has been read,
@@ -64,9 +96,16 @@ alternatives of the paths that it has passed can be next. Three things make that
   very long or deeply nested. A list that's read further walks the nodes, with a small heap.
 - **A directory** leads from a prefix to its shortlist or cluster, with one load for each byte.
 
+A loose list keeps its phrases in the order in which they're suggested, beside an exact trie of
+*keys*. Each of a phrase's first 16 words has a key, which is the plain form from there on, and is
+scored by the phrase's rank. So a phrase's keys come out together, and all but the first are skipped.
+
 | File | Its job |
 |-|-|
 | completions.stet | What callers import |
+| indexes.stet | Passes each call to an exact or a loose trie |
+| plain.stet | Makes the plain form of a text |
+| loose.stet, rankings.stet | Pack and search a loose list's keys, and keep its phrases as listed |
 | parts.stet, sorting.stet | Divide the phrases into parts that fit a core's cache, and sort each |
 | paths.stet | Splits a cluster's prefix tree into paths by score |
 | packing.stet | Builds the parts on every core, and joins them |
@@ -83,7 +122,9 @@ alternatives of the paths that it has passed can be next. Three things make that
 ## Speed
 Build a benchmark with `stet build bench/search_box.stet -o tmp/bench`, and run tmp/bench. It makes
 up five million phrases, which are 107 MB of text, and types a million searches a character at a
-time, with some slips, scrolling and hidden phrases. On a shared machine with four cores:
+time, with some slips, scrolling and hidden phrases. For the loose figures above, run
+`tmp/bench 1000000 300000 loose`. The rest are for exact matching, on a shared machine with four
+cores:
 
 | | Now | With nodes alone, before tuning |
 |-|-:|-:|
@@ -113,24 +154,28 @@ for the top ten:
 
 ## What's proved, and what's tested
 Searching is proved, and packing is only tested. They meet at a *sound* trie, one whose records are
-in the right order, spell the phrases under them, and have the right shortlists and directory.
+in the right order, spell the phrases under them, and have the right shortlists and directory. A
+loose one also has its phrases ranked, with keys for just their first 16 words.
 
 ### Proved
-On a sound trie, for any prefix, hidden phrases and page sizes:
-- The suggestions are exactly the trie's phrases that begin with the prefix and aren't hidden, each
-  with its stored score. So hiding a phrase hides nothing else.
+On a sound trie, exact or loose, for any prefix, hidden phrases and page sizes:
+- The suggestions are exactly the trie's phrases that match the prefix and aren't hidden, each with
+  its stored spelling and score. So hiding a phrase hides nothing else.
 - They come best first, with ties in the order of their UTF-8 bytes, which is that of code points.
 - Calls of `next` and `more` continue one list, with no repeats or gaps. A page is only short if the
   list has ended.
+- Loose matching finds every phrase that exact matching does, and typing more never brings in a new
+  one.
 
 That covers the directory, clusters, shortlists, walks and the step from a shortlist to a walk, down
 to the bytes that they read. And on any trie:
 - A list never suggests a phrase that was hidden when it began.
 - A `Hidden` holds exactly the phrases that were put in it and not removed.
 - `more` never returns more than was asked for.
-- `complete` steps past no phrases. `next` and `more` step past no more than were asked for, plus one
-  for each time that they find a phrase to be hidden. A whole list may step past up to 255 more, to
-  get past its shortlist again when that runs out.
+- `complete` steps past no phrases. On an exact trie, `next` and `more` step past no more than were
+  asked for, plus one for each time that they find a phrase to be hidden. On a loose one that's
+  sound, they step past at most 16 keys for each of those, and `more` past another 16. A whole list
+  may step past up to 255 more, to get past its shortlist again when that runs out.
 
 The proofs are about calls that return, and don't rule out a panic or a loop that never ends. Indexes
 and arithmetic are checked at run time wherever the compiler can't show that they're safe.
@@ -139,14 +184,20 @@ and arithmetic are checked at run time wherever the compiler can't show that the
 - **That `Trie.pack` gives a sound trie, with just the phrases and scores that it was given.**
   soundness.tests checks that directly, on small lists in many layouts. It isn't checked at run time.
   Larger lists are compared with sorting every match, with extreme scores, very long and deeply nested
-  phrases, forks inside a character, and five million phrases at once. Three pieces are proved: a
+  phrases, forks inside a character, and five million phrases at once. Loose lists are compared with
+  a slow model, and with a million phrases whose plain forms are known. Three pieces are proved: a
   score survives being turned into a drop and back, a directory's cell has room for its fields, and
   the size test for a cluster allows for a stem that stops up to three bytes early.
+- **That the plain form is the one that Unicode and NOTES.md mean.** The code is proved to match a
+  definition of the five steps, which takes Stet's Unicode tables as given. It also takes it that
+  the first three steps only lower the case of an ASCII character. plain.tests compares the code
+  with examples, and with a slow model of the steps.
 - **That packing refuses a phrase that's listed twice,** and names the right one.
-- **That a trie takes only a few times the room of its entries.** completions.tests draws nested
-  lists of many shapes, and allows eight times.
+- **That an exact trie takes only a few times the room of its entries.** completions.tests draws
+  nested lists of many shapes, and allows eight times. A loose trie's room is only measured.
 - **That the rest of a search's work doesn't grow with the matches.** The proof counts phrases, and not
   edges, bytes or the heap's work. search.tests counts the edges that a walk looks at or steps over.
-  test/top_few.stet times a caller's calls on 5,000 matches and on a million. The work can grow with
+  test/top_few.stet times a caller's calls on 5,000 matches and on a million, and loose ones on
+  2,000 and 200,000 that share a score and an ending or a plain form. The work can grow with
   the phrases that *don't* match, since a walk may step over an edge for each way of leaving the
   prefix. A 3,000-byte prefix that 93 other phrases leave at every byte takes 0.5 ms.

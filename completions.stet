@@ -6,6 +6,14 @@
 //     second_page = suggestions.more(10)
 //
 // The time that takes depends on how many you ask for, and not on how many match.
+//
+// To find a phrase however it's typed, and from any of its first 16 words, pack it loosely:
+//
+//     places = Trie.pack([Entry { phrase: "São Paulo", score: 9 }], :loose)
+//     best = places.complete("PAU").first()
+//
+// A million phrases of a few words, which are 21 MB of text, then pack into 155 MB in about a
+// second, and a keystroke takes about 1 µs.
 
 pub module
 
