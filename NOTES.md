@@ -1,15 +1,17 @@
 # Notes
 
 ## Open questions
-- **Should more characters have a plainer form?** The ticket's lists are followed to the letter. So
-  "xaghra" doesn't find "Xagħra", nor does "semkir" find "Şəmkir". The ʻokina (U+02BB) and
-  the modifier apostrophe (U+02BC) stay, so "hawaii" doesn't find "Hawaiʻi". Unicode's own hyphen
-  (U+2010) and double quotes stay too, and don't start a word.
+- **Should a recent search that's hidden be suggested?** The ticket says that every one that matches
+  is, but it doesn't lift rule 4. So a hidden one isn't suggested.
+- **Should a phrase come twice if it's both recent and packed, or was searched for twice?** The ticket
+  doesn't lift rules 1 and 3 either. So it comes once, with the place and the score of its newest
+  search. That goes by exact spelling, so a recent "york" and a packed "York" are both suggested.
 
 ## Rules that must always hold
-1. The suggestions are exactly the phrases that match what was typed, each once, spelled as it was
-   listed and with the score that it was given.
-2. They come best first, with ties in the order of the code points of the whole phrase as listed.
+1. The suggestions are exactly the phrases, packed or recent, that match what was typed. Each comes
+   once, spelled as it was listed and with the score that it was given.
+2. Those that aren't recent come best first, with ties in the order of the code points of the whole
+   phrase as listed.
 3. Asking for more continues the same list. Nothing is repeated, and nothing is missed.
 4. A hidden phrase is never suggested.
 5. Hiding a phrase hides nothing else, not even the longer phrases that begin with it, or those
@@ -18,6 +20,9 @@
    share a plain form, an ending or a score. A search may step over phrases that don't match.
 7. Loose matching never loses a phrase. It finds all that exact matching finds for the same typing,
    and typing one more character never brings in a phrase that didn't match before.
+8. A recent search is only suggested if it matches what was typed, and then it comes before all that
+   aren't recent.
+9. Giving recent searches never loses one of the other suggestions, or changes their order.
 
 ## Other rules
 - Matching is exact unless the list was packed for loose matching. A phrase matches exactly if it
@@ -29,10 +34,12 @@
   1. Each character, by itself, is replaced by its compatibility decomposition (NFKD).
   2. The accents U+0300 to U+036F are dropped. Other marks stay.
   3. Case is folded in full, so ß becomes ss.
-  4. ø becomes o, ł becomes l, đ and ð become d, ı becomes i, æ becomes ae, œ becomes oe, and þ
-     becomes th. The apostrophes ' ‘ ’ are dropped.
-  5. Each run of white space and the characters `- – — . , : / ( ) [ ]` becomes one space. A space
-     at the start is dropped, and one at the end stays.
+  4. ø becomes o, ł becomes l, đ and ð become d, ħ becomes h, ı becomes i, æ becomes ae, œ becomes
+     oe, and þ becomes th. The apostrophes ' ‘ ’, the ʻokina (U+02BB) and the modifier apostrophe
+     (U+02BC) are dropped. Other letters stay, including ə.
+  5. Each run of white space, Unicode's hyphen (U+2010) and the characters
+     `- – — . , : / ( ) [ ] " “ ”` becomes one space. A space at the start is dropped, and one at
+     the end stays.
 - White space is what Unicode calls White_Space, so a zero-width space isn't any.
 - A phrase completes itself. An empty prefix matches every phrase, and in loose matching so does
   one whose plain form is empty.
@@ -43,3 +50,7 @@
 - Hiding goes by exact spelling, and hides a phrase at all of its words.
 - A hidden phrase needn't be in the trie, and doesn't use up a place on a page.
 - A list skips the phrases that were hidden when it began. Later changes affect only later lists.
+- Recent searches come in the order given, whatever their scores, and there can be any number. They
+  match as the trie's own phrases do, needn't be in the trie, and aren't added to it.
+- A recent search takes a place on a page like any other suggestion.
+- A list uses the recent searches that it began with, and a copy carries on from the same place.
