@@ -61,7 +61,10 @@ fn main() {
 A loose list finds a phrase from any of its first 16 words. It ignores case, accents and apostrophes,
 and takes a run of spaces and common punctuation as one space. NOTES.md has the exact steps that make
 this *plain form*. Each phrase is suggested once, as it was listed. Ties, hiding and duplicates go by
-that spelling too, so "Para" and "Pará" are two phrases. It costs some time and more room:
+that spelling too, so "Para" and "Pará" are two phrases. The letter ə has no plainer form, since people
+type it as either a or e. So "səm" finds "Şəmkir", and "semkir" doesn't.
+
+Loose matching costs some time and more room:
 
 | A million phrases of one to five words, in 21 MB of text | Exact | Loose |
 |-|-:|-:|

@@ -13,7 +13,8 @@
 //     best = places.complete("PAU").first()
 //
 // A million phrases of a few words, which are 21 MB of text, then pack into 155 MB in about a
-// second, and a keystroke takes about 1 µs.
+// second, and a keystroke takes about 1 µs. The letter ə has no plainer form, since people type it
+// as either a or e. So "səm" finds "Şəmkir", and "semkir" doesn't.
 
 pub module
 

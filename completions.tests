@@ -318,6 +318,17 @@ test "loose matching ignores some punctuation, and keeps the rest" {
   expect found(trie, each("", "-")) == ["St. Louis", "Macy’s", "C++", "C#", "..."]
 }
 
+test "loose matching sees through ħ, the ʻokina, double quotes and Unicode's hyphen, but not ə" {
+  (hawaii, denis) = ("Hawai\u{2bb}i", "Saint\u{2010}Denis")
+  trie = loose_trie([("Xagħra", 5), (hawaii, 4), ("Hotel “Europa”", 3), (denis, 2), ("Şəmkir", 1)])
+  for typed in ["xaghra", "XAGĦRA"] { expect found(trie, typed) == ["Xagħra"] }
+  for typed in ["hawaii", "hawai'i", "hawai\u{2bc}i"] { expect found(trie, typed) == [hawaii] }
+  for typed in ["europa", `hotel "e`] { expect found(trie, typed) == ["Hotel “Europa”"] }
+  for typed in ["denis", "saint-d"] { expect found(trie, typed) == [denis] }
+  expect found(trie, "səm") == ["Şəmkir"]
+  expect found(trie, "semkir").is_empty()
+}
+
 test "a phrase that matches at two words counts once, even at the end of a page" {
   trie = loose_trie([("Bora Bora", 9), ("Bora", 8), ("Tora Bora", 7), ("Bordeaux", 6)])
   expect trie.size == 4

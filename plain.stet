@@ -64,16 +64,19 @@ inline fn add(edit form: Text, char: Char) {
     'ø' => form.add("o")
     'ł' => form.add("l")
     'đ' | 'ð' => form.add("d")
+    'ħ' => form.add("h")
     'ı' => form.add("i")
     'æ' => form.add("ae")
     'œ' => form.add("oe")
     'þ' => form.add("th")
-    '\'' | '‘' | '’' => {}
+    '\'' | '‘' | '’' | '\u{2bb}' | '\u{2bc}' => {}
     _ if is_separator(char) => if not form.is_empty() and not form.ends_with(" ") { form.add(" ") }
     else => form.push_char(char)
   }
 }
 
 inline fn is_separator(char: Char) -> Bool {
-  char.is_space() or char is '-' | '–' | '—' | '.' | ',' | ':' | '/' | '(' | ')' | '[' | ']'
+  char.is_space()
+    or char is '-' | '\u{2010}' | '–' | '—' | '.' | ',' | ':' | '/'
+    or char is '(' | ')' | '[' | ']' | '"' | '“' | '”'
 }

@@ -1,21 +1,24 @@
 import ./slow_model
 
 test form_of {
-  "São Paulo"                 => "sao paulo"
-  "Cafe\u{301} CAF\u{c9}"     => "cafe cafe"
-  "ﬁ ① Ｎｏ. ™"               => "fi 1 no tm"
-  "Straße STRAẞE"             => "strasse strasse"
-  "ΟΔΌΣ οδός"                 => "οδοσ οδοσ"
-  "İı ØøǾ Łł ĐđÐð ÆæǼ Œœ Þþ"  => "ii ooo ll dddd aeaeae oeoe thth"
-  "'o‘a’＇s"                  => "oas"
-  "a-b–c—d.e,f:g/h(i)j[k]l"   => "a b c d e f g h i j k l"
-  "a\t\n\u{85}\u{2028}　b"    => "a b"
-  "  new -y"                  => "new y"
-  "new, "                     => "new "
-  "' a ' \u{301} b"           => "a b"
-  "...…"                      => ""
-  "C++ C# a_b&\"c\"\u{0}"     => "c++ c# a_b&\"c\"\u{0}"
-  "ħə\u{2bb}\u{2010}\u{200b}" => "ħə\u{2bb}\u{2010}\u{200b}"
+  "São Paulo"                       => "sao paulo"
+  "Cafe\u{301} CAF\u{c9}"           => "cafe cafe"
+  "ﬁ ① Ｎｏ. ™"                     => "fi 1 no tm"
+  "Straße STRAẞE"                   => "strasse strasse"
+  "ΟΔΌΣ οδός"                       => "οδοσ οδοσ"
+  "İı ØøǾ Łł ĐđÐð ÆæǼ Œœ Þþ"        => "ii ooo ll dddd aeaeae oeoe thth"
+  "'o‘a’＇s"                        => "oas"
+  "a-b–c—d.e,f:g/h(i)j[k]l"         => "a b c d e f g h i j k l"
+  "a\t\n\u{85}\u{2028}　b"          => "a b"
+  "  new -y"                        => "new y"
+  "new, "                           => "new "
+  "' a ' \u{301} b"                 => "a b"
+  "...…"                            => ""
+  "C++ C# a_b&\"c\"\u{0}"           => "c++ c# a_b& c \u{0}"
+  "ħə\u{2bb}\u{2010}\u{200b}"       => "hə \u{200b}"
+  "Ħℏ a\u{2bb}b\u{2bc}c ŉ"          => "hh abc n"
+  "“a”b\u{ff02}c\u{2010}d\u{2011}e" => "a b c d e"
+  "Ə„«»\u{2bd}\u{2012}"             => "ə„«»\u{2bd}\u{2012}"
 }
 
 // The accents go before case is folded, which would turn U+0345 into a letter.

@@ -7,6 +7,7 @@ const replacements = [
   ("ł", "l"),
   ("đ", "d"),
   ("ð", "d"),
+  ("ħ", "h"),
   ("ı", "i"),
   ("æ", "ae"),
   ("œ", "oe"),
@@ -14,6 +15,8 @@ const replacements = [
   ("'", ""),
   ("‘", ""),
   ("’", ""),
+  ("\u{2bb}", ""),
+  ("\u{2bc}", ""),
 ]
 
 pub fn plain_form(text: Str) -> Text {
@@ -22,7 +25,7 @@ pub fn plain_form(text: Str) -> Text {
   var form = unicode.fold_full(bare)
   for (letter, replacement) in replacements { form = form.replace(letter, replacement) }
   form = Text.from_chars(form.char_list().map(char => {
-    if char.is_space() or "-–—.,:/()[]".contains("{char}") { ' ' } else { char }
+    if char.is_space() or "-–—.,:/()[]\u{2010}\"“”".contains("{char}") { ' ' } else { char }
   }))
 
   while form.contains("  ") { form = form.replace("  ", " ") }

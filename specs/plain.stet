@@ -46,7 +46,9 @@ spec fn with_part(form: [u8], code: Int) -> [u8] {
 
   if not (0 <= code <= 0x10_ffff) { return form }
   char = Char.of(u32(code)) else return form
-  if char.is_space() or char is '-' | '–' | '—' | '.' | ',' | ':' | '/' | '(' | ')' | '[' | ']' {
+  if char.is_space()
+      or char is '-' | '–' | '—' | '.' | ',' | ':' | '/' | '(' | ')' | '[' | ']'
+      or char is '\u{2010}' | '"' | '“' | '”' {
     return if form.size == 0 or form[form.size - 1] == ' ' { form } else { form + [' '] }
   }
 
@@ -54,11 +56,12 @@ spec fn with_part(form: [u8], code: Int) -> [u8] {
     'ø' => "o".bytes
     'ł' => "l".bytes
     'đ' | 'ð' => "d".bytes
+    'ħ' => "h".bytes
     'ı' => "i".bytes
     'æ' => "ae".bytes
     'œ' => "oe".bytes
     'þ' => "th".bytes
-    '\'' | '‘' | '’' => "".bytes
+    '\'' | '‘' | '’' | '\u{2bb}' | '\u{2bc}' => "".bytes
     else => utf8_of(code)
   }
 }
