@@ -51,6 +51,18 @@ fn keys_of(ranking: Ranking, rank: Size) -> List<Entry> {
   keys
 }
 
+// Matches a phrase that isn't in a trie. `wanted` is the plain form of what was typed.
+pub fn matches_form(phrase: Str, wanted: Str) -> Bool {
+  form = plain.form_of(phrase)
+  var rest: Str = form
+  for _ in 0..max_words {
+    if rest.starts_with(wanted) { return true }
+    rest = rest.cut(' ').1 else break
+  }
+
+  false
+}
+
 pub fn LooseTrie.size_in_bytes(self) -> Size { @keys.size_in_bytes() + @ranking.size_in_bytes() }
 
 // It doesn't hold the trie, so each call has to be given the same one.

@@ -48,6 +48,21 @@ test "crowded phrases agree with the slow model in every layout" (seed: u64) {
   expect_slow_answers(entries, List.filled_by(10, _ => made_up_text(edit rng, 3)), layout)
 }
 
+test "a phrase matches by itself just when a trie would find it" (seed: u64) {
+  var rng = random.new(seed)
+  phrase = made_up_text(edit rng, 12)
+  (chars, trie) = (phrase.char_list(), LooseTrie.pack([Entry { phrase, score: 0 }]))
+  for start in 0..=chars.size {
+    typed = Text.from_chars(chars[start..].first_items(rng.below(12))) + made_up_text(edit rng, 1)
+    is_found = not in_pages(trie, typed, 1).is_empty()
+    expect matches_form(phrase, plain.form_of(typed)) == is_found
+    expect slow_model.is_match(phrase, typed) == is_found
+  }
+}
+
+expect matches_form("A B C D E F G H I J K L M N O P Q R", "p q r")
+expect not matches_form("A B C D E F G H I J K L M N O P Q R", "q")
+
 test "a phrase that matches at all of its words is suggested once, on any page" {
   entries = List.filled_by(20, count => Entry { phrase: "la ".repeat(count), score: count % 3 })
   expect_slow_answers(entries, ["", "l", "la la", "la ".repeat(17)])

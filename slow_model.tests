@@ -32,7 +32,7 @@ pub fn plain_form(text: Str) -> Text {
   form.trim_prefix(" ")
 }
 
-fn is_match(phrase: Str, typed: Str) -> Bool {
+pub fn is_match(phrase: Str, typed: Str) -> Bool {
   (words, wanted) = (plain_form(phrase).split(' ').list(), plain_form(typed))
   for first in 0..min(16, words.size) {
     if words[first..].join(" ").starts_with(wanted) { return true }
