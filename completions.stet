@@ -22,6 +22,7 @@ import ./indexes { Index, Matches }
 import ./loose { LooseTrie }
 import ./model
 import ./packing
+import ./recents { Recents }
 import ./search
 import ./sieves { Sieve }
 import ./sorting
@@ -105,7 +106,16 @@ pub fn Hidden.remove(edit self, phrase: Str) {
 // Starts a list of the phrases that match the prefix. The highest score comes first, and ties
 // are in alphabetical order, by code point. The list skips the phrases that are hidden now, and a
 // later change to `hidden` only affects later lists.
-pub fn Trie.complete(self, prefix: Str, take hidden: Hidden? = none) -> Suggestions {
+//
+// `recent` is a user's own searches, newest first, which needn't be in the trie. Those that match
+// and aren't hidden come before all the rest, in that order and with the scores given here. A
+// phrase only comes once, for its newest search, even if the trie has it too.
+pub fn Trie.complete(
+  self,
+  prefix: Str,
+  take hidden: Hidden? = none,
+  recent: [Entry] = [],
+) -> Suggestions {
   // Rules 1, 4 and 5: the list has every match that isn't itself hidden, and nothing else.
   claim if @is_sound() {
     result.is_sound() and every entry: Entry {
@@ -125,14 +135,25 @@ pub fn Trie.complete(self, prefix: Str, take hidden: Hidden? = none) -> Suggesti
   // Rule 6: starting a list visits none of its phrases.
   claim search.phrases_visited() == 0
 
-  Suggestions { matches: @index.find(prefix), hidden }
+  recents = if recent.is_empty() { none } else { Recents.find(recent, @index.matching(), prefix) }
+  Suggestions { matches: @index.find(prefix), hidden, recents }
 }
 
 // A list of completions, each of which is only found when it's asked for. It borrows nothing, so it
 // can be kept until the user scrolls. A copy carries on from the same place by itself.
-pub type Suggestions { matches: Matches, hidden: Hidden? }
+pub type Suggestions {
+  matches: Matches,
+  hidden: Hidden?,
+  recents: Frozen<Recents>?,  // None unless a recent search matches.
+  recents_passed: Size = 0,
+}
 
 fn Suggestions.hides(self, phrase: Str) -> Bool { @hidden is some(hidden) and hidden.has(phrase) }
+
+// Whether to leave out one of the trie's phrases. One that's recent has had its turn already.
+fn Suggestions.skips(self, phrase: Str) -> Bool {
+  @hides(phrase) or (@recents is some(recents) and recents.has(phrase))
+}
 
 pub spec fn Suggestions.matching(self) -> Matching { @matches.matching() }
 
@@ -165,6 +186,16 @@ spec fn Suggestions.hidden_met(self) -> Int {
     + Suggestions.hides.calls.count(call => call.result == true)
 }
 
+inline fn Suggestions.next_recent(edit self) -> Entry? {
+  while @recents is some(recents) and @recents_passed < recents.entries.size {
+    entry = copy recents.entries[@recents_passed]
+    @recents_passed += 1
+    if not @hides(entry.phrase) { return entry }
+  }
+
+  none
+}
+
 pub Suggestions is Iterator {
   // Returns the best completion that hasn't been returned yet, or none if there are no more.
   fn next(edit self) -> Entry? {
@@ -186,6 +217,8 @@ pub Suggestions is Iterator {
         <= 16 * (1 + (old self).hidden_met()) + (old @matches).revisits_left()
     }
 
+    if @next_recent() is some(entry) { return entry }
+
     // The search knows nothing of what's hidden, so it still goes on to the longer phrases.
     while @matches.next() is some(entry) {
       invariant @matching() == (old self).matching()
@@ -203,7 +236,7 @@ pub Suggestions is Iterator {
         @is_sound() and every other: Entry { @has_left(other) == (old self).has_left(other) }
       }
 
-      if not @hides(entry.phrase) { return entry }
+      if not @skips(entry.phrase) { return entry }
     }
 
     none
@@ -211,7 +244,7 @@ pub Suggestions is Iterator {
 }
 
 // Returns the next `count` completions, or fewer if the list runs out.
-pub fn Suggestions.more(edit self, count: Size) -> List<Entry> {
+pub inline fn Suggestions.more(edit self, count: Size) -> List<Entry> {
   spec is_sound = (old self).is_sound()
   spec is_exact = (old self).matching() == :exact
   claim if is_sound {
@@ -232,8 +265,11 @@ pub fn Suggestions.more(edit self, count: Size) -> List<Entry> {
       <= 16 * (count + 1 + (old self).hidden_met()) + (old @matches).revisits_left()
   }
 
-  var page = @matches.page(count)
-  if @hidden is none or not page.any(entry => @hides(entry.phrase)) { return page }
+  // A list with recent searches fills its pages one at a time.
+  var page = if @recents is none { @matches.page(count) } else { List<Entry>() }
+  if @recents is none and (@hidden is none or not page.any(entry => @hides(entry.phrase))) {
+    return page
+  }
 
   // Each phrase that's dropped from the page was one of the hidden ones that the search met.
   spec found = page

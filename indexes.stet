@@ -13,6 +13,10 @@ pub type Index = exact(Frozen<Packed>) | loose(Frozen<LooseTrie>)
 // A search, with the trie that it's of.
 pub type Matches = exact(Frozen<Packed>, Search) | loose(Frozen<LooseTrie>, LooseSearch)
 
+pub fn Index.matching(self) -> Matching {
+  if self is :exact(_) { :exact } else { :loose }
+}
+
 pub fn Index.size_in_bytes(self) -> Size {
   match self {
     :exact(trie) => trie.size_in_bytes()

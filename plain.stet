@@ -61,6 +61,7 @@ inline fn add(edit form: Text, char: Char) {
   claim form.bytes == with_part((old form).bytes, Int(char))
 
   match char {
+    'a'..='z' => form.push_char(char)  // Most characters are these, so they skip the other tests.
     'ø' => form.add("o")
     'ł' => form.add("l")
     'đ' | 'ð' => form.add("d")

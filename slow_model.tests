@@ -1,4 +1,5 @@
-// Loose matching as slowly and plainly as NOTES.md words it. It shares no code with the package.
+// Loose matching and recent searches, as slowly and plainly as NOTES.md words them. It shares no
+// code with the package.
 import unicode
 import ./completions { Entry }
 
@@ -45,4 +46,17 @@ pub fn suggestions(entries: [Entry], typed: Str) -> List<Entry> {
   entries
     .filter(entry => is_match(entry.phrase, typed))
     .sorted_by(entry => (-i128(entry.score), entry.phrase.char_list()))
+}
+
+// `usual` is the list that there would be with no recent searches, and `matches` are those that
+// match.
+pub fn recent_first(matches: [Entry], usual: [Entry], hidden: [Text]) -> List<Entry> {
+  var shown = List<Entry>()
+  for entry in matches + usual {
+    if not hidden.has(entry.phrase) and not shown.any(above => above.phrase == entry.phrase) {
+      shown.push(entry)
+    }
+  }
+
+  shown
 }

@@ -2,10 +2,6 @@
 
 part of indexes
 
-pub spec fn Index.matching(self) -> Matching {
-  if self is :exact(_) { :exact } else { :loose }
-}
-
 pub spec fn Index.has(self, entry: Entry) -> Bool {
   match self {
     :exact(trie) => trie.value.items().has(model.item_of(entry))
