@@ -1,14 +1,16 @@
 // Times a busy search box: a log of phrases is packed once, and then searches are typed a character
 // at a time. It prints a digest of the suggestions, so that two builds can be compared.
 //
-//     search_box [PHRASES [SEARCHES [flat] [loose]]]
+//     search_box [PHRASES [SEARCHES [flat] [loose] [recent]]]
 //
 // With `flat`, rare phrases are searched for as often as popular ones, which defeats the caches.
-// With `loose`, the log is packed for loose matching.
+// With `loose`, the log is packed for loose matching. With `recent`, each list is given the twenty
+// searches before it.
 import completions { Entry, Hidden, Trie }
 import random
 
 const page_size = 10
+const recent_count = 20
 
 data BadCount {}
 
@@ -66,10 +68,10 @@ fn Tally.read(edit self, page: [Entry]) {
   }
 }
 
-fn type_out(trie: Trie, text: Str, hidden: Hidden?, edit tally: Tally) {
+fn type_out(trie: Trie, text: Str, hidden: Hidden?, recent: [Entry], edit tally: Tally) {
   for end in 1..=text.size {
     if not text.is_boundary(end) { continue }
-    var suggestions = trie.complete(text[..end], hidden)
+    var suggestions = trie.complete(text[..end], hidden, recent)
     tally.read(suggestions.more(page_size))
     tally.lists += 1
     if tally.lists % 20 == 0 {
@@ -91,6 +93,7 @@ fn main() {
   search_count = count_argument(1, 1_000_000)
   is_flat = Env.args().any(argument => argument == "flat")
   is_loose = Env.args().any(argument => argument == "loose")
+  has_recent = Env.args().any(argument => argument == "recent")
 
   var rng = random.new(1)
   var entries = made_up_log(edit rng, phrase_count)
@@ -108,10 +111,14 @@ fn main() {
   trie = Trie.pack(entries, if is_loose { :loose } else { :exact })
   packed = Clock.monotonic()
 
-  var tally = Tally {}
+  var tally = Tally {}, recent = List<Entry>()
   for search in searches {
     hidden = search.user.map(user => users[user])
-    type_out(trie, search.text, hidden, edit tally)
+    type_out(trie, search.text, hidden, recent, edit tally)
+    if has_recent {
+      recent.insert(0, Entry { phrase: search.text, score: 0 })
+      recent.truncate(recent_count)
+    }
   }
 
   typing = Clock.monotonic() - packed

@@ -11,6 +11,9 @@ const largest_ratio = 10
 // A shortlist answers the first, and the others go on to a walk.
 type Reading = first_page | scrolling | one_at_a_time
 
+// Why the search has to step past every tenth phrase, if it does.
+type Skipping = nothing | hidden | recent
+
 fn trie_of(count: Size, top_score: Int) -> Trie {
   Trie.pack(List.filled_by(count, number => {
     Entry { phrase: "item {number}", score: number * 7919 % top_score }
@@ -37,8 +40,8 @@ fn lookalikes(count: Size) -> Trie {
   Trie.pack(entries, :loose)
 }
 
-fn read_top(trie: Trie, typed: Str, hidden: Hidden?, reading: Reading) {
-  var suggestions = trie.complete(typed, hidden)
+fn read_top(trie: Trie, typed: Str, hidden: Hidden?, recent: [Entry], reading: Reading) {
+  var suggestions = trie.complete(typed, hidden, recent)
   is_full = match reading {
     :first_page => suggestions.more(10).size == 10
     :scrolling => List.filled_by(10, _ => suggestions.more(10)).all(page => page.size == 10)
@@ -49,13 +52,19 @@ fn read_top(trie: Trie, typed: Str, hidden: Hidden?, reading: Reading) {
 }
 
 // A busy machine can slow some rounds, but not all of them.
-fn best_time(trie: Trie, typed: Str, is_hiding: Bool, reading: Reading) -> Duration {
+fn best_time(trie: Trie, typed: Str, skipping: Skipping, reading: Reading) -> Duration {
   var best = trie.complete(typed), fastest = 1h
-  unwanted = best.more(100).chunks(10).map(page => page[9].phrase)
-  hidden = if is_hiding { some(Hidden.of(unwanted)) } else { none }
+  tenths = best.more(100).chunks(10).map(page => page[9])
+  hidden = if skipping == :hidden {
+    some(Hidden.of(tenths.map(entry => entry.phrase)))
+  } else {
+    none
+  }
+
+  recent = if skipping == :recent { tenths } else { List<Entry>() }
   for _ in 0..20 {
     start = Clock.monotonic()
-    for _ in 0..10 { read_top(trie, typed, hidden, reading) }
+    for _ in 0..10 { read_top(trie, typed, hidden, recent, reading) }
     fastest = min(fastest, Clock.monotonic() - start)
   }
 
@@ -64,9 +73,9 @@ fn best_time(trie: Trie, typed: Str, is_hiding: Bool, reading: Reading) -> Durat
 
 fn compare(name: Str, small: Trie, large: Trie, typed: Str) {
   for reading in Reading.all {
-    for is_hiding in [false, true] {
-      few = best_time(small, typed, is_hiding, reading)
-      many = best_time(large, typed, is_hiding, reading)
+    for skipping in Skipping.all {
+      few = best_time(small, typed, skipping, reading)
+      many = best_time(large, typed, skipping, reading)
       Console.print("{name}, {reading}: {few} with few matches, and {many} with many")
       if many > (few + 1us) * largest_ratio {
         panic("{name}, {reading}: the time grows with the matches")
