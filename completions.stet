@@ -57,6 +57,11 @@ pub spec fn Trie.matching(self) -> Matching { @index.matching() }
 // Whether an entry is stored in the trie.
 pub spec fn Trie.has(self, entry: Entry) -> Bool { @index.has(entry) }
 
+// Whether an entry may be suggested. A recent phrase has only the score of its newest search.
+pub spec fn Trie.offers(self, entry: Entry, recent: [Entry]) -> Bool {
+  if model.is_recent(recent, entry.phrase) { model.is_newest(recent, entry) } else { @has(entry) }
+}
+
 // Whether the trie's bytes are laid out as a search expects. The claims about suggestions are about
 // such a trie. That `pack` gives one, which has just its entries, is tested in soundness.tests.
 pub spec fn Trie.is_sound(self) -> Bool { @index.is_sound() }
@@ -116,13 +121,24 @@ pub fn Trie.complete(
   take hidden: Hidden? = none,
   recent: [Entry] = [],
 ) -> Suggestions {
-  // Rules 1, 4 and 5: the list has every match that isn't itself hidden, and nothing else.
+  // Rules 1, 4, 5 and 9: the list has every match that isn't itself hidden, and nothing else.
   claim if @is_sound() {
     result.is_sound() and every entry: Entry {
       result.has_left(entry)
-        == (@has(entry)
+        == (@offers(entry, recent)
           and @matching().finds(entry.phrase, prefix)
           and not (old hidden is some(set) and set.has(entry.phrase)))
+    }
+  }
+
+  // Rules 2 and 8: which recent searches match makes no difference to the order.
+  claim if @is_sound() {
+    every a: Entry {
+      every b: Entry {
+        if result.has_left(a) and result.has_left(b) {
+          result.precedes(a, b) == model.precedes(recent, a, b)
+        }
+      }
     }
   }
 
@@ -159,35 +175,63 @@ pub spec fn Suggestions.matching(self) -> Matching { @matches.matching() }
 
 pub spec fn Suggestions.is_sound(self) -> Bool { @matches.is_sound() }
 
+spec fn Suggestions.recent(self) -> [Entry] {
+  if @recents is some(recents) { recents.entries[..] } else { [] }
+}
+
+// Whether the list puts one entry before another.
+pub spec fn Suggestions.precedes(self, a: Entry, b: Entry) -> Bool {
+  model.precedes(@recent(), a, b)
+}
+
 // Whether the list has yet to suggest an entry.
 pub spec fn Suggestions.has_left(self, entry: Entry) -> Bool {
-  @matches.has_left(entry) and not @hides(entry.phrase)
+  not @hides(entry.phrase)
+    and if model.is_recent(@recent(), entry.phrase) {
+      model.is_newest(@recent(), entry) and model.place(@recent(), entry.phrase) >= @recents_passed
+    } else {
+      @matches.has_left(entry)
+    }
 }
 
 pub spec fn Suggestions.has_ended(self) -> Bool {
   every entry: Entry { not @has_left(entry) }
 }
 
-// Rules 2 and 3: the page was the best of what the list had before, in order, and the list now has
-// all the rest.
+// Rules 2, 3 and 8: the page was the first of what the list had before, in order, and the list now
+// has all the rest.
 pub spec fn Suggestions.gave(self, before: Suggestions, page: [Entry]) -> Bool {
   @is_sound()
-    and model.is_ranked(page)
+    and @recent() == before.recent()
+    and (every at in 0..page.size {
+      every earlier in 0..at { before.precedes(page[earlier], page[at]) }
+    })
     and (every given in page { before.has_left(given) })
     and every entry: Entry {
       @has_left(entry) == (before.has_left(entry) and not page.has(entry))
-        and (not @has_left(entry) or every given in page { model.outranks(given, entry) })
+        and (not @has_left(entry) or every given in page { before.precedes(given, entry) })
     }
 }
 
-// How many hidden phrases the search has come up with in a call, on pages and one at a time.
-spec fn Suggestions.hidden_met(self) -> Int {
+// How many hidden or recent phrases the search has come up with in a call, on pages and one at a
+// time.
+spec fn Suggestions.skipped_met(self) -> Int {
   Matches.page.calls.sum(call => (call.result else []).count(entry => @hides(entry.phrase)))
-    + Suggestions.hides.calls.count(call => call.result == true)
+    + Suggestions.skips.calls.count(call => call.result == true)
 }
 
 inline fn Suggestions.next_recent(edit self) -> Entry? {
+  claim identical(self, Suggestions { ..old self, recents_passed: @recents_passed })
+  claim if (old self).is_sound() and result is some(entry) { @gave(old self, [entry]) }
+  claim if result is some(entry) { not @hides(entry.phrase) }
+  claim if result is none {
+    @recents_passed >= @recent().size
+      and every entry: Entry { @has_left(entry) == (old self).has_left(entry) }
+  }
+
   while @recents is some(recents) and @recents_passed < recents.entries.size {
+    invariant every entry: Entry { @has_left(entry) == (old self).has_left(entry) }
+
     entry = copy recents.entries[@recents_passed]
     @recents_passed += 1
     if not @hides(entry.phrase) { return entry }
@@ -197,24 +241,24 @@ inline fn Suggestions.next_recent(edit self) -> Entry? {
 }
 
 pub Suggestions is Iterator {
-  // Returns the best completion that hasn't been returned yet, or none if there are no more.
+  // Returns the first suggestion that hasn't been returned yet, or none if there are no more.
   fn next(edit self) -> Entry? {
     spec is_sound = (old self).is_sound()
     spec is_exact = (old self).matching() == :exact
     claim if is_sound and result is some(entry) { @gave(old self, [entry]) }
     claim if is_sound and result is none { @gave(old self, []) and @has_ended() }
     claim if result is some(entry) { not @hides(entry.phrase) }
-    claim identical(@hidden, old @hidden)
+    claim identical(@hidden, old @hidden) and identical(@recents, old @recents)
     claim @matching() == (old self).matching()
     claim if succeeds and is_exact {
       search.phrases_visited() + @matches.revisits_left()
-        <= 1 + (old self).hidden_met() + (old @matches).revisits_left()
+        <= 1 + (old self).skipped_met() + (old @matches).revisits_left()
     }
 
     // A loose list visits a phrase at each of its words that match.
     claim if succeeds and is_sound {
       search.phrases_visited() + @matches.revisits_left()
-        <= 16 * (1 + (old self).hidden_met()) + (old @matches).revisits_left()
+        <= 16 * (1 + (old self).skipped_met()) + (old @matches).revisits_left()
     }
 
     if @next_recent() is some(entry) { return entry }
@@ -224,12 +268,12 @@ pub Suggestions is Iterator {
       invariant @matching() == (old self).matching()
       invariant if is_exact {
         search.phrases_visited() + @matches.revisits_left()
-          <= (old self).hidden_met() + (old @matches).revisits_left()
+          <= (old self).skipped_met() + (old @matches).revisits_left()
       }
 
       invariant if is_sound {
         search.phrases_visited() + @matches.revisits_left()
-          <= 16 * (old self).hidden_met() + (old @matches).revisits_left()
+          <= 16 * (old self).skipped_met() + (old @matches).revisits_left()
       }
 
       invariant if is_sound {
@@ -253,16 +297,16 @@ pub inline fn Suggestions.more(edit self, count: Size) -> List<Entry> {
 
   claim result.size <= count
   claim every entry in result { not @hides(entry.phrase) }
-  claim identical(@hidden, old @hidden)
+  claim identical(@hidden, old @hidden) and identical(@recents, old @recents)
   claim @matching() == (old self).matching()
   claim if succeeds and is_exact {
     search.phrases_visited() + @matches.revisits_left()
-      <= count + (old self).hidden_met() + (old @matches).revisits_left()
+      <= count + (old self).skipped_met() + (old @matches).revisits_left()
   }
 
   claim if succeeds and is_sound {
     search.phrases_visited() + @matches.revisits_left()
-      <= 16 * (count + 1 + (old self).hidden_met()) + (old @matches).revisits_left()
+      <= 16 * (count + 1 + (old self).skipped_met()) + (old @matches).revisits_left()
   }
 
   // A list with recent searches fills its pages one at a time.
@@ -280,20 +324,22 @@ pub inline fn Suggestions.more(edit self, count: Size) -> List<Entry> {
       <= found.size + (old @matches).revisits_left()
   }
 
-  prove Matches.page.calls.size == 1
-  prove Matches.page.calls[0].result == found
-  prove (old self).hidden_met() >= found.count(entry => (old self).hides(entry.phrase))
+  prove if @recents is none {
+    Matches.page.calls.size == 1 and Matches.page.calls[0].result == found
+  }
+
+  prove (old self).skipped_met() >= found.count(entry => (old self).hides(entry.phrase))
 
   while page.size < count {
     invariant if is_sound {
       search.phrases_visited() + @matches.revisits_left()
-        <= 16 * (page.size + 1 + (old self).hidden_met()) + (old @matches).revisits_left()
+        <= 16 * (page.size + 1 + (old self).skipped_met()) + (old @matches).revisits_left()
     }
 
     invariant @matching() == (old self).matching()
     invariant if is_exact {
       search.phrases_visited() + @matches.revisits_left()
-        <= page.size + (old self).hidden_met() + (old @matches).revisits_left()
+        <= page.size + (old self).skipped_met() + (old @matches).revisits_left()
     }
 
     invariant if is_sound { @gave(old self, page) }

@@ -53,13 +53,27 @@ fn keys_of(ranking: Ranking, rank: Size) -> List<Entry> {
 
 // Matches a phrase that isn't in a trie. `wanted` is the plain form of what was typed.
 pub fn matches_form(phrase: Str, wanted: Str) -> Bool {
-  form = plain.form_of(phrase)
-  var rest: Str = form
-  for _ in 0..max_words {
-    if rest.starts_with(wanted) { return true }
-    rest = rest.cut(' ').1 else break
+  claim every typed: Text {
+    if wanted.bytes == plain.spelling(typed.bytes) { result == is_match(phrase.bytes, typed.bytes) }
   }
 
+  form = plain.form_of(phrase)
+  var rest: Str = form
+  for word in 0..max_words {
+    spec start = form.size - rest.size
+
+    invariant 0 <= start and rest.bytes == form.bytes[start..]
+    invariant form.bytes[..start].count_of(' ') == word and (start == 0 or form[start - 1] == ' ')
+    invariant every at in 0..start {
+      not (starts_word(form.bytes, at) and wanted.bytes.is_prefix_of(form.bytes[at..]))
+    }
+
+    if rest.starts_with(wanted) { return true }
+    rest = rest.cut(' ').1 else return false
+  }
+
+  // Any later word has too many spaces before it.
+  proof spaces_only_add_up(form.bytes, form.size - rest.size)
   false
 }
 

@@ -17,6 +17,29 @@ pub spec fn Item.comes_before(self, other: Item) -> Bool {
 
 pub spec fn outranks(a: Entry, b: Entry) -> Bool { item_of(a).comes_before(item_of(b)) }
 
+// Where a phrase's newest search is among the recent ones, or their number if it isn't recent.
+pub spec fn place(recent: [Entry], phrase: Str) -> Int {
+  opaque
+
+  claim 0 <= result <= recent.size
+  claim result == recent.size or recent[result].phrase == phrase
+  claim every at in 0..result { recent[at].phrase != phrase }
+
+  recent.find_where(search => search.phrase == phrase) else recent.size
+}
+
+pub spec fn is_recent(recent: [Entry], phrase: Str) -> Bool { place(recent, phrase) < recent.size }
+
+pub spec fn is_newest(recent: [Entry], entry: Entry) -> Bool {
+  is_recent(recent, entry.phrase) and recent[place(recent, entry.phrase)] == entry
+}
+
+// Rules 2 and 8: recent searches come first, in the order given, and then the rest by rank.
+pub spec fn precedes(recent: [Entry], a: Entry, b: Entry) -> Bool {
+  place(recent, a.phrase) < place(recent, b.phrase)
+    or (not is_recent(recent, a.phrase) and not is_recent(recent, b.phrase) and outranks(a, b))
+}
+
 pub spec fn is_ranked(page: [Entry]) -> Bool {
   every at in 0..page.size {
     every earlier in 0..at { outranks(page[earlier], page[at]) }

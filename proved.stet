@@ -3,31 +3,44 @@
 
 import ./completions { Entry, Hidden, Matching, Trie }
 import ./loose
+import ./model
 
 // Reads pages of any sizes, and then the rest of the list one at a time.
-pub fn read_all(trie: Trie, prefix: Str, hidden: Hidden, page_sizes: [Size]) -> List<Entry> {
+pub fn read_all(
+  trie: Trie,
+  prefix: Str,
+  hidden: Hidden,
+  recent: [Entry],
+  page_sizes: [Size],
+) -> List<Entry> {
   // The list has every match that isn't hidden, and nothing else.
   claim if trie.is_sound() {
     every entry: Entry {
       result.has(entry)
-        == (trie.has(entry)
+        == (trie.offers(entry, recent)
           and trie.matching().finds(entry.phrase, prefix)
           and not hidden.has(entry.phrase))
     }
   }
 
-  // Nothing is shown twice, or below something with a lower score, or out of order in a tie.
+  // Nothing is shown twice. A recent search is only ever below a newer one, of another phrase. Of
+  // the rest, nothing is below something with a lower score, or out of order in a tie.
   claim if trie.is_sound() {
     every at in 0..result.size {
       every above in result[..at] {
         above != result[at]
-          and above.score >= result[at].score
-          and (above.score > result[at].score or above.phrase < result[at].phrase)
+          and if model.is_recent(recent, above.phrase)
+              or model.is_recent(recent, result[at].phrase) {
+                model.place(recent, above.phrase) < model.place(recent, result[at].phrase)
+              } else {
+                above.score >= result[at].score
+                  and (above.score > result[at].score or above.phrase < result[at].phrase)
+              }
       }
     }
   }
 
-  var suggestions = trie.complete(prefix, hidden), shown = List<Entry>()
+  var suggestions = trie.complete(prefix, hidden, recent), shown = List<Entry>()
   spec start = suggestions
   for size in page_sizes {
     invariant if trie.is_sound() { suggestions.gave(start, shown) }
@@ -54,7 +67,7 @@ pub fn longer_phrases_survive(trie: Trie, unwanted: Text, longer: Entry) -> Bool
   }
 
   proof loose_finds_what_exact_does(longer.phrase, unwanted)
-  read_all(trie, unwanted, Hidden.of([unwanted]), [10]).has(longer)
+  read_all(trie, unwanted, Hidden.of([unwanted]), [], [10]).has(longer)
 }
 
 // Rule 7. By `read_all`, a list has just the phrases that its way of matching finds.

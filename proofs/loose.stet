@@ -19,6 +19,17 @@ pub proof fn less_typing_still_matches(phrase: [u8], typed: [u8], longer: [u8]) 
   plain.typing_extends_a_form(typed, longer)
 }
 
+proof fn spaces_only_add_up(form: [u8], start: Int) {
+  require 0 <= start <= form.size
+
+  claim every at in start..form.size + 1 {
+    form[..at].count_of(' ') >= form[..start].count_of(' ')
+  } by {
+    count_of_concat(form[..start], form[start..at], ' ')
+    prove form[..at] == form[..start] + form[start..at]
+  }
+}
+
 // What's typed has no tag mark, so it can only match the part of a key before that.
 proof fn a_key_matches_as_its_word_does(key: Item, form: [u8], at: Int, typed: [u8]) {
   require is_key(key.phrase, form, at)
