@@ -70,6 +70,74 @@ pub fn longer_phrases_survive(trie: Trie, unwanted: Text, longer: Entry) -> Bool
   read_all(trie, unwanted, Hidden.of([unwanted]), [], [10]).has(longer)
 }
 
+spec fn was_searched(recent: [Entry], entry: Entry) -> Bool {
+  any search in recent { search.phrase == entry.phrase }
+}
+
+spec fn others(list: [Entry], recent: [Entry]) -> [Entry] {
+  list.filter(entry => not was_searched(recent, entry))
+}
+
+// Compares what a user sees with what they would have seen without their recent searches.
+pub fn recent_searches_do_no_harm(
+  trie: Trie,
+  prefix: Str,
+  hidden: Hidden,
+  recent: [Entry],
+) -> (List<Entry>, List<Entry>) {
+  spec shown = result.0
+  spec usual = result.1
+
+  // Rule 8: a recent search has to match, and has only recent ones above it.
+  claim if trie.is_sound() {
+    every at in 0..shown.size {
+      if was_searched(recent, shown[at]) {
+        trie.matching().finds(shown[at].phrase, prefix)
+          and every above in shown[..at] { was_searched(recent, above) }
+      }
+    }
+  }
+
+  // Rule 9: no phrase is lost, and the other suggestions are just the same, in the same order.
+  claim if trie.is_sound() {
+    every entry in usual {
+      any other in shown { other.phrase == entry.phrase }
+    }
+  }
+
+  claim if trie.is_sound() { others(shown, recent) == others(usual, recent) }
+
+  with_recent = read_all(trie, prefix, hidden, recent, [])
+  without = read_all(trie, prefix, hidden, [], [])
+  proof if trie.is_sound() {
+    others_are_ranked(with_recent, recent)
+    others_are_ranked(without, recent)
+    same_members_sorted(
+      others(with_recent, recent),
+      others(without, recent),
+      (a, b) => model.outranks(a, b),
+    )
+  }
+
+  (with_recent, without)
+}
+
+proof fn others_are_ranked(list: [Entry], recent: [Entry]) {
+  require every at in 0..list.size {
+    every earlier in 0..at {
+      was_searched(recent, list[earlier])
+        or was_searched(recent, list[at])
+        or model.outranks(list[earlier], list[at])
+    }
+  }
+
+  decreases list.size
+
+  claim model.is_ranked(others(list, recent))
+
+  if list.size > 0 { others_are_ranked(list[..list.size - 1], recent) }
+}
+
 // Rule 7. By `read_all`, a list has just the phrases that its way of matching finds.
 pub proof fn loose_finds_what_exact_does(phrase: Str, typed: Str) {
   claim if Matching.exact.finds(phrase, typed) { Matching.loose.finds(phrase, typed) }
