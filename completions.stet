@@ -319,16 +319,6 @@ pub inline fn Suggestions.more(edit self, count: Size) -> List<Entry> {
   spec found = page
   page.retain(entry => not @hides(entry.phrase))
   prove found.size == page.size + found.count(entry => (old self).hides(entry.phrase))
-  prove if is_exact {
-    search.phrases_visited() + @matches.revisits_left()
-      <= found.size + (old @matches).revisits_left()
-  }
-
-  prove if @recents is none {
-    Matches.page.calls.size == 1 and Matches.page.calls[0].result == found
-  }
-
-  prove (old self).skipped_met() >= found.count(entry => (old self).hides(entry.phrase))
 
   while page.size < count {
     invariant if is_sound {

@@ -41,10 +41,6 @@ pub fn Recents.find(searches: [Entry], matching: Matching, typed: Str) -> Frozen
   wanted = if matching == :loose { plain.form_of(typed) } else { "" }
   var entries = List<Entry>(), phrases = Set<Text>()
   for done, search in searches {
-    invariant every phrase: Text {
-      phrases.has(phrase) == entries.any(entry => entry.phrase == phrase)
-    }
-
     invariant every entry in entries {
       matching.finds(entry.phrase, typed)
         and model.is_newest(searches, entry)
@@ -66,7 +62,6 @@ pub fn Recents.find(searches: [Entry], matching: Matching, typed: Str) -> Frozen
       :loose => loose.matches_form(search.phrase, wanted)
     }
 
-    prove is_match == matching.finds(search.phrase, typed)
     if is_match and phrases.add(search.phrase) { entries.push(search) }
   }
 

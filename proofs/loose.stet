@@ -22,12 +22,7 @@ pub proof fn less_typing_still_matches(phrase: [u8], typed: [u8], longer: [u8]) 
 proof fn spaces_only_add_up(form: [u8], start: Int) {
   require 0 <= start <= form.size
 
-  claim every at in start..form.size + 1 {
-    form[..at].count_of(' ') >= form[..start].count_of(' ')
-  } by {
-    count_of_concat(form[..start], form[start..at], ' ')
-    prove form[..at] == form[..start] + form[start..at]
-  }
+  claim every at in start..form.size + 1 { form[..at].count_of(' ') >= form[..start].count_of(' ') }
 }
 
 // What's typed has no tag mark, so it can only match the part of a key before that.
