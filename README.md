@@ -33,6 +33,7 @@ tmp/demo.
 |-|-|
 | `Trie.pack(entries)`, `Trie.pack(entries, :loose)` | Packs the phrases, once. Fails with `Duplicate` if one is listed twice. |
 | `trie.complete(prefix)`, `trie.complete(prefix, hidden)` | Starts a list of suggestions. |
+| `trie.complete(prefix, recent: searches)`, `trie.complete(prefix, hidden, searches)` | Starts one with a user's recent searches first. |
 | `suggestions.next()` | Returns the next entry, or none. A `for` loop works too. |
 | `suggestions.more(count)` | Returns the next `count` entries, or fewer at the end of the list. |
 | `Hidden.of(phrases)`, with `add`, `remove` and `has` | Holds the phrases that a caller doesn't want. |
@@ -77,6 +78,30 @@ The room grows with the words, since a phrase is spelled out again from each. Th
 regions take 360 KB, or seven times their text. A million phrases of 16 words take 1.3 GB, or 13
 times, and phrases of 200 words take 17 times.
 
+To put a user's own recent searches first, give them to `complete`, newest first:
+
+```stet
+import search/completions { Entry, Trie }
+
+fn main() {
+  trie = Trie.pack([Entry { phrase: "pancakes", score: 950 }, Entry { phrase: "paella", score: 640 }])
+  searches = [
+    Entry { phrase: "pan sizes", score: 1 },
+    Entry { phrase: "soup", score: 2 },
+    Entry { phrase: "paella", score: 3 },
+  ]
+
+  // Prints pan sizes, paella and pancakes.
+  for entry in trie.complete("pa", recent: searches) { Console.print(entry.phrase) }
+}
+```
+
+They match as the trie's phrases do, and needn't be in it. Those that match come in the order given,
+with the spelling and the score that you gave, and take places on a page like any other suggestion.
+A hidden one is left out. A phrase comes only once, for its newest search, even if it's packed too.
+That goes by exact spelling, so a recent "york" and a packed "York" are both suggested. Each is
+compared at every keystroke, and twenty add about 0.1 µs to an exact list and 1.6 µs to a loose one.
+
 A trie never changes, and copying one is cheap. A list of suggestions borrows nothing, so you can
 keep it in your app's state until the user scrolls. Its memory grows with how far it has been read,
 until it's dropped. Changing a `Hidden` copies it if a list still holds it, which takes about 3 ms
@@ -118,6 +143,7 @@ scored by the phrase's rank. So a phrase's keys come out together, and all but t
 | search.stet | Starts a list, and fills its pages |
 | walks.stet | Walks the nodes best first, past the end of a shortlist |
 | sieves.stet | Holds the hidden phrases |
+| recents.stet | Picks the recent searches that match |
 | proved.stet | Claims the rules of a whole list |
 | model.stet, subtrees.stet, lookups.stet, specs/ | Define the claims' words, such as a sound trie |
 | proofs/ | Lemmas, and saved proofs |
@@ -126,8 +152,8 @@ scored by the phrase's rank. So a phrase's keys come out together, and all but t
 Build a benchmark with `stet build bench/search_box.stet -o tmp/bench`, and run tmp/bench. It makes
 up five million phrases, which are 107 MB of text, and types a million searches a character at a
 time, with some slips, scrolling and hidden phrases. For the loose figures above, run
-`tmp/bench 1000000 300000 loose`. The rest are for exact matching, on a shared machine with four
-cores:
+`tmp/bench 1000000 300000 loose`, and add `recent` for recent searches. The rest are for exact
+matching, on a shared machine with four cores:
 
 | | Now | With nodes alone, before tuning |
 |-|-:|-:|
@@ -161,10 +187,13 @@ in the right order, spell the phrases under them, and have the right shortlists 
 loose one also has its phrases ranked, with keys for just their first 16 words.
 
 ### Proved
-On a sound trie, exact or loose, for any prefix, hidden phrases and page sizes:
-- The suggestions are exactly the trie's phrases that match the prefix and aren't hidden, each with
-  its stored spelling and score. So hiding a phrase hides nothing else.
-- They come best first, with ties in the order of their UTF-8 bytes, which is that of code points.
+On a sound trie, exact or loose, for any prefix, hidden phrases, recent searches and page sizes:
+- The suggestions are exactly the trie's phrases and the recent searches that match the prefix and
+  aren't hidden, each with its own spelling and score. So hiding a phrase hides nothing else. A recent
+  phrase comes once, with the score of its newest search.
+- Recent searches come first, in the order given. The rest come best first, with ties in the order of
+  their UTF-8 bytes, which is that of code points.
+- Giving recent searches loses no phrase, and the other suggestions are the same, in the same order.
 - Calls of `next` and `more` continue one list, with no repeats or gaps. A page is only short if the
   list has ended.
 - Loose matching finds every phrase that exact matching does, and typing more never brings in a new
@@ -175,10 +204,11 @@ to the bytes that they read. And on any trie:
 - A list never suggests a phrase that was hidden when it began.
 - A `Hidden` holds exactly the phrases that were put in it and not removed.
 - `more` never returns more than was asked for.
-- `complete` steps past no phrases. On an exact trie, `next` and `more` step past no more than were
-  asked for, plus one for each time that they find a phrase to be hidden. On a loose one that's
-  sound, they step past at most 16 keys for each of those, and `more` past another 16. A whole list
-  may step past up to 255 more, to get past its shortlist again when that runs out.
+- `complete` steps past none of the trie's phrases. On an exact trie, `next` and `more` step past no
+  more than were asked for, plus one for each time that they find one to be hidden or recent. On a
+  loose one that's sound, they step past at most 16 keys for each of those, and `more` past
+  another 16. A whole list may step past up to 255 more, to get past its shortlist again when that
+  runs out.
 
 The proofs are about calls that return, and don't rule out a panic or a loop that never ends. Indexes
 and arithmetic are checked at run time wherever the compiler can't show that they're safe.
@@ -204,3 +234,4 @@ and arithmetic are checked at run time wherever the compiler can't show that the
   2,000 and 200,000 that share a score and an ending or a plain form. The work can grow with
   the phrases that *don't* match, since a walk may step over an edge for each way of leaving the
   prefix. A 3,000-byte prefix that 93 other phrases leave at every byte takes 0.5 ms.
+- **That a great many recent searches don't stall a list.** test/many_recent.stet gives it a million.

@@ -7,6 +7,10 @@
 //
 // The time that takes depends on how many you ask for, and not on how many match.
 //
+// To put a user's own recent searches first, give them too, newest first:
+//
+//     var own_first = trie.complete("ca", recent: [Entry { phrase: "canoe", score: 0 }])
+//
 // To find a phrase however it's typed, and from any of its first 16 words, pack it loosely:
 //
 //     places = Trie.pack([Entry { phrase: "São Paulo", score: 9 }], :loose)
@@ -131,7 +135,7 @@ pub fn Trie.complete(
     }
   }
 
-  // Rules 2 and 8: which recent searches match makes no difference to the order.
+  // Rules 2 and 8: the recent searches come first, in the order given, and then the rest by rank.
   claim if @is_sound() {
     every a: Entry {
       every b: Entry {
