@@ -182,9 +182,9 @@ for the top ten:
 | 6 | 0.7 µs | 8 µs |
 
 ## What's proved, and what's tested
-Searching is proved, and packing is only tested. They meet at a *sound* trie, one whose records are
-in the right order, spell the phrases under them, and have the right shortlists and directory. A
-loose one also has its phrases ranked, with keys for just their first 16 words.
+Searching is proved, and packing is only tested. The proofs take it that the trie is *sound*, which
+means that it was packed correctly. So a mistake in packing could still lose a phrase, change a score
+or spoil the order.
 
 ### Proved
 On a sound trie, exact or loose, for any prefix, hidden phrases, recent searches and page sizes:
@@ -198,24 +198,25 @@ On a sound trie, exact or loose, for any prefix, hidden phrases, recent searches
   list has ended.
 - Loose matching finds every phrase that exact matching does, and typing more never brings in a new
   one.
+- Getting the top few doesn't visit the other matches. Starting a list visits none of the trie's
+  phrases. `next` and `more` visit at most one for each suggestion that's asked for, and one for each
+  hidden or recent phrase that they skip. A loose list may make 16 times as many visits, since a
+  phrase can match at each of 16 words, and another 16 for each page. Either kind may make up to 255
+  extra visits, once in the whole list. This counts visits, and the time is only tested.
 
-That covers the directory, clusters, shortlists, walks and the step from a shortlist to a walk, down
-to the bytes that they read. And on any trie:
+On any trie, sound or not:
 - A list never suggests a phrase that was hidden when it began.
 - A `Hidden` holds exactly the phrases that were put in it and not removed.
 - `more` never returns more than was asked for.
-- `complete` steps past none of the trie's phrases. On an exact trie, `next` and `more` step past no
-  more than were asked for, plus one for each time that they find one to be hidden or recent. On a
-  loose one that's sound, they step past at most 16 keys for each of those, and `more` past
-  another 16. A whole list may step past up to 255 more, to get past its shortlist again when that
-  runs out.
 
 The proofs are about calls that return, and don't rule out a panic or a loop that never ends. Indexes
 and arithmetic are checked at run time wherever the compiler can't show that they're safe.
 
 ### Only tested
 - **That `Trie.pack` gives a sound trie, with just the phrases and scores that it was given.**
-  soundness.tests checks that directly, on small lists in many layouts. It isn't checked at run time.
+  Its records have to be in the right order, spell the phrases under them, and have the right
+  shortlists and directory. A loose one also needs its phrases ranked, with keys for just their first
+  16 words. soundness.tests checks that on small lists in many layouts. It isn't checked at run time.
   Larger lists are compared with sorting every match, with extreme scores, very long and deeply nested
   phrases, forks inside a character, and five million phrases at once. Loose lists are compared with
   a slow model, and with a million phrases whose plain forms are known. Three pieces are proved: a
