@@ -1,11 +1,7 @@
 # Notes
 
 ## Open questions
-- **Should a recent search that's hidden be suggested?** The ticket says that every one that matches
-  is, but it doesn't lift rule 4. So a hidden one isn't suggested.
-- **Should a phrase come twice if it's both recent and packed, or was searched for twice?** The ticket
-  doesn't lift rules 1 and 3 either. So it comes once, with the place and the score of its newest
-  search. That goes by exact spelling, so a recent "york" and a packed "York" are both suggested.
+None.
 
 ## Rules that must always hold
 1. The suggestions are exactly the phrases, packed or recent, that match what was typed. Each comes

@@ -62,8 +62,12 @@ fn main() {
 A loose list finds a phrase from any of its first 16 words. It ignores case, accents and apostrophes,
 and takes a run of spaces and common punctuation as one space. NOTES.md has the exact steps that make
 this *plain form*. Each phrase is suggested once, as it was listed. Ties, hiding and duplicates go by
-that spelling too, so "Para" and "Pará" are two phrases. The letter ə has no plainer form, since people
-type it as either a or e. So "səm" finds "Şəmkir", and "semkir" doesn't.
+that spelling too, so "Para" and "Pará" are two phrases. It has these limits:
+- The letter ə has no plainer form, since people type it as either a or e. So "səm" finds "Şəmkir",
+  and "semkir" doesn't.
+- An apostrophe doesn't start a word, so "ivoire" doesn't find "Côte d’Ivoire".
+- A full stop ends a word, so "usa" doesn't find "U.S.A.".
+- A half-typed Korean syllable may miss, so "한" doesn't find "하나".
 
 Loose matching costs some time and more room:
 
@@ -99,8 +103,9 @@ fn main() {
 They match as the trie's phrases do, and needn't be in it. Those that match come in the order given,
 with the spelling and the score that you gave, and take places on a page like any other suggestion.
 A hidden one is left out. A phrase comes only once, for its newest search, even if it's packed too.
-That goes by exact spelling, so a recent "york" and a packed "York" are both suggested. Each is
-compared at every keystroke, and twenty add about 0.1 µs to an exact list and 1.6 µs to a loose one.
+That goes by exact spelling, so a recent "york" and a packed "York" are both suggested, and hiding
+one leaves the other. Each is compared at every keystroke, and twenty add about 0.1 µs to an exact
+list and 1.6 µs to a loose one.
 
 A trie never changes, and copying one is cheap. A list of suggestions borrows nothing, so you can
 keep it in your app's state until the user scrolls. Its memory grows with how far it has been read,

@@ -17,8 +17,12 @@
 //     best = places.complete("PAU").first()
 //
 // A million phrases of a few words, which are 21 MB of text, then pack into 155 MB in about a
-// second, and a keystroke takes about 1 µs. The letter ə has no plainer form, since people type it
-// as either a or e. So "səm" finds "Şəmkir", and "semkir" doesn't.
+// second, and a keystroke takes about 1 µs. Loose matching has these limits:
+// - The letter ə has no plainer form, since people type it as either a or e. So "səm" finds
+//   "Şəmkir", and "semkir" doesn't.
+// - An apostrophe doesn't start a word, so "ivoire" doesn't find "Côte d’Ivoire".
+// - A full stop ends a word, so "usa" doesn't find "U.S.A.".
+// - A half-typed Korean syllable may miss, so "한" doesn't find "하나".
 
 pub module
 

@@ -329,6 +329,14 @@ test "loose matching sees through ħ, the ʻokina, double quotes and Unicode's h
   expect found(trie, "semkir").is_empty()
 }
 
+test "loose matching has the limits that the introduction gives" {
+  trie = loose_trie([("Côte d’Ivoire", 3), ("U.S.A.", 2), ("하나", 1)])
+  expect found(trie, each("ivoire", "usa", "한")).is_empty()
+  expect found(trie, "divoire") == ["Côte d’Ivoire"]
+  expect found(trie, "u.s.a") == ["U.S.A."]
+  expect found(trie, "하") == ["하나"]
+}
+
 test "a phrase that matches at two words counts once, even at the end of a page" {
   trie = loose_trie([("Bora Bora", 9), ("Bora", 8), ("Tora Bora", 7), ("Bordeaux", 6)])
   expect trie.size == 4
@@ -503,6 +511,12 @@ test "a hidden recent search isn't suggested, and hides nothing else" {
   var suggestions = recipes().complete("pa", Hidden.of(["pan", "paella"]), recent)
   expect phrases_of(suggestions.more(2)) == ["pan sizes", "pancakes"]
   expect phrases_of(suggestions.more(2)) == ["pasta bake"]
+}
+
+test "hiding a recent search or a packed phrase leaves the other, if it's spelled differently" {
+  (trie, recent) = (loose_trie([("York", 50)]), entries_of([("york", 0)]))
+  expect found_with(trie, recent, "yo", ["York"]) == ["york"]
+  expect found_with(trie, recent, "yo", ["york"]) == ["York"]
 }
 
 test "pages with recent searches agree with the slow model" (
