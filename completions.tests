@@ -478,6 +478,28 @@ test "recent searches match loosely in a loose list" {
   expect found_with(trie, recent, "ork").is_empty()
 }
 
+fn yorks() -> List<(Str, Int)> {
+  [("New Yorker", 95), ("New York", 90), ("New York Times", 70), ("York", 50), ("New", 40)]
+}
+
+test "a space after the last word keeps a loose phrase, and still ends the word" {
+  trie = loose_trie(yorks())
+  expect found(trie, each("new york ", "New York,")) == ["New York", "New York Times"]
+  expect found(trie, "york ") == ["New York", "New York Times", "York"]
+  expect found(trie, "new ") == ["New Yorker", "New York", "New York Times", "New"]
+  expect found(trie, "new york t") == ["New York Times"]
+  expect found(trie, "new yor ").is_empty()
+  expect found(Trie.pack(entries_of(yorks())), "New York ") == ["New York Times"]
+}
+
+test "a space after the last word keeps a recent search too" {
+  (trie, recent) = (loose_trie(yorks()), entries_of([("hotels in york", 0)]))
+  expect found_with(trie, recent, "york ")
+    == ["hotels in york", "New York", "New York Times", "York"]
+  expect found_with(trie, recent, "york ", ["New York"])
+    == ["hotels in york", "New York Times", "York"]
+}
+
 test "recent searches aren't added to the trie" {
   trie = Trie.pack([], each(Matching.all))
   expect found_with(trie, entries_of([("b", 1), ("a", 1)]), "") == ["b", "a"]
