@@ -19,6 +19,7 @@ None.
 8. A recent search is only suggested if it matches what was typed, and then it comes before all that
    aren't recent.
 9. Giving recent searches never loses one of the other suggestions, or changes their order.
+10. In a loose list, typing a whole phrase and then a space finds that phrase, unless it's hidden.
 
 ## Other rules
 - Matching is exact unless the list was packed for loose matching. A phrase matches exactly if it

@@ -500,6 +500,23 @@ test "a space after the last word keeps a recent search too" {
     == ["hotels in york", "New York Times", "York"]
 }
 
+// Whether typing finds a phrase, which has to be the same for a packed one and a recent search.
+fn finds(typed: Str, phrase: Str) -> Bool {
+  entries = [Entry { phrase, score: 0 }]
+  packed = Trie.pack(entries, :loose).complete(typed).list()
+  expect Trie.pack([], :loose).complete(typed, recent: entries).list() == packed
+  packed == entries
+}
+
+test "any phrase is found when it's typed to its end, from its start or a later word" (
+  text: Text,
+  keys: Typing,
+) {
+  ending = text + typed_out(keys)
+  phrase = each("", "a ", "a ".repeat(15)) + ending
+  for gap in ["", " ", ", ", "\u{3000}"] { expect finds(ending + gap, phrase) }
+}
+
 test "recent searches aren't added to the trie" {
   trie = Trie.pack([], each(Matching.all))
   expect found_with(trie, entries_of([("b", 1), ("a", 1)]), "") == ["b", "a"]

@@ -70,6 +70,18 @@ pub fn longer_phrases_survive(trie: Trie, unwanted: Text, longer: Entry) -> Bool
   read_all(trie, unwanted, Hidden.of([unwanted]), [], [10]).has(longer)
 }
 
+// Rule 10: a phrase, packed or recent, doesn't vanish when a keyboard adds a space after it.
+pub fn finished_phrases_survive(trie: Trie, entry: Entry, hidden: Hidden, recent: [Entry]) -> Bool {
+  claim if trie.is_sound()
+      and trie.matching() == :loose
+      and trie.offers(entry, recent)
+      and not hidden.has(entry.phrase) {
+    result
+  }
+
+  read_all(trie, entry.phrase + " ", hidden, recent, [10]).has(entry)
+}
+
 spec fn was_searched(recent: [Entry], entry: Entry) -> Bool {
   any search in recent { search.phrase == entry.phrase }
 }
