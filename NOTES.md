@@ -25,8 +25,9 @@ None.
 - Matching is exact unless the list was packed for loose matching. A phrase matches exactly if it
   begins with what was typed, and case, accents and spaces all count.
 - A phrase matches loosely if, from the start of one of its first 16 words, its plain form begins
-  with that of what was typed. The match may run on past the sixteenth word. A word starts at the
-  beginning of the plain form, and after each space.
+  with that of what was typed. The phrase is taken to end with a space. The match may run on past
+  the sixteenth word. A word starts at the beginning of the plain form, and after each space but
+  that last one.
 - A plain form is made in this order:
   1. Each character, by itself, is replaced by its compatibility decomposition (NFKD).
   2. The accents U+0300 to U+036F are dropped. Other marks stay.

@@ -61,8 +61,9 @@ fn main() {
 
 A loose list finds a phrase from any of its first 16 words. It ignores case, accents and apostrophes,
 and takes a run of spaces and common punctuation as one space. NOTES.md has the exact steps that make
-this *plain form*. Each phrase is suggested once, as it was listed. Ties, hiding and duplicates go by
-that spelling too, so "Para" and "Pará" are two phrases. It has these limits:
+this *plain form*. A phrase is matched as if it ended with a space, so "new york " finds "New York",
+and not "New Yorker". Each phrase is suggested once, as it was listed. Ties, hiding and duplicates go
+by that spelling too, so "Para" and "Pará" are two phrases. Loose matching has these limits:
 - The letter ə has no plainer form, since people type it as either a or e. So "səm" finds "Şəmkir",
   and "semkir" doesn't.
 - An apostrophe doesn't start a word, so "ivoire" doesn't find "Côte d’Ivoire".
@@ -203,6 +204,7 @@ On a sound trie, exact or loose, for any prefix, hidden phrases, recent searches
   list has ended.
 - Loose matching finds every phrase that exact matching does, and typing more never brings in a new
   one.
+- In a loose list, typing a whole phrase and then a space finds it, unless it's hidden.
 - Getting the top few doesn't visit the other matches. Starting a list visits none of the trie's
   phrases. `next` and `more` visit at most one for each suggestion that's asked for, and one for each
   hidden or recent phrase that they skip. A loose list may make 16 times as many visits, since a

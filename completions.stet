@@ -44,7 +44,8 @@ pub type Duplicate = sorting.Duplicate
 // How a phrase is compared with what was typed.
 // - `exact`: it begins with just those characters.
 // - `loose`: it does from one of its first 16 words on, whatever the case and the accents, and the
-//   spaces or punctuation between the words. So "sao p" and "PAULO" both find "São Paulo".
+//   spaces or punctuation between the words. So "sao p" and "PAULO" both find "São Paulo". A phrase
+//   is matched as if it ended with a space, so "paulo " finds it too.
 pub type Matching = exact | loose
 
 pub spec fn Matching.finds(self, phrase: Str, typed: Str) -> Bool {

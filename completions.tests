@@ -291,7 +291,8 @@ test "loose matching finds a phrase in any case, and from any of its words" {
   pairs = [("Yorkshire Dales", 95), ("New York", 90), ("Newark", 70), ("York", 50), ("New", 40)]
   trie = loose_trie(pairs)
   expect found(trie, "NEW") == ["New York", "Newark", "New"]
-  for typed in ["new y", "new ", "  new -y"] { expect found(trie, typed) == ["New York"] }
+  for typed in ["new y", "  new -y"] { expect found(trie, typed) == ["New York"] }
+  expect found(trie, "new ") == ["New York", "New"]
   expect found(trie, "york") == ["Yorkshire Dales", "New York", "York"]
   expect found(trie, "ork").is_empty() and found(trie, "york new").is_empty()
 

@@ -2,8 +2,8 @@
 // 16 words. That's its plain form from the word on, and then its rank as a tag, since other phrases
 // may end the same way. If "New York" has rank 2, its keys and their scores are:
 //
-//     new york/2  (-32)
-//     york/2      (-33)
+//     new york /2  (-32)
+//     york /2      (-33)
 //
 // A key's score counts down through the ranks and their words. So a search of the keys finds the
 // phrases in the right order, ties included, and a phrase's keys come one after another.
@@ -38,7 +38,7 @@ pub fn LooseTrie.pack(entries: [Entry], layout: Layout = Layout {}) -> LooseTrie
 }
 
 fn keys_of(ranking: Ranking, rank: Size) -> List<Entry> {
-  var key = plain.form_of(ranking.entry(rank).phrase), keys = List<Entry>()
+  var key = plain.form_of_phrase(ranking.entry(rank).phrase), keys = List<Entry>()
   key.push(tag_mark)
   key.add_number(rank, 36)
 
@@ -46,6 +46,7 @@ fn keys_of(ranking: Ranking, rank: Size) -> List<Entry> {
   for word in 0..max_words {
     keys.push(Entry { phrase: rest, score: -(rank * max_words + word) })
     rest = rest.cut(' ').1 else break
+    if rest[0] == tag_mark { break }
   }
 
   keys
@@ -57,7 +58,7 @@ pub fn matches_form(phrase: Str, wanted: Str) -> Bool {
     if wanted.bytes == plain.spelling(typed.bytes) { result == is_match(phrase.bytes, typed.bytes) }
   }
 
-  form = plain.form_of(phrase)
+  form = plain.form_of_phrase(phrase)
   var rest: Str = form
   for word in 0..max_words {
     spec start = form.size - rest.size

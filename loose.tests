@@ -71,8 +71,13 @@ test "a phrase that matches at all of its words is suggested once, on any page" 
 test "what's typed never matches a tag" {
   entries = List.filled_by(40, number => Entry { phrase: "x" + "'".repeat(number), score: 0 })
   trie = LooseTrie.pack(entries)
-  expect in_pages(trie, "x", 7) == entries
-  expect in_pages(trie, each("x/", "x/1", "x1", "/1", "1", "x\u{ff0f}1"), 7).is_empty()
+  expect in_pages(trie, each("x", "x/"), 7) == entries  // A typed slash is a space.
+  expect in_pages(trie, each("x/1", "x /1", "x1", "/1", "1", "x\u{ff0f}1"), 7).is_empty()
+}
+
+test "the space that ends a phrase doesn't cost it another key" {
+  ranking = Ranking.of([Entry { phrase: each("New York", "New York."), score: 0 }])
+  expect keys_of(ranking, 0).map(key => key.phrase) == ["new york /0", "york /0"]
 }
 
 test "the top ten of 5,000 with one plain form or one ending need only a shortlist" {

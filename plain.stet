@@ -10,7 +10,7 @@ pub fn form_of(text: Str) -> Text {
   claim result.bytes == spelling(text.bytes)
 
   var form = ""
-  form.reserve(text.size)
+  form.reserve(text.size + 1)  // A phrase's form gets a space too.
   for char in text.chars {
     invariant with_chars(form.bytes, utf8_chars(_rest)) == with_chars([], utf8_chars(text.bytes))
 
@@ -21,6 +21,16 @@ pub fn form_of(text: Str) -> Text {
     }
   }
 
+  form
+}
+
+// A phrase is matched as if it ended with a space, so that typing one after it doesn't lose it.
+pub fn form_of_phrase(phrase: Str) -> Text {
+  claim result.bytes == phrase_spelling(phrase.bytes)
+
+  var form = form_of(phrase)
+  add(edit form, ' ')
+  proof chars_are_taken_in_turn([], utf8_chars(phrase.bytes), [0x20])
   form
 }
 

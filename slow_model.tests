@@ -34,7 +34,7 @@ pub fn plain_form(text: Str) -> Text {
 }
 
 pub fn is_match(phrase: Str, typed: Str) -> Bool {
-  (words, wanted) = (plain_form(phrase).split(' ').list(), plain_form(typed))
+  (words, wanted) = (plain_form(phrase + " ").split(' ').list(), plain_form(typed))
   for first in 0..min(16, words.size) {
     if words[first..].join(" ").starts_with(wanted) { return true }
   }

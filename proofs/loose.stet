@@ -3,12 +3,12 @@
 part of loose
 
 pub proof fn a_prefix_matches(phrase: [u8], typed: [u8]) {
-  require is_utf8(typed), typed.is_prefix_of(phrase)
+  require is_utf8(typed), typed.is_prefix_of(phrase + [' '])
 
   claim is_match(phrase, typed)
 
-  plain.typing_extends_a_form(typed, phrase)
-  prove starts_word(plain.spelling(phrase), 0)  // It matches at its first word.
+  plain.typing_extends_a_form(typed, phrase + [' '])
+  prove starts_word(plain.phrase_spelling(phrase), 0)  // It matches at its first word.
 }
 
 pub proof fn less_typing_still_matches(phrase: [u8], typed: [u8], longer: [u8]) {

@@ -2,16 +2,16 @@
 
 part of loose
 
-// Whether one of the first 16 words of a plain form starts here.
+// Whether one of the first 16 words of a plain form starts here. None follows its last space.
 spec fn starts_word(form: [u8], at: Int) -> Bool {
-  0 <= at <= form.size and (at == 0 or form[at - 1] == ' ') and form[..at].count_of(' ') < 16
+  (at == 0 or (0 < at < form.size and form[at - 1] == ' ')) and form[..at].count_of(' ') < 16
 }
 
 // Rule 1, for a loose list.
 pub spec fn is_match(phrase: [u8], typed: [u8]) -> Bool {
   opaque
 
-  form = plain.spelling(phrase)
+  form = plain.phrase_spelling(phrase)
   any at in 0..form.size + 1 {
     starts_word(form, at) and plain.spelling(typed).is_prefix_of(form[at..])
   }
@@ -24,7 +24,9 @@ spec fn is_key(key: [u8], form: [u8], at: Int) -> Bool {
   starts_word(form, at) and (form[at..] + [tag_mark]).is_prefix_of(key)
 }
 
-spec fn LooseTrie.form(self, rank: Int) -> [u8] { plain.spelling(@ranking.item(rank).phrase) }
+spec fn LooseTrie.form(self, rank: Int) -> [u8] {
+  plain.phrase_spelling(@ranking.item(rank).phrase)
+}
 
 pub spec fn LooseTrie.count(self) -> Int { @ranking.count() }
 

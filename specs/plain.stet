@@ -8,6 +8,8 @@ pub spec fn spelling(text: [u8]) -> [u8] {
   with_chars([], utf8_chars(text))
 }
 
+pub spec fn phrase_spelling(phrase: [u8]) -> [u8] { spelling(phrase + [' ']) }
+
 // What a form becomes when these characters are typed after it.
 spec fn with_chars(form: [u8], codes: [Int]) -> [u8] {
   decreases codes.size
