@@ -330,6 +330,47 @@ test "loose matching sees through ħ, the ʻokina, double quotes and Unicode's h
   expect found(trie, "semkir").is_empty()
 }
 
+test "punctuation doesn't hide a word" {
+  pairs = [
+    ("Hotel „Adler“", 9),
+    ("Café «Flore»", 8),
+    ("¿Qué pasa?", 7),
+    ("Yahoo! Mail", 6),
+    ("Paris;Texas", 5),
+    ("東京、大阪", 4),
+    ("ニュー・ヨーク", 3),
+  ]
+
+  trie = loose_trie(pairs)
+  for typed in ["adler", "hotel a"] { expect found(trie, typed) == ["Hotel „Adler“"] }
+  expect found(trie, "flore") == ["Café «Flore»"]
+  expect found(trie, "que") == ["¿Qué pasa?"]
+  for typed in ["yahoo m", "yahoo!"] { expect found(trie, typed) == ["Yahoo! Mail"] }
+  expect found(trie, "texas") == ["Paris;Texas"]
+  expect found(trie, "大阪") == ["東京、大阪"]
+  expect found(trie, "ヨーク") == ["ニュー・ヨーク"]
+  expect trie.complete("?").list() == entries_of(pairs)
+}
+
+test "a trademark sign is a space and an acute accent an apostrophe, but # and & stay" {
+  trie = loose_trie([
+    ("Nike® Air", 7),
+    ("Nike™ Air", 6),
+    ("O\u{b4}Brien", 5),
+    ("C#", 4),
+    ("C major", 3),
+    ("AT&T", 2),
+    ("Côte d’Ivoire", 1),
+  ])
+
+  expect found(trie, "nike a") == ["Nike® Air", "Nike™ Air"]
+  for typed in ["obrien", "o'b"] { expect found(trie, typed) == ["O\u{b4}Brien"] }
+  expect found(trie, "c#") == ["C#"]
+  expect found(trie, "c ") == ["C major"]
+  expect found(trie, "at&") == ["AT&T"]
+  for typed in ["niket", "t", "brien", "ivoire"] { expect found(trie, typed).is_empty() }
+}
+
 test "loose matching has the limits that the introduction gives" {
   trie = loose_trie([("Côte d’Ivoire", 3), ("U.S.A.", 2), ("하나", 1)])
   expect found(trie, each("ivoire", "usa", "한")).is_empty()
