@@ -1,5 +1,6 @@
 import random
 import tasks
+import unicode
 import ./slow_model
 
 // What SPEC.md asks for, in its own words: sort every matching phrase.
@@ -557,6 +558,28 @@ test "any phrase is found when it's typed to its end, from its start or a later 
   ending = text + typed_out(keys)
   phrase = each("", "a ", "a ".repeat(15)) + ending
   for gap in ["", " ", ", ", "\u{3000}"] { expect finds(ending + gap, phrase) }
+}
+
+// Every character that has a Unicode property, such as a general category.
+fn chars_with(property: Str) -> List<Char> {
+  var chars = List<Char>()
+  for range in (unicode.property_ranges(property) else panic("no such property")).chunks(2) {
+    for code in range[0]..=range[1] { chars.push(Char.of(u32(code)) else continue) }
+  }
+
+  chars
+}
+
+test "no punctuation hides a word or has to be typed, apart from # % & * @" {
+  for char in chars_with("Punctuation") + "®™©\u{b4}".char_list() {
+    phrase = "one{char}two"
+    stays = "#%&*@".contains(unicode.nfkd("{char}"))
+    is_apostrophe = "'＇‘’\u{5f3}\u{b4}".contains("{char}")
+    is_space = not stays and not is_apostrophe
+    expect finds("two", phrase) == is_space and finds("one two", phrase) == is_space
+    expect finds("onetwo", phrase) == is_apostrophe
+    expect finds("one{char}t", phrase) and finds("one{char}t", "one two") == is_space
+  }
 }
 
 test "recent searches aren't added to the trie" {

@@ -27,10 +27,10 @@ expect form_of("ᾳ\u{2ff}\u{300}\u{36f}\u{371}") == "α\u{2ff}\u{371}"
 // Other marks stay, and in the order that they were typed, which here isn't Unicode's.
 expect form_of("が\u{5c1}\u{5b4}") == "か\u{3099}\u{5c1}\u{5b4}"
 
-test "each character of the commonest blocks has the form that the five steps give" {
-  start = each(0, 0x400, 0x1c00, 0x2000, 0x3000, 0xac00, 0xfb00, 0xfc00, 0x1_d400)
-  for code in start..start + 0x400 {
-    char = try Char.of(u32(code))
+test "every character has the form that the five steps give" {
+  start = 0x1000 * each(0..0x110)
+  for code in start..start + 0x1000 {
+    char = Char.of(u32(code)) else continue
     text = "{char}a{char}{char}"
     expect form_of(text) == slow_model.plain_form(text)
   }

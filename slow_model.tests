@@ -18,15 +18,18 @@ const replacements = [
   ("’", ""),
   ("\u{2bb}", ""),
   ("\u{2bc}", ""),
+  ("\u{5f3}", ""),
 ]
 
 pub fn plain_form(text: Str) -> Text {
-  decomposed = text.char_list().map(char => unicode.nfkd("{char}")).join("")
+  prepared = text.replace("®", " ").replace("™", " ").replace("©", " ").replace("\u{b4}", "")
+  decomposed = prepared.char_list().map(char => unicode.nfkd("{char}")).join("")
   bare = Text.from_chars(decomposed.char_list().filter(char => not (0x300 <= Int(char) <= 0x36f)))
   var form = unicode.fold_full(bare)
   for (letter, replacement) in replacements { form = form.replace(letter, replacement) }
   form = Text.from_chars(form.char_list().map(char => {
-    if char.is_space() or "-–—.,:/()[]\u{2010}\"“”".contains("{char}") { ' ' } else { char }
+    is_punctuation = unicode.category(char).label.starts_with("P")
+    if char.is_space() or (is_punctuation and not "#%&*@".contains("{char}")) { ' ' } else { char }
   }))
 
   while form.contains("  ") { form = form.replace("  ", " ") }
