@@ -28,16 +28,16 @@ None.
   with that of what was typed. The phrase is taken to end with a space. The match may run on past
   the sixteenth word. A word starts at the beginning of the plain form, and after each space but
   that last one.
-- A plain form is made in this order:
+- A plain form is made in this order, after each of ® ™ © has become a space and ´ (U+00B4) has been
+  dropped:
   1. Each character, by itself, is replaced by its compatibility decomposition (NFKD).
   2. The accents U+0300 to U+036F are dropped. Other marks stay.
   3. Case is folded in full, so ß becomes ss.
   4. ø becomes o, ł becomes l, đ and ð become d, ħ becomes h, ı becomes i, æ becomes ae, œ becomes
-     oe, and þ becomes th. The apostrophes ' ‘ ’, the ʻokina (U+02BB) and the modifier apostrophe
-     (U+02BC) are dropped. Other letters stay, including ə.
-  5. Each run of white space, Unicode's hyphen (U+2010) and the characters
-     `- – — . , : / ( ) [ ] " “ ”` becomes one space. A space at the start is dropped, and one at
-     the end stays.
+     oe, and þ becomes th. The apostrophes ' ‘ ’, the ʻokina (U+02BB), the modifier apostrophe
+     (U+02BC) and the Hebrew geresh (U+05F3) are dropped. Other letters stay, including ə.
+  5. Each run of white space and punctuation (Unicode's category P) becomes one space, but
+     `# % & * @` stay. A space at the start is dropped, and one at the end stays.
 - White space is what Unicode calls White_Space, so a zero-width space isn't any.
 - A phrase completes itself. An empty prefix matches every phrase, and in loose matching so does
   one whose plain form is empty.

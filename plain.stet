@@ -14,10 +14,13 @@ pub fn form_of(text: Str) -> Text {
   for char in text.chars {
     invariant with_chars(form.bytes, utf8_chars(_rest)) == with_chars([], utf8_chars(text.bytes))
 
-    if char <= '\u{7f}' {
-      add(edit form, char.lower_ascii())
-    } else {
-      add_all(edit form, folded(char))
+    match char {
+      _ if char <= '\u{7f}' => add(edit form, char.lower_ascii())
+
+      // These come before step 1, which would turn ™ into letters and ´ into a space.
+      '®' | '™' | '©' => add(edit form, ' ')
+      '\u{b4}' => {}
+      else => add_all(edit form, folded(char))
     }
   }
 
@@ -71,7 +74,7 @@ inline fn add(edit form: Text, char: Char) {
   claim form.bytes == with_part((old form).bytes, Int(char))
 
   match char {
-    'a'..='z' => form.push_char(char)  // Most characters are these, so they skip the other tests.
+    'a'..='z' | '0'..='9' => form.push_char(char)  // Most are these, so they skip the other tests.
     'ø' => form.add("o")
     'ł' => form.add("l")
     'đ' | 'ð' => form.add("d")
@@ -80,14 +83,18 @@ inline fn add(edit form: Text, char: Char) {
     'æ' => form.add("ae")
     'œ' => form.add("oe")
     'þ' => form.add("th")
-    '\'' | '‘' | '’' | '\u{2bb}' | '\u{2bc}' => {}
+    '\'' | '‘' | '’' | '\u{2bb}' | '\u{2bc}' | '\u{5f3}' => {}
     _ if is_separator(char) => if not form.is_empty() and not form.ends_with(" ") { form.add(" ") }
     else => form.push_char(char)
   }
 }
 
 inline fn is_separator(char: Char) -> Bool {
-  char.is_space()
-    or char is '-' | '\u{2010}' | '–' | '—' | '.' | ',' | ':' | '/'
-    or char is '(' | ')' | '[' | ']' | '"' | '“' | '”'
+  char.is_space() or (is_punctuation(char) and char is not ('#' | '%' | '&' | '*' | '@'))
+}
+
+// Unicode's category P.
+inline fn is_punctuation(char: Char) -> Bool {
+  unicode.category(char) is :connector_punctuation | :dash_punctuation | :open_punctuation
+    | :close_punctuation | :initial_punctuation | :final_punctuation | :other_punctuation
 }

@@ -3,7 +3,7 @@ import ./slow_model
 test form_of {
   "São Paulo"                       => "sao paulo"
   "Cafe\u{301} CAF\u{c9}"           => "cafe cafe"
-  "ﬁ ① Ｎｏ. ™"                     => "fi 1 no tm"
+  "ﬁ ① Ｎｏ. ™"                     => "fi 1 no "
   "Straße STRAẞE"                   => "strasse strasse"
   "ΟΔΌΣ οδός"                       => "οδοσ οδοσ"
   "İı ØøǾ Łł ĐđÐð ÆæǼ Œœ Þþ"        => "ii ooo ll dddd aeaeae oeoe thth"
@@ -14,11 +14,13 @@ test form_of {
   "new, "                           => "new "
   "' a ' \u{301} b"                 => "a b"
   "...…"                            => ""
-  "C++ C# a_b&\"c\"\u{0}"           => "c++ c# a_b& c \u{0}"
+  "C++ C# a_b&\"c\"\u{0}"           => "c++ c# a b& c \u{0}"
   "ħə\u{2bb}\u{2010}\u{200b}"       => "hə \u{200b}"
   "Ħℏ a\u{2bb}b\u{2bc}c ŉ"          => "hh abc n"
   "“a”b\u{ff02}c\u{2010}d\u{2011}e" => "a b c d e"
-  "Ə„«»\u{2bd}\u{2012}"             => "ə„«»\u{2bd}\u{2012}"
+  "Ə„«»\u{2bd}\u{2012}"             => "ə \u{2bd} "
+  "a®b™c©d O\u{b4}B ג\u{5f3}ו"      => "a b c d ob גו"
+  "#%&*@ ＃＠ $+<=>^`|~"            => "#%&*@ #@ $+<=>^`|~"
 }
 
 // The accents go before case is folded, which would turn U+0345 into a letter.

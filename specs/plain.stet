@@ -15,7 +15,11 @@ spec fn with_chars(form: [u8], codes: [Int]) -> [u8] {
   decreases codes.size
 
   code = codes.first() else return form
-  next = if code > 0x7f {
+  next = if code is 0xae | 0x2122 | 0xa9 {  // ®, ™ and ©
+    with_part(form, 0x20)
+  } else if code == 0xb4 {
+    form
+  } else if code > 0x7f {
     with_parts(form, folded_codes(code))
   } else {
     with_part(form, if 0x41 <= code <= 0x5a { code + 0x20 } else { code })
@@ -48,9 +52,9 @@ spec fn with_part(form: [u8], code: Int) -> [u8] {
 
   if not (0 <= code <= 0x10_ffff) { return form }
   char = Char.of(u32(code)) else return form
-  if char.is_space()
-      or char is '-' | '–' | '—' | '.' | ',' | ':' | '/' | '(' | ')' | '[' | ']'
-      or char is '\u{2010}' | '"' | '“' | '”' {
+  if char is '\'' | '‘' | '’' | '\u{2bb}' | '\u{2bc}' | '\u{5f3}' { return form }
+  is_in_category_p = unicode.category(char).label[0] == 'P'
+  if char.is_space() or (is_in_category_p and char is not ('#' | '%' | '&' | '*' | '@')) {
     return if form.size == 0 or form[form.size - 1] == ' ' { form } else { form + [' '] }
   }
 
@@ -63,7 +67,6 @@ spec fn with_part(form: [u8], code: Int) -> [u8] {
     'æ' => "ae".bytes
     'œ' => "oe".bytes
     'þ' => "th".bytes
-    '\'' | '‘' | '’' | '\u{2bb}' | '\u{2bc}' => "".bytes
     else => utf8_of(code)
   }
 }
