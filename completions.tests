@@ -372,6 +372,14 @@ test "a trademark sign is a space and an acute accent an apostrophe, but # and &
   for typed in ["niket", "t", "brien", "ivoire"] { expect found(trie, typed).is_empty() }
 }
 
+test "Arabic and Hebrew marks needn't be typed" {
+  trie = loose_trie([("أحمد", 5), ("مُحَمَّد", 4), ("שָׁלוֹם", 3), ("ג\u{5f3}ורג\u{5f3}", 2)])
+  for typed in ["احمد", "أح"] { expect found(trie, typed) == ["أحمد"] }
+  for typed in ["محمد", "مح\u{640}مد"] { expect found(trie, typed) == ["مُحَمَّد"] }
+  expect found(trie, "שלום") == ["שָׁלוֹם"]
+  expect found(trie, "ג'ו") == ["ג\u{5f3}ורג\u{5f3}"]
+}
+
 test "loose matching has the limits that the introduction gives" {
   trie = loose_trie([("Côte d’Ivoire", 3), ("U.S.A.", 2), ("하나", 1)])
   expect found(trie, each("ivoire", "usa", "한")).is_empty()
