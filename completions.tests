@@ -590,6 +590,21 @@ test "no punctuation hides a word or has to be typed, apart from # % & * @" {
   }
 }
 
+// Whether a character inside a word makes no difference, in a phrase or in what's typed.
+fn is_ignored(char: Char) -> Bool {
+  marked = "one{char}two"
+  finds("onetwo", marked) and finds(marked, "onetwo") and not finds("two", marked)
+}
+
+test "of all Unicode's marks, the accents and Arabic and Hebrew vowels needn't be typed" {
+  for char in chars_with("Mark") + ['\u{640}'] {
+    is_accent = char is '\u{300}'..='\u{36f}'
+    is_hebrew = char is '\u{591}'..='\u{5c7}'
+    is_arabic = char is '\u{640}' | '\u{64b}'..='\u{65f}' | '\u{670}'
+    expect is_ignored(char) == (is_accent or is_hebrew or is_arabic)
+  }
+}
+
 test "recent searches aren't added to the trie" {
   trie = Trie.pack([], each(Matching.all))
   expect found_with(trie, entries_of([("b", 1), ("a", 1)]), "") == ["b", "a"]

@@ -21,10 +21,20 @@ const replacements = [
   ("\u{5f3}", ""),
 ]
 
+// Step 2.
+fn is_dropped(char: Char) -> Bool {
+  code = Int(char)
+  0x300 <= code <= 0x36f
+    or code == 0x640
+    or 0x64b <= code <= 0x65f
+    or code == 0x670
+    or (0x591 <= code <= 0x5c7 and unicode.category(char).label == "Mn")
+}
+
 pub fn plain_form(text: Str) -> Text {
   prepared = text.replace("®", " ").replace("™", " ").replace("©", " ").replace("\u{b4}", "")
   decomposed = prepared.char_list().map(char => unicode.nfkd("{char}")).join("")
-  bare = Text.from_chars(decomposed.char_list().filter(char => not (0x300 <= Int(char) <= 0x36f)))
+  bare = Text.from_chars(decomposed.char_list().filter(char => not is_dropped(char)))
   var form = unicode.fold_full(bare)
   for (letter, replacement) in replacements { form = form.replace(letter, replacement) }
   form = Text.from_chars(form.char_list().map(char => {
