@@ -47,15 +47,27 @@ fn folded(char: Char) -> Text {
   proof utf8_one(Int(char))
   proof forms.form_matches_spec(:nfkd, utf8_of(Int(char)))
   for part in decomposed.chars {
-    invariant utf8_chars(bare.bytes) + without_accents(utf8_chars(_rest))
-      == without_accents(utf8_chars(decomposed.bytes))
+    invariant utf8_chars(bare.bytes) + without_ignored(utf8_chars(_rest))
+      == without_ignored(utf8_chars(decomposed.bytes))
 
     proof utf8_push(bare.bytes, Int(part))
-    if part is not '\u{300}'..='\u{36f}' { bare.push_char(part) }
+    if not is_dropped(part) { bare.push_char(part) }
   }
 
   proof forms.mapping_matches_utf8(:fold_full, bare.bytes)
   unicode.fold_full(bare)
+}
+
+// Step 2.
+inline fn is_dropped(char: Char) -> Bool {
+  claim result == is_ignored(Int(char))
+
+  match char {
+    '\u{300}'..='\u{36f}' => true  // Accents.
+    '\u{591}'..='\u{5c7}' => unicode.category(char) == :nonspacing_mark  // Hebrew's marks.
+    '\u{640}' | '\u{64b}'..='\u{65f}' | '\u{670}' => true  // Arabic's, and its tatweel.
+    else => false
+  }
 }
 
 fn add_all(edit form: Text, parts: Str) {

@@ -27,7 +27,7 @@ test form_of {
 expect form_of("ᾳ\u{2ff}\u{300}\u{36f}\u{371}") == "α\u{2ff}\u{371}"
 
 // Other marks stay, and in the order that they were typed, which here isn't Unicode's.
-expect form_of("が\u{5c1}\u{5b4}") == "か\u{3099}\u{5c1}\u{5b4}"
+expect form_of("が\u{e48}\u{e38}") == "か\u{3099}\u{e48}\u{e38}"
 
 test "every character has the form that the five steps give" {
   start = 0x1000 * each(0..0x110)

@@ -32,11 +32,19 @@ spec fn with_chars(form: [u8], codes: [Int]) -> [u8] {
 spec fn folded_codes(code: Int) -> [Int] {
   opaque
 
-  forms.apply_mapping(:fold_full, without_accents(forms.normalize_spec(:nfkd, [code])))
+  forms.apply_mapping(:fold_full, without_ignored(forms.normalize_spec(:nfkd, [code])))
 }
 
-spec fn without_accents(codes: [Int]) -> [Int] {
-  codes.filter(code => not (0x300 <= code <= 0x36f))
+spec fn without_ignored(codes: [Int]) -> [Int] { codes.filter(code => not is_ignored(code)) }
+
+spec fn is_ignored(code: Int) -> Bool {
+  opaque
+
+  if 0x591 <= code <= 0x5c7 and Char.of(u32(code)) is some(char) {
+    return unicode.category(char) == :nonspacing_mark
+  }
+
+  0x300 <= code <= 0x36f or code == 0x640 or 0x64b <= code <= 0x65f or code == 0x670
 }
 
 spec fn with_parts(form: [u8], codes: [Int]) -> [u8] {
