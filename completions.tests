@@ -380,6 +380,17 @@ test "Arabic and Hebrew marks needn't be typed" {
   expect found(trie, "ג'ו") == ["ג\u{5f3}ורג\u{5f3}"]
 }
 
+test "invisible characters don't stop a match, or start a word" {
+  pairs = [("\u{feff}Paris", 3), ("Paris", 2), ("Wasch\u{ad}maschine", 1)]
+  (trie, entries) = (loose_trie(pairs), entries_of(pairs))
+  expect trie.size == 3
+  for typed in ["par", "\u{200e}par"] { expect trie.complete(typed).list() == entries[..2] }
+  expect found(trie, "par", ["Paris"]) == ["\u{feff}Paris"]
+  expect found(trie, "waschm") == ["Wasch\u{ad}maschine"]
+  expect found(trie, "maschine").is_empty()
+  expect trie.complete("\u{200b}").list() == entries
+}
+
 test "loose matching has the limits that the introduction gives" {
   trie = loose_trie([("Côte d’Ivoire", 3), ("U.S.A.", 2), ("하나", 1)])
   expect found(trie, each("ivoire", "usa", "한")).is_empty()
