@@ -612,7 +612,15 @@ test "of all Unicode's marks, the accents and Arabic and Hebrew vowels needn't b
     is_accent = char is '\u{300}'..='\u{36f}'
     is_hebrew = char is '\u{591}'..='\u{5c7}'
     is_arabic = char is '\u{640}' | '\u{64b}'..='\u{65f}' | '\u{670}'
-    expect is_ignored(char) == (is_accent or is_hebrew or is_arabic)
+    is_invisible = unicode.is_default_ignorable(char)  // Such as a variation selector.
+    expect is_ignored(char) == (is_accent or is_hebrew or is_arabic or is_invisible)
+  }
+}
+
+test "no invisible character stops a match or starts a word, wherever it is" {
+  for char in chars_with("Default_Ignorable_Code_Point") {
+    everywhere = "{char}o{char}ne{char} {char} two{char}"
+    expect is_ignored(char) and finds("one two ", everywhere) and finds(everywhere, "one two")
   }
 }
 

@@ -29,6 +29,7 @@ fn is_dropped(char: Char) -> Bool {
     or 0x64b <= code <= 0x65f
     or code == 0x670
     or (0x591 <= code <= 0x5c7 and unicode.category(char).label == "Mn")
+    or unicode.is_default_ignorable(char)
 }
 
 pub fn plain_form(text: Str) -> Text {
