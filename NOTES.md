@@ -32,7 +32,8 @@ None.
   dropped:
   1. Each character, by itself, is replaced by its compatibility decomposition (NFKD).
   2. The accents U+0300 to U+036F are dropped. So are Arabic's U+0640, U+064B to U+065F and U+0670,
-     and Hebrew's nonspacing marks (category Mn) from U+0591 to U+05C7. Other marks stay.
+     and Hebrew's nonspacing marks (category Mn) from U+0591 to U+05C7. So is every invisible
+     character, which Unicode calls Default_Ignorable_Code_Point. Other marks stay.
   3. Case is folded in full, so ß becomes ss.
   4. ø becomes o, ł becomes l, đ and ð become d, ħ becomes h, ı becomes i, æ becomes ae, œ becomes
      oe, and þ becomes th. The apostrophes ' ‘ ’, the ʻokina (U+02BB), the modifier apostrophe

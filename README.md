@@ -59,12 +59,12 @@ fn main() {
 }
 ```
 
-A loose list finds a phrase from any of its first 16 words. It ignores case, accents and apostrophes,
-and takes a run of spaces, punctuation and ® ™ © as one space, though `# % & * @` stay. NOTES.md has
-the exact steps that make this *plain form*. A phrase is matched as if it ended with a space, so
-"new york " finds "New York", and not "New Yorker". Each phrase is suggested once, as it was listed.
-Ties, hiding and duplicates go by that spelling too, so "Para" and "Pará" are two phrases. Loose
-matching has these limits:
+A loose list finds a phrase from any of its first 16 words. It ignores case, accents, Arabic and Hebrew
+marks, apostrophes and invisible characters. It takes a run of spaces, punctuation and ® ™ © as one
+space, though `# % & * @` stay. NOTES.md has the exact steps that make this *plain form*. A phrase is
+matched as if it ended with a space, so "new york " finds "New York", and not "New Yorker". Each phrase
+is suggested once, as it was listed. Ties, hiding and duplicates go by that spelling too, so "Para" and
+"Pará" are two phrases. Loose matching has these limits:
 - The letter ə has no plainer form, since people type it as either a or e. So "səm" finds "Şəmkir",
   and "semkir" doesn't.
 - An apostrophe doesn't start a word, so "ivoire" doesn't find "Côte d’Ivoire".

@@ -66,7 +66,7 @@ inline fn is_dropped(char: Char) -> Bool {
     '\u{300}'..='\u{36f}' => true  // Accents.
     '\u{591}'..='\u{5c7}' => unicode.category(char) == :nonspacing_mark  // Hebrew's marks.
     '\u{640}' | '\u{64b}'..='\u{65f}' | '\u{670}' => true  // Arabic's, and its tatweel.
-    else => false
+    else => unicode.is_default_ignorable(char)
   }
 }
 

@@ -15,7 +15,7 @@ test form_of {
   "' a ' \u{301} b"                 => "a b"
   "...…"                            => ""
   "C++ C# a_b&\"c\"\u{0}"           => "c++ c# a b& c \u{0}"
-  "ħə\u{2bb}\u{2010}\u{200b}"       => "hə \u{200b}"
+  "ħə\u{2bb}\u{2010}\u{200b}"       => "hə "
   "Ħℏ a\u{2bb}b\u{2bc}c ŉ"          => "hh abc n"
   "“a”b\u{ff02}c\u{2010}d\u{2011}e" => "a b c d e"
   "Ə„«»\u{2bd}\u{2012}"             => "ə \u{2bd} "

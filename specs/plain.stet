@@ -44,7 +44,11 @@ spec fn is_ignored(code: Int) -> Bool {
     return unicode.category(char) == :nonspacing_mark
   }
 
-  0x300 <= code <= 0x36f or code == 0x640 or 0x64b <= code <= 0x65f or code == 0x670
+  0x300 <= code <= 0x36f
+    or code == 0x640
+    or 0x64b <= code <= 0x65f
+    or code == 0x670
+    or unicode.is_default_ignorable_spec(code)
 }
 
 spec fn with_parts(form: [u8], codes: [Int]) -> [u8] {
