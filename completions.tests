@@ -282,6 +282,31 @@ test "phrases of any shape pack into a few times their size" (seed: u64) {
   expect Trie.pack(entries).packed_size() <= 8 * input_size(entries) + 8192
 }
 
+test "many long stems that each lead to a few phrases pack into eight times their size" {
+  spread = each(1, 1000, 1 << 62)
+  endings = ["a".repeat(253), "a".repeat(254), "b"]
+  var rng = random.new(1), entries = List<Entry>()
+  for first in u8('!')..=u8('~') {
+    for second in u8('!')..=u8('~') {
+      for ending in endings {
+        phrase = "{Char(first)}{Char(second)}{ending}"
+        entries.push(Entry { phrase, score: rng.below(spread) })
+      }
+    }
+  }
+
+  trie = Trie.pack(entries)
+  expect trie.size == 26_508 and input_size(entries) == 4_753_768
+  expect trie.packed_size() <= 38_038_336
+  if spread == 1 {
+    expect found(trie, "~~") == endings.map(ending => "~~{ending}")
+  }
+
+  for prefix in ["!", "!!a", "Az", "~", "~~", "~~b", "~~{endings[0]}", "~~{endings[1]}a"] {
+    expect trie.complete(prefix).list() == plain_completions(entries, prefix)
+  }
+}
+
 fn loose_trie(pairs: [(Str, Int)]) -> Trie { Trie.pack(entries_of(pairs), :loose) }
 
 fn found(trie: Trie, typed: Str, unwanted: [Text] = []) -> List<Text> {
