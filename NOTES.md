@@ -20,6 +20,8 @@ None.
    aren't recent.
 9. Giving recent searches never loses one of the other suggestions, or changes their order.
 10. In a loose list, typing a whole phrase and then a space finds that phrase, unless it's hidden.
+11. An exact list of any shape packs into at most eight times the bytes of its entries, plus 8 KB. An
+    entry's bytes are those of its phrase, and eight for its score.
 
 ## Other rules
 - Matching is exact unless the list was packed for loose matching. A phrase matches exactly if it

@@ -240,6 +240,9 @@ test "lists that share a trie and hidden phrases can be read at the same time" {
 // The bytes that a caller handed over, with eight for each score.
 fn input_size(entries: [Entry]) -> Int { entries.sum(entry => entry.phrase.size + 8) }
 
+// Rule 11.
+fn most_room(entries: [Entry]) -> Int { 8 * input_size(entries) + 8192 }
+
 test "a log of every keystroke of a long search packs into a few times its size" {
   entries = prefixes_of("how to boil an egg ".repeat(13))
     .map(typed => { Entry { phrase: typed, score: typed.size } })
@@ -277,9 +280,35 @@ test "phrases of any shape pack into a few times their size" (seed: u64) {
     Entry { phrase, score: if slope == 0 { rng.below(spread) } else { slope * phrase.size } }
   })
 
-  // The 8 KB is for the padding, and for the gaps in a small directory. A much longer list that's
-  // made to fill the directory can go a little past this limit, as the README says.
-  expect Trie.pack(entries).packed_size() <= 8 * input_size(entries) + 8192
+  expect Trie.pack(entries).packed_size() <= most_room(entries)
+}
+
+// A few phrases that leave one trunk at its root, at its tip or anywhere.
+fn small_shape(edit rng: random.Rng, tip: Size) -> List<Text> {
+  List.filled_by(rng.between(3, 6), number => {
+    depth = [0, tip, tip, rng.below(2 * tip)][rng.below(4)]
+    twig = Char(["abcdef", "uvwxyz"][rng.below(2)][number])  // It's before or after the trunk.
+    "m".repeat(depth) + "{twig}".repeat(1 + rng.below(1 << rng.below(9)))
+  })
+}
+
+// Such a list has no cheaper phrases to pay for what its one shape costs. The tips are around the
+// deepest fork that a cluster or a shortlist can have.
+test "many copies of any small shape pack into eight times their size, and are all found" {
+  var rng = random.new(each(0..200))
+  shape = small_shape(edit rng, each(250..=256))
+  spread = 1 << [0, 10, 62][rng.below(3)]
+  var entries = List<Entry>()
+  for number in 0..(1 << rng.between(4, 9)) {
+    start = "{Char(u8('!' + number % 94))}{Char(u8('!' + number / 94))}"
+    for ending in shape {
+      entries.push(Entry { phrase: start + ending, score: rng.below(spread) })
+    }
+  }
+
+  trie = Trie.pack(entries)
+  expect trie.packed_size() <= most_room(entries)
+  for entry in entries { expect trie.complete(entry.phrase).has(entry) }
 }
 
 test "many long stems that each lead to a few phrases pack into eight times their size" {

@@ -73,6 +73,15 @@ type Builder {
 const parts_per_round = 32
 
 pub fn pack(entries: [Entry], layout: Layout = Layout {}) -> Packed fails Duplicate {
+  // Rule 11: the directory never takes a trie past its limit, though it has 64 bytes at least. That
+  // the records leave room for those is only tested.
+  claim if succeeds {
+    result.size_in_bytes() <= max(
+      8 * entries.sum(entry => entry.phrase.size + 8) + 8192,
+      result.storage.bytes.size + result.storage.text.size + 64,
+    )
+  }
+
   divided = parts.divide(entries, layout.part_size)
   var builder = Builder { layout }
   for first in 0..divided.depths.size by parts_per_round {
