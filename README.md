@@ -174,10 +174,12 @@ phrases are nearly alike. A million numbered ones take 20 MB, up from 6. If each
 extends the one before, they take their full 50 MB, up from 60 KB, and ten times as long to pack.
 Reading far past a shortlist is no faster than it was, and the top 100 take about a quarter longer.
 
-Shortlists get only about twice the room of the phrases themselves. So a log of every keystroke of
-long searches packs into three times its size, and a search of it takes up to 4 µs. The worst list
-that we know of takes a little over eight times its size. It has thousands of 250-byte stems that
-each lead to a few 500-byte phrases, and the room goes to the directory, which stops at 540 MB.
+An exact trie takes at most eight times the bytes of its entries, plus 8 KB, where an entry is its
+phrase and eight bytes for its score. Shortlists get only about twice the room of the phrases
+themselves. So a log of every keystroke of long searches packs into three times its size, and a search
+of it takes up to 4 µs. The directory gets the room that's left, up to 540 MB, and where it stops, a
+search follows the nodes. It takes a contrived list to use that up, such as thousands of 250-byte
+stems that each lead to a few phrases.
 
 bench/main.stet compares the package with sorting, on a million phrases. These were the mean times
 for the top ten:
@@ -235,8 +237,11 @@ and arithmetic are checked at run time wherever the compiler can't show that the
   the first three steps only lower the case of an ASCII character. plain.tests compares the code
   with examples, and with a slow model of the steps.
 - **That packing refuses a phrase that's listed twice,** and names the right one.
-- **That an exact trie takes only a few times the room of its entries.** completions.tests draws
-  nested lists of many shapes, and allows eight times. A loose trie's room is only measured.
+- **That an exact trie takes at most eight times the room of its entries, plus 8 KB.** The directory
+  is proved never to take a trie past that, beyond its first 64 bytes. That the other records fit is
+  only tested. completions.tests draws nested lists of many shapes, and many copies of one small
+  shape. The most that we've seen those records take is six times. A loose trie's room is only
+  measured.
 - **That the rest of a search's work doesn't grow with the matches.** The proof counts phrases, and not
   edges, bytes or the heap's work. search.tests counts the edges that a walk looks at or steps over.
   test/top_few.stet times a caller's calls on 5,000 matches and on a million, and loose ones on

@@ -89,7 +89,9 @@ pub fn Trie.pack(entries: [Entry], matching: Matching = :exact) -> Trie fails Du
   Trie { index, size: entries.size }
 }
 
-// How many bytes the phrases and their scores take up, with all that's kept to find them.
+// How many bytes the phrases and their scores take up, with all that's kept to find them. For an
+// exact trie that's at most eight times the bytes of its entries, with eight for a score, plus 8
+// KB.
 pub fn Trie.packed_size(self) -> Size { @index.size_in_bytes() }
 
 // Phrases that a caller doesn't want suggested. Each hides only itself, spelled just so, and

@@ -37,6 +37,10 @@ pub type Directory {
   claim link_size + 2 * @address_width + @drop_width <= 1 << @cell_shift
 
 const link_size = 4
+const widest_cell = 32
+
+// How many cells are sure to fit in this many bytes, with one more for padding.
+pub fn cells_within(room: Int) -> CellCount { (room / widest_cell - 1).clamp(0, max_cells) }
 
 // Returns where the longest known start of the prefix leads, and how many bytes that start has. If
 // it leads to a shortlist, then no phrase begins with any more of the prefix.
@@ -80,16 +84,22 @@ type Step { key: u8, target: Subtree }
 // The last two have a byte for each position, which is 1 if it's in use as a cell or as a base.
 type Builder { links: List<u32>, targets: List<Subtree>, cells: List<u8>, bases: List<u8> = [] }
 
-pub simd fn Directory.new(packed: Storage, root: Subtree, enough_cells: CellCount) -> Directory {
+// The root always has a cell. If the rest run out, a search goes on through the nodes.
+pub simd fn Directory.new(packed: Storage, root: Subtree, most_cells: CellCount) -> Directory {
+  claim result.size_in_bytes() <= widest_cell * (max(most_cells, 1) + 1)
+
   var builder = Builder { links: [no_link], targets: [root], cells: [1] }
   var waiting: List<Size> = [0], steps = List<Step>()
-  while waiting.pop() is some(first) and builder.links.size < enough_cells {
+  while waiting.pop() is some(first) {
+    invariant builder.links.size <= max(most_cells, 1)
+
     subtree = builder.targets[first]
     if packed.kind(subtree.address) != :node { continue }
     node = Node.read(packed, subtree)
     label = node.label(packed)
     if node.shortlist(packed, label.size) is none { continue }
 
+    (link, cell_count) = (builder.links[first], builder.links.size)
     var cell = first
     for offset in 0..=label.size {
       builder.targets[cell] = node.shortlist(packed, offset) else panic("a later offset has one")
@@ -103,6 +113,15 @@ pub simd fn Directory.new(packed: Storage, root: Subtree, enough_cells: CellCoun
       base = builder.place(cell, steps)
       for step in reverse steps[..branches] { waiting.push(base + step.key) }
       if label.get(offset) is some(key) { cell = base + key }
+    }
+
+    // A search can't take up a node partway along its label, so one that doesn't fit is taken out
+    // whole. Nothing then has the bases of the cells that it put in earlier gaps.
+    if builder.links.size > most_cells {
+      (builder.links[first], builder.targets[first]) = (link, subtree)
+      builder.links.truncate(cell_count)
+      builder.targets.truncate(cell_count)
+      break
     }
   }
 

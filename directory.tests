@@ -25,6 +25,16 @@ test "a node that forks too deep for a shortlist is left to the search" {
   expect lookup([("a", 9), (texts[0], 1), (texts[1], 3), (texts[2], 2)], stem) == (:node, 3, 1)
 }
 
+test "a node whose cells don't all fit is left to the search" {
+  entries = ["a", "bxxxc", "bxxxd"].map(phrase => Entry { phrase, score: -phrase.size })
+  depths = List.filled_by(300, directory_size => {
+    trie = packing.pack(entries, Layout { cluster_size: 1, directory_size })
+    (trie.top else panic("it has phrases")).directory.follow("bxxxd").1
+  })
+
+  expect depths.is_sorted() and Set.of(depths).keys() == [0, 1, 5]
+}
+
 test "a cell holds the largest address and drop of every width" {
   farthest = (1 << (8 * each(0..8))) - 1
   largest_drop = u64((i128(1) << (8 * each(0..=8))) - 1)

@@ -76,10 +76,8 @@ pub fn pack(entries: [Entry], layout: Layout = Layout {}) -> Packed fails Duplic
   // Rule 11: the directory never takes a trie past its limit, though it has 64 bytes at least. That
   // the records leave room for those is only tested.
   claim if succeeds {
-    result.size_in_bytes() <= max(
-      8 * entries.sum(entry => entry.phrase.size + 8) + 8192,
-      result.storage.bytes.size + result.storage.text.size + 64,
-    )
+    records = result.storage.bytes.size + result.storage.text.size
+    result.size_in_bytes() <= max(8 * size_of(entries) + 8192, records + 64)
   }
 
   divided = parts.divide(entries, layout.part_size)
@@ -96,13 +94,35 @@ pub fn pack(entries: [Entry], layout: Layout = Layout {}) -> Packed fails Duplic
   builder.settle(0)
   root = builder.branches.pop().map(branch => write_path(edit builder.writer, branch, 0))
   packed = (take builder.writer).finish()
-  top = root.map(subtree => Top {
-    root: subtree,
-    directory: Directory.new(packed, subtree, layout.directory_size),
-  })
+  room_left = most_room(entries) - packed.bytes.size - packed.text.size
+  cells = min(layout.directory_size, directory.cells_within(room_left))
+  top = root.map(subtree => Top { root: subtree, directory: Directory.new(packed, subtree, cells) })
 
   Packed { storage: packed, top }
 }
+
+// Rule 11. The records come first, and the directory, which only saves time, gets what they leave.
+fn most_room(entries: [Entry]) -> Int {
+  claim result == 8 * size_of(entries) + 8192
+
+  // On one core, adding these up would make a long list take 4% longer to pack.
+  batch = 1 << 16
+  sizes = parallel.filled_by(entries.size.ceil_div(batch), index => {
+    entries[index * batch..].first_items(batch).sum(entry => entry.phrase.size + 8)
+  })
+
+  var total = 0
+  for done, size in sizes {
+    invariant total == size_of(entries.first_items(done * batch))
+
+    total += size
+  }
+
+  8 * total + 8192
+}
+
+// The bytes of some entries, with eight for each score.
+spec fn size_of(entries: [Entry]) -> Int { entries.sum(entry => entry.phrase.size + 8) }
 
 pub fn Packed.size_in_bytes(self) -> Size {
   @storage.bytes.size + @storage.text.size + (@top?.directory.size_in_bytes() else 0)

@@ -129,7 +129,7 @@ test "every layout agrees with sorting" (
     cluster_size,
     shortlist_size: u8(shortlist_size),
     part_size: part_size * part_size,
-    directory_size: directory_size.map(size => Int(size)) else directory.max_cells,
+    directory_size: directory_size.map(size => 2 * Int(size)) else directory.max_cells,
   })
 
   var typings = Set<Text>()

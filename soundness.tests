@@ -62,7 +62,7 @@ fn any_layout(edit rng: random.Rng) -> Layout {
     cluster_size: rng.between(1, 6),
     shortlist_size: u8(rng.between(1, 6)),
     part_size: rng.between(1, 30),
-    directory_size: if rng.below(3) == 0 { rng.below(200) } else { directory.max_cells },
+    directory_size: if rng.below(3) == 0 { rng.below(400) } else { directory.max_cells },
   }
 }
 
@@ -79,6 +79,13 @@ test "long phrases are packed soundly in every layout" {
   var rng = random.new(each(0..20))
   entries = crowded_entries(edit rng, ["é", "è", "x".repeat(127), "x".repeat(128)], 8)
   expect pack_checked(entries, any_layout(edit rng)) succeeds
+}
+
+test "a directory is sound wherever its cells run out" {
+  set_max_claim_steps(200_000_000)
+  var rng = random.new(each(0..3))
+  entries = crowded_entries(edit rng, ["\u{0}", "\u{1}\u{1}", "\u{3}", "\u{8}"], 20)
+  expect pack_checked(entries, Layout { cluster_size: 1, directory_size: each(0..50) }) succeeds
 }
 
 test "the usual layout is sound, with full clusters and shortlists" {

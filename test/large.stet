@@ -9,8 +9,13 @@ fn check(name: Str, entries: [Entry], prefix: Str, unwanted: [Text] = []) {
   })
 
   expected.sort_by(entry => (-entry.score, entry.phrase[..]))
-  if Trie.pack(entries).complete(prefix, Hidden.of(unwanted)).list() != expected {
+  trie = Trie.pack(entries)
+  if trie.complete(prefix, Hidden.of(unwanted)).list() != expected {
     panic("{name}: the suggestions differ from sorting")
+  }
+
+  if trie.packed_size() > 8 * entries.sum(entry => entry.phrase.size + 8) + 8192 {
+    panic("{name}: the trie takes {trie.packed_size()} bytes")
   }
 
   Console.print("{name}: {expected.size} suggestions agree with sorting")
