@@ -77,7 +77,7 @@ Loose matching costs some time and more room:
 |-|-:|-:|
 | Packing, on four cores | 0.12 s | 0.7 to 0.9 s, or 1.9 s on one |
 | A keystroke | 0.2 to 0.3 µs | 0.6 to 1 µs |
-| The packed trie | 36 MB | 155 MB |
+| The packed trie | 36 MB | 157 MB |
 | The benchmark's peak memory, with its input | 145 MB | 490 MB |
 
 The room grows with the words, since a phrase is spelled out again from each. The 4,963 names of
@@ -191,7 +191,7 @@ for the top ten:
 | 6 | 0.7 µs | 8 µs |
 
 ## What's proved, and what's tested
-Searching is proved, and packing is only tested. The proofs take it that the trie is *sound*, which
+Searching is proved, and nearly all of packing is only tested. The proofs take it that the trie is *sound*, which
 means that it was packed correctly. So a mistake in packing could still lose a phrase, change a score
 or spoil the order.
 
@@ -235,7 +235,8 @@ and arithmetic are checked at run time wherever the compiler can't show that the
 - **That the plain form is the one that Unicode and NOTES.md mean.** The code is proved to match a
   definition of the five steps, which takes Stet's Unicode tables as given. It also takes it that
   the first three steps only lower the case of an ASCII character. plain.tests compares the code
-  with examples, and with a slow model of the steps.
+  with examples, and with a slow model of the steps on every code point. completions.tests tries each
+  of Unicode's punctuation marks, combining marks and invisible characters in a search.
 - **That packing refuses a phrase that's listed twice,** and names the right one.
 - **That an exact trie takes at most eight times the room of its entries, plus 8 KB.** The directory
   is proved never to take a trie past that, beyond its first 64 bytes. That the other records fit is

@@ -16,7 +16,7 @@
 //     places = Trie.pack([Entry { phrase: "São Paulo", score: 9 }], :loose)
 //     best = places.complete("PAU").first()
 //
-// A million phrases of a few words, which are 21 MB of text, then pack into 155 MB in about a
+// A million phrases of a few words, which are 21 MB of text, then pack into 157 MB in about a
 // second, and a keystroke takes about 1 µs. Loose matching has these limits:
 // - The letter ə has no plainer form, since people type it as either a or e. So "səm" finds
 //   "Şəmkir", and "semkir" doesn't.

@@ -79,6 +79,7 @@ pub fn finished_phrases_survive(trie: Trie, entry: Entry, hidden: Hidden, recent
     result
   }
 
+  // What's typed is just what the phrase is taken to be, so it matches at its first word.
   proof loose.a_prefix_matches(entry.phrase.bytes, entry.phrase.bytes + [' '])
   read_all(trie, entry.phrase + " ", hidden, recent, [10]).has(entry)
 }
