@@ -3,7 +3,7 @@
 import completions { Entry, Hidden, Trie }
 import random
 
-// `form` has a space before each word, even the first.
+// `form` has a space before each word, even the first, and one after the last.
 data Sample { entry: Entry, form: Text }
 
 // Each pair is a spelling and its plain form.
@@ -40,6 +40,7 @@ fn made_up_log(edit rng: random.Rng, count: Size) -> List<Sample> {
 
     if seen.has(phrase) { continue }
     seen.add(phrase)
+    form.add(" ")
     samples.push(Sample { entry: Entry { phrase, score: count / (1 + rng.below(count)) }, form })
   }
 
@@ -57,9 +58,9 @@ fn check_typing(count: Size) {
   }
 
   for _ in 0..30 {
-    words = samples[rng.below(count)].form[1..].split(' ').list()
+    words = samples[rng.below(count)].form.words().list()
     var typed = "", matches = List.filled_by(count, index => index)
-    for char in words[rng.below(words.size)..].join(" ").char_list() {
+    for char in (words[rng.below(words.size)..].join(" ") + " ").char_list() {
       typed.push_char(char)
       wanted = " " + typed
       matches.retain(index => samples[index].form.contains(wanted))
