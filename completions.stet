@@ -132,7 +132,7 @@ pub fn Trie.complete(
   take hidden: Hidden? = none,
   recent: [Entry] = [],
 ) -> Suggestions {
-  // Rules 1, 4, 5 and 9: the list has every match that isn't itself hidden, and nothing else.
+  // Rules 1, 4 and 5: the list has every match that isn't itself hidden, and nothing else.
   claim if @is_sound() {
     result.is_sound() and every entry: Entry {
       result.has_left(entry)
@@ -142,7 +142,7 @@ pub fn Trie.complete(
     }
   }
 
-  // Rules 2 and 8: the recent searches come first, in the order given, and then the rest by rank.
+  // Rules 2 and 5: the recent searches come first, in the order given, and then the rest by rank.
   claim if @is_sound() {
     every a: Entry {
       every b: Entry {
@@ -209,7 +209,7 @@ pub spec fn Suggestions.has_ended(self) -> Bool {
   every entry: Entry { not @has_left(entry) }
 }
 
-// Rules 2, 3 and 8: the page was the first of what the list had before, in order, and the list now
+// Rules 2, 3 and 5: the page was the first of what the list had before, in order, and the list now
 // has all the rest.
 pub spec fn Suggestions.gave(self, before: Suggestions, page: [Entry]) -> Bool {
   @is_sound()

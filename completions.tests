@@ -240,7 +240,7 @@ test "lists that share a trie and hidden phrases can be read at the same time" {
 // The bytes that a caller handed over, with eight for each score.
 fn input_size(entries: [Entry]) -> Int { entries.sum(entry => entry.phrase.size + 8) }
 
-// Rule 11.
+// Rule 8.
 fn most_room(entries: [Entry]) -> Int { 8 * input_size(entries) + 8192 }
 
 test "a log of every keystroke of a long search packs into a few times its size" {

@@ -34,7 +34,7 @@ pub spec fn is_newest(recent: [Entry], entry: Entry) -> Bool {
   is_recent(recent, entry.phrase) and recent[place(recent, entry.phrase)] == entry
 }
 
-// Rules 2 and 8: recent searches come first, in the order given, and then the rest by rank.
+// Rules 2 and 5: recent searches come first, in the order given, and then the rest by rank.
 pub spec fn precedes(recent: [Entry], a: Entry, b: Entry) -> Bool {
   place(recent, a.phrase) < place(recent, b.phrase)
     or (not is_recent(recent, a.phrase) and not is_recent(recent, b.phrase) and outranks(a, b))

@@ -73,7 +73,7 @@ type Builder {
 const parts_per_round = 32
 
 pub fn pack(entries: [Entry], layout: Layout = Layout {}) -> Packed fails Duplicate {
-  // Rule 11: the directory never takes a trie past its limit, though it has 64 bytes at least. That
+  // Rule 8: the directory never takes a trie past its limit, though it has 64 bytes at least. That
   // the records leave room for those is only tested.
   claim if succeeds {
     records = result.storage.bytes.size + result.storage.text.size
@@ -101,7 +101,7 @@ pub fn pack(entries: [Entry], layout: Layout = Layout {}) -> Packed fails Duplic
   Packed { storage: packed, top }
 }
 
-// Rule 11. The records come first, and the directory, which only saves time, gets what they leave.
+// Rule 8. The records come first, and the directory, which only saves time, gets what they leave.
 fn most_room(entries: [Entry]) -> Int {
   claim result == 8 * size_of(entries) + 8192
 

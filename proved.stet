@@ -70,7 +70,7 @@ pub fn longer_phrases_survive(trie: Trie, unwanted: Text, longer: Entry) -> Bool
   read_all(trie, unwanted, Hidden.of([unwanted]), [], [10]).has(longer)
 }
 
-// Rule 10: a phrase, packed or recent, doesn't vanish when a keyboard adds a space after it.
+// Rule 7: a phrase, packed or recent, doesn't vanish when a keyboard adds a space after it.
 pub fn finished_phrases_survive(trie: Trie, entry: Entry, hidden: Hidden, recent: [Entry]) -> Bool {
   claim if trie.is_sound()
       and trie.matching() == :loose
@@ -102,7 +102,7 @@ pub fn recent_searches_do_no_harm(
   spec shown = result.0
   spec usual = result.1
 
-  // Rule 8: a recent search has to match, and has only recent ones above it.
+  // Rule 5: a recent search has to match, and has only recent ones above it.
   claim if trie.is_sound() {
     every at in 0..shown.size {
       if was_searched(recent, shown[at]) {
@@ -112,7 +112,7 @@ pub fn recent_searches_do_no_harm(
     }
   }
 
-  // Rule 9: no phrase is lost, and the other suggestions are just the same, in the same order.
+  // Rule 5: no phrase is lost, and the other suggestions are just the same, in the same order.
   claim if trie.is_sound() {
     every entry in usual {
       any other in shown { other.phrase == entry.phrase }
