@@ -1,31 +1,10 @@
 import random
 import tasks
 import unicode
+import ./helpers {
+  PageSize, Score, entries_of, expect_pages, expect_sorted_answers, found, phrases_of, prefixes_of,
+}
 import ./slow_model
-
-// What SPEC.md asks for, in its own words: sort every matching phrase.
-fn plain_completions(entries: [Entry], prefix: Str) -> List<Entry> {
-  var matches = entries.filter(entry => entry.phrase.starts_with(prefix))
-  matches.sort_with((a, b) => {
-    if a.score != b.score { a.score > b.score } else { a.phrase.char_list() < b.phrase.char_list() }
-  })
-
-  matches
-}
-
-fn entries_of(pairs: [(Str, Int)]) -> List<Entry> {
-  pairs.map(((phrase, score)) => Entry { phrase, score })
-}
-
-fn phrases_of(entries: [Entry]) -> List<Text> { entries.map(entry => entry.phrase) }
-
-fn expect_plain_answers(entries: [Entry], prefixes: [Text]) {
-  trie = Trie.pack(entries)
-  expect trie.size == entries.size
-  for prefix in prefixes {
-    expect trie.complete(prefix).list() == plain_completions(entries, prefix)
-  }
-}
 
 test "the best come first, and asking for more continues the list" {
   trie = Trie.pack(entries_of([("cat", 7), ("card", 5), ("dog", 8), ("cart", 9), ("car", 5)]))
@@ -58,7 +37,6 @@ table Letter | text: Str {
 }
 
 type Word = List<Letter> where it.size <= 4
-type Score = Int where -1 <= it <= 2
 
 fn spelled(word: Word) -> Text { word.map(letter => "{letter.text}").join("") }
 
@@ -66,14 +44,9 @@ fn spelled_entries(scores: Map<Word, Score>) -> List<Entry> {
   scores.map((word, score) => Entry { phrase: spelled(word), score })
 }
 
-fn prefixes_of(text: Str) -> List<Text> {
-  chars = text.char_list()
-  List.filled_by(chars.size + 1, size => Text.from_chars(chars[..size]))
-}
-
 test "crowded phrases agree with sorting" (scores: Map<Word, Score>, typed: Word) {
   entries = spelled_entries(scores)
-  expect_plain_answers(
+  expect_sorted_answers(
     entries,
     entries.flat_map(entry => prefixes_of(entry.phrase)) + [spelled(typed)],
   )
@@ -81,22 +54,15 @@ test "crowded phrases agree with sorting" (scores: Map<Word, Score>, typed: Word
 
 test "any phrases and scores agree with sorting" (scores: Map<Text, Int>, typed: Text) {
   entries = scores.map((phrase, score) => Entry { phrase, score })
-  expect_plain_answers(entries, scores.keys() + prefixes_of(typed))
+  expect_sorted_answers(entries, scores.keys() + prefixes_of(typed))
 }
 
 test "pages of any sizes join up into the one list" (
   scores: Map<Word, Score>,
-  counts: List<Score>,
+  sizes: List<PageSize>,
 ) {
   entries = spelled_entries(scores)
-  var suggestions = Trie.pack(entries).complete(""), left = plain_completions(entries, "")
-  for count in counts.map(count => count + 1) {
-    page = copy left.first_items(count)
-    expect suggestions.more(count) == page
-    left.remove_range(0, page.size)
-  }
-
-  expect (take suggestions).list() == left
+  expect_pages(Trie.pack(entries).complete(""), sizes, slow_model.exact_suggestions(entries, ""))
 }
 
 test "every way to score six nested phrases agrees with sorting" {
@@ -107,14 +73,14 @@ test "every way to score six nested phrases agrees with sorting" {
       Entry { phrase: phrases[index], score: choice / 4.pow(index) % 4 }
     })
 
-    expect_plain_answers(entries.filter(entry => entry.score > 0), phrases)
+    expect_sorted_answers(entries.filter(entry => entry.score > 0), phrases)
   }
 }
 
 test "the highest and lowest scores can be neighbors" {
   extremes = [Int.min_value(), -1, 0, Int.max_value()]
   entries = entries_of([("a", each(extremes)), ("ab", each(extremes)), ("abc", each(extremes))])
-  expect_plain_answers(entries, ["", "ab", "abc"])
+  expect_sorted_answers(entries, ["", "ab", "abc"])
 }
 
 test "phrases can fork far into a long label" {
@@ -126,13 +92,13 @@ test "phrases can fork far into a long label" {
     Entry { phrase: "a" + stem, score: 1 },
   ]
 
-  expect_plain_answers(entries, ["", stem, stem + "o", stem + "b", stem + "x"])
+  expect_sorted_answers(entries, ["", stem, stem + "o", stem + "b", stem + "x"])
 }
 
 test "each phrase can extend the one before, with scores that rise, fall or tie" {
   slope = each(-1, 0, 1)
   entries = List.filled_by(300, size => Entry { phrase: "a".repeat(size), score: slope * size })
-  expect_plain_answers(entries, ["", "a".repeat(150), "a".repeat(299), "a".repeat(300)])
+  expect_sorted_answers(entries, ["", "a".repeat(150), "a".repeat(299), "a".repeat(300)])
 }
 
 test "thousands of phrases agree with sorting" {
@@ -143,7 +109,7 @@ test "thousands of phrases agree with sorting" {
   }
 
   entries = scores.map((phrase, score) => Entry { phrase, score })
-  expect_plain_answers(entries, List.filled_by(60, number => number.to_radix(7)) + [""])
+  expect_sorted_answers(entries, List.filled_by(60, number => number.to_radix(7)) + [""])
 }
 
 test "scores from the whole range of Int agree with sorting, where addresses take three bytes" {
@@ -153,7 +119,7 @@ test "scores from the whole range of Int agree with sorting, where addresses tak
     Entry { phrase: "{number} is a phrase of thirty bytes", score }
   })
 
-  expect_plain_answers(entries, ["1", "19", "199", "1999", "5", "77", "9 ", "9x"])
+  expect_sorted_answers(entries, ["1", "19", "199", "1999", "5", "77", "9 ", "9x"])
 }
 
 test "phrases on both sides of the limits of a cluster and a shortlist agree with sorting" {
@@ -161,7 +127,7 @@ test "phrases on both sides of the limits of a cluster and a shortlist agree wit
   ending = "x".repeat(each(0, 252, 253, 1019, 1020, 1030))
   entries =
     List.filled_by(count, number => Entry { phrase: "a{number}{ending}", score: number % 5 })
-  expect_plain_answers(entries, ["", "a", "a6", "a62x", "a62{ending}", "a62{ending}x"])
+  expect_sorted_answers(entries, ["", "a", "a6", "a62x", "a62{ending}", "a62{ending}x"])
 }
 
 // The characters of each pair differ only in their last byte, so a stem has to stop before them.
@@ -171,14 +137,14 @@ test "the deepest fork can be at a cluster's limit, when the first is inside a c
   (later, earlier) = each(near_twins)
   stem = earlier + "x".repeat(each(248..=257))
   entries = entries_of([(later, each(0, 3)), (stem + "a", 1), (stem + "b", 2)])
-  expect_plain_answers(entries, ["", later, earlier, stem, stem + "a", stem + "b", stem + "x"])
+  expect_sorted_answers(entries, ["", later, earlier, stem, stem + "a", stem + "b", stem + "x"])
 }
 
 test "the endings can fill a cluster, when its first fork is inside a character" {
   (later, earlier) = each(near_twins)
   entries =
     entries_of([(later + "y".repeat(32_764), 1), (earlier + "x".repeat(each(32_760..=32_771)), 2)])
-  expect_plain_answers(entries, ["", later, earlier, entries[0].phrase, entries[1].phrase])
+  expect_sorted_answers(entries, ["", later, earlier, entries[0].phrase, entries[1].phrase])
 }
 
 // Such a fork's shortlist is empty, so the walk that follows it has only its prefix to go by.
@@ -186,7 +152,7 @@ test "phrases too long for a shortlist can fork after any byte of a character" {
   other = each("𠀀", "🎉", "😁")  // These share one, two and three bytes with "😀".
   stem = "😀" + "x".repeat(300)
   entries = entries_of([("a", 0), (other, 1), (stem + "a", 2), (stem + "b", 3)])
-  expect_plain_answers(entries[each(0, 1)..], ["", other, "😀", stem])
+  expect_sorted_answers(entries[each(0, 1)..], ["", other, "😀", stem])
 }
 
 test "hiding a phrase leaves the longer phrases that begin with it" {
@@ -212,7 +178,8 @@ test "pages skip just the hidden phrases" (rows: Map<Word, (Score, Bool)>, typed
   unwanted = rows.filter_map((word, row) => if row.1 { spelled(word) } else { none })
   trie = Trie.pack(entries)
   for prefix in prefixes_of(spelled(typed)) {
-    expected = plain_completions(entries, prefix).filter(entry => not unwanted.has(entry.phrase))
+    expected =
+      slow_model.exact_suggestions(entries, prefix).filter(entry => not unwanted.has(entry.phrase))
     var suggestions = trie.complete(prefix, Hidden.of(unwanted))
     for page in expected.chunks(2) { expect suggestions.more(2) == page }
     expect suggestions.next() is none
@@ -232,7 +199,7 @@ test "lists that share a trie and hidden phrases can be read at the same time" {
   })
 
   for index, prefix in prefixes {
-    matches = plain_completions(entries, prefix)
+    matches = slow_model.exact_suggestions(entries, prefix)
     expect lists[index] == matches.filter(entry => entry.phrase != "1" and entry.phrase != "20")
   }
 }
@@ -248,7 +215,7 @@ test "a log of every keystroke of a long search packs into a few times its size"
     .map(typed => { Entry { phrase: typed, score: typed.size } })
 
   expect Trie.pack(entries).packed_size() <= 5 * input_size(entries)
-  expect_plain_answers(entries, phrases_of(entries))
+  expect_sorted_answers(entries, phrases_of(entries))
 }
 
 // Adds a trunk that forks again and again, and returns its tip. Its measurements are drawn on a
@@ -332,15 +299,11 @@ test "many long stems that each lead to a few phrases pack into eight times thei
   }
 
   for prefix in ["!", "!!a", "Az", "~", "~~", "~~b", "~~{endings[0]}", "~~{endings[1]}a"] {
-    expect trie.complete(prefix).list() == plain_completions(entries, prefix)
+    expect trie.complete(prefix).list() == slow_model.exact_suggestions(entries, prefix)
   }
 }
 
 fn loose_trie(pairs: [(Str, Int)]) -> Trie { Trie.pack(entries_of(pairs), :loose) }
-
-fn found(trie: Trie, typed: Str, unwanted: [Text] = []) -> List<Text> {
-  phrases_of(trie.complete(typed, Hidden.of(unwanted)).list())
-}
 
 test "loose matching finds a phrase in any case, and from any of its words" {
   pairs = [("Yorkshire Dales", 95), ("New York", 90), ("Newark", 70), ("York", 50), ("New", 40)]
@@ -365,7 +328,7 @@ test "loose matching ignores accents, and suggests a phrase as it was listed" {
   expect found(trie, each("ist", "ıst")) == ["İstanbul"]
 }
 
-test "loose matching ignores some punctuation, and keeps the rest" {
+test "loose matching takes punctuation as a space, drops an apostrophe, and keeps + and #" {
   trie = loose_trie([("St. Louis", 4), ("Macy’s", 3), ("C++", 2), ("C#", 1), ("...", 0)])
   expect found(trie, "st l") == ["St. Louis"]
   expect found(trie, each("macys", "macy's")) == ["Macy’s"]
@@ -507,23 +470,16 @@ fn typed_out(keys: Typing) -> Text { keys.map(key => "{key.text}").join("") }
 test "loose pages are what sorting the matches that aren't hidden would give" (
   rows: Map<Typing, (Score, Bool)>,
   typing: Typing,
-  counts: List<Score>,
+  sizes: List<PageSize>,
 ) {
   entries = rows.map((keys, row) => Entry { phrase: typed_out(keys), score: row.0 })
   unwanted = rows.filter_map((keys, row) => if row.1 { typed_out(keys) } else { none })
   trie = Trie.pack(entries, :loose)
   expect trie.size == entries.size
   for typed in prefixes_of(typed_out(typing)) {
-    var suggestions = trie.complete(typed, Hidden.of(unwanted))
-    var left =
-      slow_model.suggestions(entries, typed).filter(entry => not unwanted.has(entry.phrase))
-    for count in counts.map(count => count + 1) {
-      page = copy left.first_items(count)
-      expect suggestions.more(count) == page
-      left.remove_range(0, page.size)
-    }
-
-    expect (take suggestions).list() == left
+    matches = slow_model.loose_suggestions(entries, typed)
+    expected = matches.filter(entry => not unwanted.has(entry.phrase))
+    expect_pages(trie.complete(typed, Hidden.of(unwanted)), sizes, expected)
   }
 }
 
@@ -554,10 +510,6 @@ fn recent_recipes() -> List<Entry> {
   entries_of([("pan sizes", 1), ("soup", 2000), ("parsnips", 5)])
 }
 
-fn found_with(trie: Trie, recent: [Entry], typed: Str, unwanted: [Text] = []) -> List<Text> {
-  phrases_of(trie.complete(typed, Hidden.of(unwanted), recent).list())
-}
-
 test "recent searches that match come first, in the order given" {
   (trie, recent) = (recipes(), recent_recipes())
   expect trie.complete("pa", recent: recent).list() == entries_of([
@@ -567,10 +519,10 @@ test "recent searches that match come first, in the order given" {
     ("pasta bake", 820),
     ("paella", 640),
   ])
-  expect found_with(trie, recent, "pan") == ["pan sizes", "pancakes"]
-  expect found_with(trie, recent, "s") == ["soup"]
-  expect found_with(trie, recent, "pi") == ["pizza dough"]
-  expect found_with(trie, recent, each("Pa", "sizes")).is_empty()
+  expect found(trie, "pan", recent: recent) == ["pan sizes", "pancakes"]
+  expect found(trie, "s", recent: recent) == ["soup"]
+  expect found(trie, "pi", recent: recent) == ["pizza dough"]
+  expect found(trie, each("Pa", "sizes"), recent: recent).is_empty()
 }
 
 test "recent searches take places on a page, and run on to the next" {
@@ -588,10 +540,10 @@ test "recent searches take places on a page, and run on to the next" {
 test "recent searches match loosely in a loose list" {
   trie = loose_trie([("New York", 90), ("York", 50)])
   recent = entries_of([("Hotels in YORK", 0), ("São Tomé", -3)])
-  expect found_with(trie, recent, "york") == ["Hotels in YORK", "New York", "York"]
+  expect found(trie, "york", recent: recent) == ["Hotels in YORK", "New York", "York"]
   expect trie.complete("sao t", recent: recent).list() == recent[1..]
-  expect found_with(trie, recent, "-") == ["Hotels in YORK", "São Tomé", "New York", "York"]
-  expect found_with(trie, recent, "ork").is_empty()
+  expect found(trie, "-", recent: recent) == ["Hotels in YORK", "São Tomé", "New York", "York"]
+  expect found(trie, "ork", recent: recent).is_empty()
 }
 
 fn yorks() -> List<(Str, Int)> {
@@ -610,10 +562,9 @@ test "a space after the last word keeps a loose phrase, and still ends the word"
 
 test "a space after the last word keeps a recent search too" {
   (trie, recent) = (loose_trie(yorks()), entries_of([("hotels in york", 0)]))
-  expect found_with(trie, recent, "york ")
+  expect found(trie, "york ", recent: recent)
     == ["hotels in york", "New York", "New York Times", "York"]
-  expect found_with(trie, recent, "york ", ["New York"])
-    == ["hotels in york", "New York Times", "York"]
+  expect found(trie, "york ", ["New York"], recent) == ["hotels in york", "New York Times", "York"]
 }
 
 // Whether typing finds a phrase, which has to be the same for a packed one and a recent search.
@@ -680,7 +631,7 @@ test "no invisible character stops a match or starts a word, wherever it is" {
 
 test "recent searches aren't added to the trie" {
   trie = Trie.pack([], each(Matching.all))
-  expect found_with(trie, entries_of([("b", 1), ("a", 1)]), "") == ["b", "a"]
+  expect found(trie, "", recent: entries_of([("b", 1), ("a", 1)])) == ["b", "a"]
   expect trie.size == 0 and trie.complete("").first() is none
 }
 
@@ -689,7 +640,7 @@ test "a list keeps the recent searches that it began with" {
   var suggestions = recipes().complete("pan", recent: recent)
   recent[0].phrase = "pancakes"
   expect phrases_of(suggestions.more(9)) == ["pan sizes", "pancakes"]
-  expect found_with(recipes(), recent, "pan") == ["pancakes"]
+  expect found(recipes(), "pan", recent: recent) == ["pancakes"]
 }
 
 test "a phrase comes once, for its newest search, even if it's packed too" {
@@ -703,7 +654,7 @@ test "a phrase comes once, for its newest search, even if it's packed too" {
 test "a recent search only stands in for a phrase that's spelled the same" {
   trie = loose_trie([("York", 50), ("york", 40), ("York Minster", 30)])
   recent = entries_of([("YORK", 0), ("york", 0)])
-  expect found_with(trie, recent, "yo") == ["YORK", "york", "York", "York Minster"]
+  expect found(trie, "yo", recent: recent) == ["YORK", "york", "York", "York Minster"]
 }
 
 test "a hidden recent search isn't suggested, and hides nothing else" {
@@ -715,8 +666,8 @@ test "a hidden recent search isn't suggested, and hides nothing else" {
 
 test "hiding a recent search or a packed phrase leaves the other, if it's spelled differently" {
   (trie, recent) = (loose_trie([("York", 50)]), entries_of([("york", 0)]))
-  expect found_with(trie, recent, "yo", ["York"]) == ["york"]
-  expect found_with(trie, recent, "yo", ["york"]) == ["York"]
+  expect found(trie, "yo", ["York"], recent) == ["york"]
+  expect found(trie, "yo", ["york"], recent) == ["York"]
 }
 
 test "pages with recent searches agree with the slow model" (
@@ -724,7 +675,7 @@ test "pages with recent searches agree with the slow model" (
   searches: List<(Typing, Score)>,
   hidings: List<Typing>,
   typing: Typing,
-  counts: List<Score>,
+  sizes: List<PageSize>,
   matching: Matching,
 ) {
   entries = scores.map((keys, score) => Entry { phrase: typed_out(keys), score })
@@ -736,27 +687,20 @@ test "pages with recent searches agree with the slow model" (
     hidings.map(keys => typed_out(keys)) + phrases_of(own.filter(entry => entry.score == 2))
   trie = Trie.pack(entries, matching)
   for typed in prefixes_of(typed_out(typing)) {
-    var left = match matching {
+    expected = match matching {
       :exact => slow_model.recent_first(
         recent.filter(entry => entry.phrase.starts_with(typed)),
-        plain_completions(entries, typed),
+        slow_model.exact_suggestions(entries, typed),
         unwanted,
       )
       :loose => slow_model.recent_first(
         recent.filter(entry => slow_model.is_match(entry.phrase, typed)),
-        slow_model.suggestions(entries, typed),
+        slow_model.loose_suggestions(entries, typed),
         unwanted,
       )
     }
 
-    var suggestions = trie.complete(typed, Hidden.of(unwanted), recent)
-    for count in counts.map(count => count + 1) {
-      page = copy left.first_items(count)
-      expect suggestions.more(count) == page
-      left.remove_range(0, page.size)
-    }
-
-    expect (take suggestions).list() == left
+    expect_pages(trie.complete(typed, Hidden.of(unwanted), recent), sizes, expected)
   }
 }
 
@@ -775,6 +719,6 @@ test "copies of a list with recent searches can be read at the same time, past a
     shown
   })
 
-  expected = recent + plain_completions(entries, "").filter(entry => entry.score != 3)
+  expected = recent + slow_model.exact_suggestions(entries, "").filter(entry => entry.score != 3)
   for list in lists { expect list == expected }
 }

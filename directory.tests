@@ -1,11 +1,11 @@
 import ./completions { Entry }
+import ./helpers { entries_of }
 import ./packing { Layout }
 import ./storage { Kind }
 
 // The kind of record that a prefix leads to, its best score, and how much of the prefix that took.
 fn lookup(pairs: [(Str, Int)], prefix: Str) -> (Kind, Int, Size)? {
-  entries = pairs.map(((phrase, score)) => Entry { phrase, score })
-  trie = packing.pack(entries, Layout { cluster_size: 2 })
+  trie = packing.pack(entries_of(pairs), Layout { cluster_size: 2 })
   (target, depth) = (try trie.top).directory.follow(prefix.bytes)
   (trie.storage.kind(target.address), target.score, depth)
 }

@@ -1,19 +1,16 @@
 import random
+import ./helpers { any_layout, in_pages }
+import ./indexes { Index }
 import ./slow_model
 
-fn in_pages(trie: LooseTrie, typed: Str, page_size: Size) -> List<Entry> {
-  var search = LooseSearch.new(trie, typed), entries = List<Entry>()
-  loop {
-    page = search.page(trie, page_size)
-    entries.extend(page)
-    if page.size < page_size { return entries }
-  }
+fn index_of(entries: [Entry], layout: Layout = Layout {}) -> Index {
+  :loose(Frozen.of(LooseTrie.pack(entries, layout)))
 }
 
 fn expect_slow_answers(entries: [Entry], typings: [Text], layout: Layout = Layout {}) {
-  trie = LooseTrie.pack(entries, layout)
+  index = index_of(entries, layout)
   for typed in typings {
-    expect in_pages(trie, typed, 3) == slow_model.suggestions(entries, typed)
+    expect in_pages(index, typed, 3) == slow_model.loose_suggestions(entries, typed)
   }
 }
 
@@ -38,12 +35,7 @@ fn made_up_text(edit rng: random.Rng, most_pieces: Size) -> Text {
 test "crowded phrases agree with the slow model in every layout" (seed: u64) {
   var rng = random.new(seed), scores = Map<Text, Int>()
   for _ in 0..rng.below(30) { scores[made_up_text(edit rng, 7)] = rng.below(3) }
-  layout = Layout {
-    cluster_size: rng.between(1, 6),
-    shortlist_size: u8(rng.between(1, 6)),
-    part_size: rng.between(1, 30),
-  }
-
+  layout = any_layout(edit rng)
   entries = scores.map((phrase, score) => Entry { phrase, score })
   expect_slow_answers(entries, List.filled_by(10, _ => made_up_text(edit rng, 3)), layout)
 }
@@ -51,10 +43,10 @@ test "crowded phrases agree with the slow model in every layout" (seed: u64) {
 test "a phrase matches by itself just when a trie would find it" (seed: u64) {
   var rng = random.new(seed)
   phrase = made_up_text(edit rng, 12)
-  (chars, trie) = (phrase.char_list(), LooseTrie.pack([Entry { phrase, score: 0 }]))
+  (chars, index) = (phrase.char_list(), index_of([Entry { phrase, score: 0 }]))
   for start in 0..=chars.size {
     typed = Text.from_chars(chars[start..].first_items(rng.below(12))) + made_up_text(edit rng, 1)
-    is_found = not in_pages(trie, typed, 1).is_empty()
+    is_found = not in_pages(index, typed, 1).is_empty()
     expect matches_form(phrase, plain.form_of(typed)) == is_found
     expect slow_model.is_match(phrase, typed) == is_found
   }
@@ -70,9 +62,9 @@ test "a phrase that matches at all of its words is suggested once, on any page" 
 
 test "what's typed never matches a tag" {
   entries = List.filled_by(40, number => Entry { phrase: "x" + "'".repeat(number), score: 0 })
-  trie = LooseTrie.pack(entries)
-  expect in_pages(trie, each("x", "x/"), 7) == entries  // A typed slash is a space.
-  expect in_pages(trie, each("x/1", "x /1", "x1", "/1", "1", "x\u{ff0f}1"), 7).is_empty()
+  index = index_of(entries)
+  expect in_pages(index, each("x", "x/"), 7) == entries  // A typed slash is a space.
+  expect in_pages(index, each("x/1", "x /1", "x1", "/1", "1", "x\u{ff0f}1"), 7).is_empty()
 }
 
 test "the space that ends a phrase doesn't cost it another key" {

@@ -1,7 +1,8 @@
+import ./helpers { entries_of }
 import ./nodes { Node }
 
 fn packed(pairs: [(Str, Int)], layout: Layout = Layout {}) -> Packed {
-  pack(pairs.map(((phrase, score)) => Entry { phrase, score }), layout)
+  pack(entries_of(pairs), layout)
 }
 
 test "the root holds the best phrase, and the alternatives branch off in falling order" {

@@ -1,9 +1,7 @@
 import ./directory
+import ./helpers { Score, Small, entries_of, in_pages }
+import ./indexes { Index }
 import ./packing { Layout }
-
-fn entries_of(pairs: [(Str, Int)]) -> List<Entry> {
-  pairs.map(((phrase, score)) => Entry { phrase, score })
-}
 
 fn all_of(trie: Packed, prefix: Str) -> List<Entry> {
   var search = Search.new(trie, prefix), entries = List<Entry>()
@@ -11,17 +9,8 @@ fn all_of(trie: Packed, prefix: Str) -> List<Entry> {
   entries
 }
 
-fn in_pages(trie: Packed, prefix: Str, page_size: Size) -> List<Entry> {
-  var search = Search.new(trie, prefix), entries = List<Entry>()
-  loop {
-    page = search.page(trie, page_size)
-    entries.extend(page)
-    if page.size < page_size { return entries }
-  }
-}
-
 // Tries the phrases as nodes, and as clusters.
-fn found(pairs: [(Str, Int)], prefix: Str) -> List<Text> {
+fn listed(pairs: [(Str, Int)], prefix: Str) -> List<Text> {
   entries = all_of(packing.pack(entries_of(pairs)), prefix)
   expect entries == all_of(packing.pack(entries_of(pairs), Layout { cluster_size: 1 }), prefix)
   entries.map(entry => "{entry.phrase} {entry.score}")
@@ -29,16 +18,16 @@ fn found(pairs: [(Str, Int)], prefix: Str) -> List<Text> {
 
 test "a prefix may end inside a label, at a fork or at the end of a phrase" {
   pairs = [("car", 5), ("card", 2), ("cart", 9), ("cat", 7), ("cattle", 6), ("dog", 1)]
-  expect found(pairs, "") == ["cart 9", "cat 7", "cattle 6", "car 5", "card 2", "dog 1"]
-  expect found(pairs, "car") == ["cart 9", "car 5", "card 2"]
-  expect found(pairs, "catt") == ["cattle 6"]
-  expect found(pairs, "dog") == ["dog 1"]
-  expect found(pairs, each("b", "cab", "carts", "dot")).is_empty()
+  expect listed(pairs, "") == ["cart 9", "cat 7", "cattle 6", "car 5", "card 2", "dog 1"]
+  expect listed(pairs, "car") == ["cart 9", "car 5", "card 2"]
+  expect listed(pairs, "catt") == ["cattle 6"]
+  expect listed(pairs, "dog") == ["dog 1"]
+  expect listed(pairs, each("b", "cab", "carts", "dot")).is_empty()
 }
 
 test "a tie between different depths is alphabetical" {
   pairs = [("aa", 1), ("ab", 2), ("b", 1), ("c", 9), ("da", 1), ("db", 3)]
-  expect found(pairs, "") == ["c 9", "db 3", "ab 2", "aa 1", "b 1", "da 1"]
+  expect listed(pairs, "") == ["c 9", "db 3", "ab 2", "aa 1", "b 1", "da 1"]
 }
 
 test "a tie with the cluster in which a path ends is alphabetical" {
@@ -105,8 +94,6 @@ table Letter | text: Str {
 }
 
 type Word = List<Letter> where it.size <= 4
-type Score = Int where -1 <= it <= 2
-type Small = Int where 1 <= it <= 6
 
 fn spelled(word: Word) -> Text {
   word.map(letter => letter.text.repeat(if letter == :long { 127 } else { 1 })).join("")
@@ -140,9 +127,10 @@ test "every layout agrees with sorting" (
     }
   }
 
+  index = Index.exact(Frozen.of(trie))
   for prefix in typings {
     matches = ranking.filter(entry => entry.phrase.starts_with(prefix))
     expect all_of(trie, prefix) == matches
-    expect in_pages(trie, prefix, page_size) == matches
+    expect in_pages(index, prefix, page_size) == matches
   }
 }

@@ -1,7 +1,17 @@
-// Loose matching and recent searches, as slowly and plainly as NOTES.md words them. It shares no
-// code with the package.
+// The package's answers, as slowly and simply as SPEC.md and NOTES.md word them. It shares no code
+// with the package.
 import unicode
 import ./completions { Entry }
+
+// What SPEC.md asks for, in its own words: sort every matching phrase.
+pub fn exact_suggestions(entries: [Entry], prefix: Str) -> List<Entry> {
+  var matches = entries.filter(entry => entry.phrase.starts_with(prefix))
+  matches.sort_with((a, b) => {
+    if a.score != b.score { a.score > b.score } else { a.phrase.char_list() < b.phrase.char_list() }
+  })
+
+  matches
+}
 
 const replacements = [
   ("ø", "o"),
@@ -56,7 +66,7 @@ pub fn is_match(phrase: Str, typed: Str) -> Bool {
   false
 }
 
-pub fn suggestions(entries: [Entry], typed: Str) -> List<Entry> {
+pub fn loose_suggestions(entries: [Entry], typed: Str) -> List<Entry> {
   entries
     .filter(entry => is_match(entry.phrase, typed))
     .sorted_by(entry => (-i128(entry.score), entry.phrase.char_list()))

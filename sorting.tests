@@ -2,7 +2,7 @@ fn phrases_of(texts: [Text]) -> List<Phrase> {
   List.filled_by(texts.size, index => Phrase { bytes: texts[index].bytes, score: index })
 }
 
-fn expect_plain_order(texts: [Text]) {
+fn expect_byte_order(texts: [Text]) {
   expected = phrases_of(texts).sorted_by(phrase => phrase.bytes)
   for index in 1..expected.size {
     if expected[index].bytes == expected[index - 1].bytes {
@@ -20,7 +20,7 @@ fn expect_plain_order(texts: [Text]) {
   }
 }
 
-test "any phrases sort as their bytes do" (texts: Set<Text>) { expect_plain_order(texts.keys()) }
+test "any phrases sort as their bytes do" (texts: Set<Text>) { expect_byte_order(texts.keys()) }
 
 // These make phrases that tie across several keys, and end anywhere in one.
 table Piece | text: Str {
@@ -32,19 +32,19 @@ table Piece | text: Str {
 
 test "phrases with much in common sort as their bytes do" (words: List<List<Piece>>) {
   texts = words.map(word => word.map(piece => "{piece.text}").join(""))
-  expect_plain_order(texts)
-  expect_plain_order(Set.of(texts).keys())
+  expect_byte_order(texts)
+  expect_byte_order(Set.of(texts).keys())
 }
 
 test "a long tie is followed to its end" {
   stem = "x".repeat(each(6, 7, 8, 262, 263, 264, 1000))
-  expect_plain_order([stem + "b", stem, stem + "\u{0}", stem + "a"])
-  expect_plain_order([stem + "b", stem + "a", stem + "b", stem + "a"])
+  expect_byte_order([stem + "b", stem, stem + "\u{0}", stem + "a"])
+  expect_byte_order([stem + "b", stem + "a", stem + "b", stem + "a"])
 }
 
 test "more phrases leave less room for the key" {
   count = each(255, 256, 257)
-  expect_plain_order(List.filled_by(count, number => "number {number * 7919 % 1009}"))
+  expect_byte_order(List.filled_by(count, number => "number {number * 7919 % 1009}"))
 }
 
 test "ranking is a stable sort by falling score" (scores: List<Int>, modulus: u8) {

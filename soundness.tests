@@ -2,7 +2,7 @@
 // packing gives one that has just its entries. No prefix can then get a wrong answer from it.
 import random
 import ./completions { Entry, Matching, Trie }
-import ./directory
+import ./helpers { Small, any_layout }
 import ./loose { LooseTrie }
 import ./model
 import ./packing { Layout, Packed }
@@ -33,8 +33,6 @@ fn loose_checked(entries: [Entry], layout: Layout) -> LooseTrie {
   LooseTrie.pack(entries, layout)
 }
 
-type Small = Int where 1 <= it <= 6
-
 test "any phrases and scores are packed soundly" (scores: Map<Text, Int>, cluster_size: Small) {
   entries = scores.map((phrase, score) => Entry { phrase, score })
   expect pack_checked(entries, Layout { cluster_size }) succeeds
@@ -55,15 +53,6 @@ fn crowded_entries(edit rng: random.Rng, pieces: [Text], count: Size) -> List<En
   }
 
   phrases.map(phrase => Entry { phrase, score: scores[rng.below(scores.size)] })
-}
-
-fn any_layout(edit rng: random.Rng) -> Layout {
-  Layout {
-    cluster_size: rng.between(1, 6),
-    shortlist_size: u8(rng.between(1, 6)),
-    part_size: rng.between(1, 30),
-    directory_size: if rng.below(3) == 0 { rng.below(400) } else { directory.max_cells },
-  }
 }
 
 test "crowded phrases are packed soundly in every layout" {
