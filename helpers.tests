@@ -10,6 +10,21 @@ pub type Score = Int where -1 <= it <= 2  // With so few, phrases tie.
 pub type PageSize = Int where 0 <= it <= 3
 pub type Small = Int where 1 <= it <= 6
 
+// These few are enough for many spellings of one plain form.
+pub table Keystroke | text: Str {
+  a                 | "a"
+  capital           | "Á"
+  ligature          | "æ"
+  accent            | "\u{301}"
+  space             | " "
+  hyphen            | "-"
+  apostrophe        | "'"
+}
+
+pub type Typing = List<Keystroke> where it.size <= 6
+
+pub fn typed_out(keys: Typing) -> Text { keys.map(key => "{key.text}").join("") }
+
 pub fn entries_of(pairs: [(Str, Int)]) -> List<Entry> {
   pairs.map(((phrase, score)) => Entry { phrase, score })
 }
@@ -34,6 +49,16 @@ pub fn any_layout(edit rng: random.Rng) -> Layout {
 // The phrases of a whole list.
 pub fn found(trie: Trie, typed: Str, unwanted: [Text] = [], recent: [Entry] = []) -> List<Text> {
   phrases_of(trie.complete(typed, Hidden.of(unwanted), recent).list())
+}
+
+pub fn loose_trie(pairs: [(Str, Int)]) -> Trie { Trie.pack(entries_of(pairs), :loose) }
+
+// Whether typing finds a phrase loosely. That has to be the same whether it's packed or recent.
+pub fn finds(typed: Str, phrase: Str) -> Bool {
+  entries = [Entry { phrase, score: 0 }]
+  packed = Trie.pack(entries, :loose).complete(typed).list()
+  expect Trie.pack([], :loose).complete(typed, recent: entries).list() == packed
+  packed == entries
 }
 
 // Every match, read a page at a time until one is short.
