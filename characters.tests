@@ -73,6 +73,14 @@ test "a trademark sign is a space and an acute accent an apostrophe, but # and &
   for typed in ["niket", "t", "brien", "ivoire"] { expect found(trie, typed).is_empty() }
 }
 
+test "a symbol doesn't start a word" {
+  trie = loose_trie([("$5 meals", 3), ("salt+pepper", 2), ("pizza🍕party", 1)])
+  for typed in ["$5", "meals"] { expect found(trie, typed) == ["$5 meals"] }
+  expect found(trie, "salt+p") == ["salt+pepper"]
+  expect found(trie, "pizza🍕") == ["pizza🍕party"]
+  for typed in ["5", "pepper", "party"] { expect found(trie, typed).is_empty() }
+}
+
 test "Arabic and Hebrew marks needn't be typed" {
   trie = loose_trie([("أحمد", 5), ("مُحَمَّد", 4), ("שָׁלוֹם", 3), ("ג\u{5f3}ורג\u{5f3}", 2)])
   for typed in ["احمد", "أح"] { expect found(trie, typed) == ["أحمد"] }
@@ -98,6 +106,14 @@ test "loose matching has the limits that the introduction gives" {
   expect found(trie, "divoire") == ["Côte d’Ivoire"]
   expect found(trie, "u.s.a") == ["U.S.A."]
   expect found(trie, "하") == ["하나"]
+}
+
+test "an underscore, the Catalan middle dot and the Hebrew gershayim split words" {
+  trie = loose_trie([("snake_case", 3), ("Col\u{b7}legi", 2), ("צה\u{5f4}ל", 1)])
+  expect found(trie, "case") == ["snake_case"]
+  expect found(trie, "legi") == ["Col\u{b7}legi"]
+  expect found(trie, "צה\"ל") == ["צה\u{5f4}ל"]
+  for typed in ["snakecase", "collegi", "צהל"] { expect found(trie, typed).is_empty() }
 }
 
 // Every character that has a Unicode property, such as a general category.

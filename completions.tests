@@ -27,6 +27,13 @@ test "ties are in order of code point, and case counts in a prefix" {
 expect Trie.pack([]).complete("").first() is none
 expect Trie.pack(entries_of([("a", 1), ("a", 2)])) fails Duplicate { phrase: "a" }
 
+test "a refusal names the first phrase, by code point, that's listed twice" {
+  entries = ["b", "b", "é", "é", "Z", "Z"].map(phrase => Entry { phrase, score: 0 })
+  var message = ""
+  _ = Trie.pack(entries, each(Matching.all)) catch e { message = "{e}" }
+  expect message == `"Z" is listed more than once`
+}
+
 // With so few letters and scores, phrases overlap and tie. The two accented letters have the same
 // first byte, so the trie forks inside a character.
 table Letter | text: Str {

@@ -22,6 +22,14 @@ test "loose matching finds a phrase in any case, and from any of its words" {
 
 expect loose_trie([]).complete("").first() is none
 
+test "a phrase with an empty plain form is only found when what's typed has one too" {
+  pairs = [("...", Int.max_value()), ("a", 0), ("", Int.min_value())]
+  trie = loose_trie(pairs)
+  for typed in ["", " "] { expect trie.complete(typed).list() == entries_of(pairs) }
+  for typed in ["a ", ". a"] { expect found(trie, typed) == ["a"] }
+  expect found(trie, "", [""]) == ["...", "a"]
+}
+
 test "a loose match starts in the first 16 words, and may run on past them" {
   phrase = "a b c d e f g h i j k l m n o p q r"
   trie = loose_trie([(phrase, 1)])

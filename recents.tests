@@ -35,6 +35,15 @@ test "recent searches that match come first, in the order given" {
   expect found(trie, each("Pa", "sizes"), recent: recent).is_empty()
 }
 
+test "in an exact list, every character counts in a recent search and in a packed phrase" {
+  trie = Trie.pack(entries_of([("\u{feff}Paris", 3), ("Paris", 2), ("Paris;Texas", 1)]))
+  recent = entries_of([("Paris hotels", 0)])
+  expect found(trie, "Par", recent: recent) == ["Paris hotels", "Paris", "Paris;Texas"]
+  expect found(trie, "Paris ", recent: recent) == ["Paris hotels"]
+  expect found(trie, "\u{feff}", recent: recent) == ["\u{feff}Paris"]
+  expect found(trie, "Texas", recent: recent).is_empty()
+}
+
 test "recent searches match loosely in a loose list" {
   trie = loose_trie([("New York", 90), ("York", 50)])
   recent = entries_of([("Hotels in YORK", 0), ("São Tomé", -3)])
@@ -42,6 +51,14 @@ test "recent searches match loosely in a loose list" {
   expect trie.complete("sao t", recent: recent).list() == recent[1..]
   expect found(trie, "-", recent: recent) == ["Hotels in YORK", "São Tomé", "New York", "York"]
   expect found(trie, "ork", recent: recent).is_empty()
+}
+
+test "a recent search matches loosely from its first 16 words, and may run on past them" {
+  (sixteen, seventeen) = ("a b c d e f g h i j k l m n o p", "a b c d e f g h i j k l m n o p q")
+  (trie, recent) = (loose_trie([(sixteen, 1)]), entries_of([(seventeen, 0)]))
+  expect found(trie, "p ", recent: recent) == [seventeen, sixteen]
+  expect found(trie, "p q ", recent: recent) == [seventeen]
+  expect found(trie, "q", recent: recent).is_empty()
 }
 
 test "recent searches aren't added to the trie" {
@@ -87,6 +104,21 @@ test "recent searches take places on a page, and run on to the next" {
   expect suggestions.next() is none
   expect phrases_of(bookmark.more(10))
     == ["parsnips", "pizza dough", "pancakes", "pasta bake", "paella"]
+}
+
+test "pages go on past hidden and recent phrases at the end of a shortlist" {
+  items = List.filled_by(100, score => Entry { phrase: "item {score.zero_pad(2)}", score })
+  (trie, hidden) = (Trie.pack(items, each(Matching.all)), Hidden.of(["item 56", "item 55"]))
+  recent = entries_of([("item 54", 7), ("item 56", 8)])
+  var suggestions = trie.complete("item", hidden, recent)
+  expect suggestions.more(43) == [recent[0]] + items[58..].reversed()
+  expect suggestions.more(3) == [items[57], items[53], items[52]]
+  expect suggestions.more(1000) == items[..52].reversed()
+  expect suggestions.next() is none
+
+  var usual = trie.complete("item", hidden)
+  expect usual.more(44) == items[57..].reversed() + [items[54]]
+  expect usual.more(2) == [items[53], items[52]]
 }
 
 test "a list keeps the recent searches that it began with" {
