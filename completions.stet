@@ -187,38 +187,19 @@ pub Suggestions is Iterator {
   // Returns the first suggestion that hasn't been returned yet, or none if there are no more.
   fn next(edit self) -> Entry? {
     spec is_sound = (old self).is_sound()
-    spec is_exact = (old self).matching() == :exact
     claim if is_sound and result is some(entry) { @gave(old self, [entry]) }
     claim if is_sound and result is none { @gave(old self, []) and @has_ended() }
     claim if result is some(entry) { not @hides(entry.phrase) }
     claim identical(@hidden, old @hidden) and identical(@recents, old @recents)
     claim @matching() == (old self).matching()
-    claim if succeeds and is_exact {
-      search.phrases_visited() + @matches.revisits_left()
-        <= 1 + (old self).skipped_met() + (old @matches).revisits_left()
-    }
-
-    // A loose list visits a phrase at each of its words that match.
-    claim if succeeds and is_sound {
-      search.phrases_visited() + @matches.revisits_left()
-        <= 16 * (1 + (old self).skipped_met()) + (old @matches).revisits_left()
-    }
+    claim if succeeds { @visited_only(old self, 1, spare: 0) }
 
     if @next_recent() is some(entry) { return entry }
 
     // The search knows nothing of what's hidden, so it still goes on to the longer phrases.
     while @matches.next() is some(entry) {
       invariant @matching() == (old self).matching()
-      invariant if is_exact {
-        search.phrases_visited() + @matches.revisits_left()
-          <= (old self).skipped_met() + (old @matches).revisits_left()
-      }
-
-      invariant if is_sound {
-        search.phrases_visited() + @matches.revisits_left()
-          <= 16 * (old self).skipped_met() + (old @matches).revisits_left()
-      }
-
+      invariant @visited_only(old self, 0, spare: 0)
       invariant if is_sound {
         @is_sound() and every other: Entry { @has_left(other) == (old self).has_left(other) }
       }
@@ -233,7 +214,6 @@ pub Suggestions is Iterator {
 // Returns the next `count` completions, or fewer if the list runs out.
 pub inline fn Suggestions.more(edit self, count: Size) -> List<Entry> {
   spec is_sound = (old self).is_sound()
-  spec is_exact = (old self).matching() == :exact
   claim if is_sound {
     @gave(old self, result) and (result.size == count or @has_ended())
   }
@@ -242,15 +222,7 @@ pub inline fn Suggestions.more(edit self, count: Size) -> List<Entry> {
   claim every entry in result { not @hides(entry.phrase) }
   claim identical(@hidden, old @hidden) and identical(@recents, old @recents)
   claim @matching() == (old self).matching()
-  claim if succeeds and is_exact {
-    search.phrases_visited() + @matches.revisits_left()
-      <= count + (old self).skipped_met() + (old @matches).revisits_left()
-  }
-
-  claim if succeeds and is_sound {
-    search.phrases_visited() + @matches.revisits_left()
-      <= 16 * (count + 1 + (old self).skipped_met()) + (old @matches).revisits_left()
-  }
+  claim if succeeds { @visited_only(old self, count, spare: 1) }
 
   // A list with recent searches fills its pages one at a time.
   var page = if @recents is none { @matches.page(count) } else { List<Entry>() }
@@ -264,17 +236,8 @@ pub inline fn Suggestions.more(edit self, count: Size) -> List<Entry> {
   prove found.size == page.size + found.count(entry => (old self).hides(entry.phrase))
 
   while page.size < count {
-    invariant if is_sound {
-      search.phrases_visited() + @matches.revisits_left()
-        <= 16 * (page.size + 1 + (old self).skipped_met()) + (old @matches).revisits_left()
-    }
-
     invariant @matching() == (old self).matching()
-    invariant if is_exact {
-      search.phrases_visited() + @matches.revisits_left()
-        <= page.size + (old self).skipped_met() + (old @matches).revisits_left()
-    }
-
+    invariant @visited_only(old self, page.size, spare: 1)
     invariant if is_sound { @gave(old self, page) }
 
     page.push(@next() else break)

@@ -43,13 +43,12 @@ pub inline fn Matches.next(edit self) -> Entry? {
   claim if is_sound and result is some(entry) { @gave(old self, [entry]) }
   claim if is_sound and result is none { @gave(old self, []) and @has_ended() }
   claim @matching() == (old self).matching()
-  claim if succeeds and @matching() == :exact {
-    search.phrases_visited() + @revisits_left()
-      <= (if result is none { 0 } else { 1 }) + (old self).revisits_left()
-  }
-
-  claim if succeeds and is_sound {
-    search.phrases_visited() + @revisits_left() <= 16 + (old self).revisits_left()
+  claim if succeeds {
+    if result is none {
+      @visited_only(old self, 0, spare: 1)
+    } else {
+      @visited_only(old self, 1, spare: 0)
+    }
   }
 
   match edit self {
@@ -65,14 +64,7 @@ pub inline fn Matches.page(edit self, count: Size) -> List<Entry> {
 
   claim result.size <= count
   claim @matching() == (old self).matching()
-  claim if succeeds and @matching() == :exact {
-    search.phrases_visited() + @revisits_left() <= result.size + (old self).revisits_left()
-  }
-
-  claim if succeeds and (old self).is_sound() {
-    search.phrases_visited() + @revisits_left()
-      <= 16 * (result.size + 1) + (old self).revisits_left()
-  }
+  claim if succeeds { @visited_only(old self, result.size, spare: 1) }
 
   match edit self {
     :exact(trie, rest) => rest.page(trie.value, count)

@@ -100,9 +100,7 @@ pub fn LooseSearch.next(edit self, trie: LooseTrie) -> Entry? {
   }
 
   // Rule 6: it passes at most the other keys of the last phrase, and one of the next.
-  claim if is_sound and succeeds {
-    search.phrases_visited() + @revisits_left() <= max_words + (old self).revisits_left()
-  }
+  claim if is_sound and succeeds { @visited_only(old self, 1) }
 
   // A key's number is its score, negated. All that are left have higher ones than this.
   spec var passed = (@next_rank - 1) * max_words
@@ -115,8 +113,7 @@ pub fn LooseSearch.next(edit self, trie: LooseTrie) -> Entry? {
     }
 
     invariant if is_sound {
-      search.phrases_visited() + @revisits_left()
-        <= passed - (@next_rank - 1) * max_words + (old self).revisits_left()
+      @keys.visits_since(old @keys) <= passed - (@next_rank - 1) * max_words
     }
 
     spec before = self
@@ -144,17 +141,12 @@ pub fn LooseSearch.page(edit self, trie: LooseTrie, count: Size) -> List<Entry> 
   }
 
   claim result.size <= count
-  claim if is_sound and succeeds {
-    search.phrases_visited() + @revisits_left()
-      <= max_words * min(count, result.size + 1) + (old self).revisits_left()
-  }
+  claim if is_sound and succeeds { @visited_only(old self, min(count, result.size + 1)) }
 
   var page = List<Entry>()
   while page.size < count {
-    invariant if is_sound { @gave(trie, old self, page) }
     invariant if is_sound {
-      search.phrases_visited() + @revisits_left()
-        <= max_words * page.size + (old self).revisits_left()
+      @gave(trie, old self, page) and @visited_only(old self, page.size)
     }
 
     page.push(@next(trie) else break)

@@ -17,22 +17,12 @@ import ./walks { Walk }
 // A page starts with this much room, since its count may be far more than there are.
 const usual_page_size = 10
 
-// How many phrases a call has visited. There's no other way to move from one to the next.
-pub spec fn phrases_visited() -> Int { Cluster.advance.calls.size + Shortlist.next.calls.size }
-
-// The most phrases that a call passes a second time, as it goes on from a shortlist to a walk.
-const most_revisited = 255
-
 // It doesn't hold the trie, so each call has to be given the same one.
 pub type Search =
   | finished
   | in_cluster(Subtree, Frontier)
   | on_shortlist(Shortlist)
   | walking(Box<Walk>)
-
-pub spec fn Search.revisits_left(self) -> Int {
-  if self is :on_shortlist(_) { most_revisited } else { 0 }
-}
 
 pub simd fn Search.new(trie: Packed, typed: Str) -> Search {
   claim if trie.is_sound() { result.is_all_of(trie, typed.bytes) }
@@ -158,8 +148,7 @@ pub simd fn Search.next(edit self, trie: Packed) -> Entry? {
   }
 
   claim if succeeds {
-    phrases_visited() + @revisits_left()
-      <= (if result is none { 0 } else { 1 }) + (old self).revisits_left()
+    @visits_since(old self) <= if result is none { 0 } else { 1 }
   }
 
   packed = trie.storage
@@ -196,9 +185,7 @@ pub simd fn Search.page(edit self, trie: Packed, count: Size) -> List<Entry> {
   }
 
   claim result.size <= count
-  claim if succeeds {
-    phrases_visited() + @revisits_left() <= result.size + (old self).revisits_left()
-  }
+  claim if succeeds { @visits_since(old self) <= result.size }
 
   packed = trie.storage
   var page = List<Entry>()

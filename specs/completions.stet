@@ -65,9 +65,14 @@ pub spec fn Suggestions.gave(self, before: Suggestions, page: [Entry]) -> Bool {
     }
 }
 
-// How many hidden or recent phrases the search has come up with in a call, on pages and one at a
-// time.
-spec fn Suggestions.skipped_met(self) -> Int {
+// How many of the trie's phrases a call has found, and then skipped as hidden or recent.
+spec fn Suggestions.phrases_skipped(self) -> Int {
   Matches.page.calls.sum(call => (call.result else []).count(entry => @hides(entry.phrase)))
     + Suggestions.skips.calls.count(call => call.result == true)
+}
+
+// Rule 6: whether a call has visited only what it takes to find this many suggestions, and the
+// phrases that it skipped on the way.
+spec fn Suggestions.visited_only(self, before: Suggestions, count: Int, spare: Int) -> Bool {
+  @matches.visited_only(before.matches, count + before.phrases_skipped(), spare)
 }

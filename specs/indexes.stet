@@ -54,9 +54,15 @@ pub spec fn Matches.gave(self, before: Matches, page: [Entry]) -> Bool {
     }
 }
 
-pub spec fn Matches.revisits_left(self) -> Int {
-  match self {
-    :exact(_, rest) => rest.revisits_left()
-    :loose(_, rest) => rest.revisits_left()
+// Rule 6: whether a call has visited only what it takes to find this many phrases. An exact search
+// visits each once. A loose one may visit each at all of its words, and the words of `spare`
+// phrases more, since it passes the rest of one phrase's keys before it learns whether there's
+// another.
+pub spec fn Matches.visited_only(self, before: Matches, phrases: Int, spare: Int) -> Bool {
+  match (self, before) {
+    (:exact(_, now), :exact(_, earlier)) => now.visits_since(earlier) <= phrases
+    (:loose(_, now), :loose(_, earlier)) =>
+      not before.is_sound() or now.visited_only(earlier, phrases + spare)
+    else => false
   }
 }

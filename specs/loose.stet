@@ -2,9 +2,13 @@
 
 part of loose
 
+// The rules' own figure, so that the claims would notice a change to `max_words`.
+const word_limit = 16
+
 // Whether one of the first 16 words of a plain form starts here. None follows its last space.
 spec fn starts_word(form: [u8], at: Int) -> Bool {
-  (at == 0 or (0 < at < form.size and form[at - 1] == ' ')) and form[..at].count_of(' ') < 16
+  (at == 0 or (0 < at < form.size and form[at - 1] == ' '))
+    and form[..at].count_of(' ') < word_limit
 }
 
 // Rule 1, for a loose list.
@@ -131,4 +135,7 @@ pub spec fn LooseSearch.has_ended(self, trie: LooseTrie) -> Bool {
   every item: Item { not @has_left(trie, item) }
 }
 
-pub spec fn LooseSearch.revisits_left(self) -> Int { @keys.revisits_left() }
+// Rule 6: whether a call has visited no more keys than this many phrases can have.
+pub spec fn LooseSearch.visited_only(self, before: LooseSearch, phrases: Int) -> Bool {
+  @keys.visits_since(before.keys) <= word_limit * phrases
+}

@@ -1,4 +1,4 @@
-// What a search has left.
+// What a search has left, and how many phrases it has visited.
 
 part of search
 
@@ -58,4 +58,20 @@ pub spec fn Search.has_ended(self, trie: Packed) -> Bool {
 spec fn leads_to(trie: Packed, typed: [u8], depth: Int, subtree: Subtree) -> Bool {
   model.has_no_end_key(typed)
     and lookups.leads_to(trie.storage, trie.items(), typed, depth, subtree)
+}
+
+// How many phrases a call has visited. There's no other way to move from one to the next.
+pub spec fn phrases_visited() -> Int { Cluster.advance.calls.size + Shortlist.next.calls.size }
+
+// The most phrases that a call passes a second time, as it goes on from a shortlist to a walk.
+const most_revisited = 255
+
+spec fn Search.revisits_left(self) -> Int {
+  if self is :on_shortlist(_) { most_revisited } else { 0 }
+}
+
+// The visits that a call has made since it had `before`. The revisits are let off, but only once in
+// a whole search.
+pub spec fn Search.visits_since(self, before: Search) -> Int {
+  phrases_visited() - (before.revisits_left() - @revisits_left())
 }
