@@ -26,7 +26,7 @@
 
 pub module
 
-part specs/completions
+part suggestions, specs/completions, proofs/completions
 
 import ./indexes { Index, Matches }
 import ./loose { LooseTrie }
@@ -156,33 +156,6 @@ pub type Suggestions {
   recents_passed: Size = 0,
 }
 
-fn Suggestions.hides(self, phrase: Str) -> Bool { @hidden is some(hidden) and hidden.has(phrase) }
-
-// Whether to leave out one of the trie's phrases. One that's recent has had its turn already.
-fn Suggestions.skips(self, phrase: Str) -> Bool {
-  @hides(phrase) or (@recents is some(recents) and recents.has(phrase))
-}
-
-inline fn Suggestions.next_recent(edit self) -> Entry? {
-  claim identical(self, Suggestions { ..old self, recents_passed: @recents_passed })
-  claim if (old self).is_sound() and result is some(entry) { @gave(old self, [entry]) }
-  claim if result is some(entry) { not @hides(entry.phrase) }
-  claim if result is none {
-    @recents_passed >= @recent().size
-      and every entry: Entry { @has_left(entry) == (old self).has_left(entry) }
-  }
-
-  while @recents is some(recents) and @recents_passed < recents.entries.size {
-    invariant every entry: Entry { @has_left(entry) == (old self).has_left(entry) }
-
-    entry = copy recents.entries[@recents_passed]
-    @recents_passed += 1
-    if not @hides(entry.phrase) { return entry }
-  }
-
-  none
-}
-
 pub Suggestions is Iterator {
   // Returns the first suggestion that hasn't been returned yet, or none if there are no more.
   fn next(edit self) -> Entry? {
@@ -194,27 +167,13 @@ pub Suggestions is Iterator {
     claim @matching() == (old self).matching()
     claim if succeeds { @visited_only(old self, 1, spare: 0) }
 
-    if @next_recent() is some(entry) { return entry }
-
-    // The search knows nothing of what's hidden, so it still goes on to the longer phrases.
-    while @matches.next() is some(entry) {
-      invariant @matching() == (old self).matching()
-      invariant @visited_only(old self, 0, spare: 0)
-      invariant if is_sound {
-        @is_sound() and every other: Entry { @has_left(other) == (old self).has_left(other) }
-      }
-
-      if not @skips(entry.phrase) { return entry }
-    }
-
-    none
+    @next_recent() else @next_packed()
   }
 }
 
 // Returns the next `count` completions, or fewer if the list runs out.
 pub inline fn Suggestions.more(edit self, count: Size) -> List<Entry> {
-  spec is_sound = (old self).is_sound()
-  claim if is_sound {
+  claim if (old self).is_sound() {
     @gave(old self, result) and (result.size == count or @has_ended())
   }
 
@@ -224,23 +183,13 @@ pub inline fn Suggestions.more(edit self, count: Size) -> List<Entry> {
   claim @matching() == (old self).matching()
   claim if succeeds { @visited_only(old self, count, spare: 1) }
 
-  // A list with recent searches fills its pages one at a time.
-  var page = if @recents is none { @matches.page(count) } else { List<Entry>() }
-  if @recents is none and (@hidden is none or not page.any(entry => @hides(entry.phrase))) {
-    return page
-  }
-
-  // Each phrase that's dropped from the page was one of the hidden ones that the search met.
-  spec found = page
-  page.retain(entry => not @hides(entry.phrase))
-  prove found.size == page.size + found.count(entry => (old self).hides(entry.phrase))
-
-  while page.size < count {
-    invariant @matching() == (old self).matching()
-    invariant @visited_only(old self, page.size, spare: 1)
-    invariant if is_sound { @gave(old self, page) }
-
-    page.push(@next() else break)
+  if @is_past_recents() { return @packed_page(count) }
+  var page = @recent_page(count)
+  if page.size < count {
+    spec halfway = self
+    rest = @packed_page(count - page.size)
+    proof if (old self).is_sound() { pages_join_up(old self, halfway, self, page, rest) }
+    page.append(rest)
   }
 
   page

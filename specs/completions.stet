@@ -67,8 +67,8 @@ pub spec fn Suggestions.gave(self, before: Suggestions, page: [Entry]) -> Bool {
 
 // How many of the trie's phrases a call has found, and then skipped as hidden or recent.
 spec fn Suggestions.phrases_skipped(self) -> Int {
-  Matches.page.calls.sum(call => (call.result else []).count(entry => @hides(entry.phrase)))
-    + Suggestions.skips.calls.count(call => call.result == true)
+  Matches.page.calls.sum(call => (call.result else []).count(entry => @skips(entry.phrase)))
+    + Matches.next.calls.count(call => call.result is some(some(entry)) and @skips(entry.phrase))
 }
 
 // Rule 6: whether a call has visited only what it takes to find this many suggestions, and the
