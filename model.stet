@@ -46,6 +46,15 @@ pub spec fn is_ranked(page: [Entry]) -> Bool {
   }
 }
 
+// Rules 2 and 3, for a step of any search: the page was the best of what it had left, in order, and
+// it now has all the rest.
+pub spec fn gave(page: [Entry], had_left: fn(Entry) -> Bool, has_left: fn(Entry) -> Bool) -> Bool {
+  is_ranked(page) and (every given in page { had_left(given) }) and every entry: Entry {
+    has_left(entry) == (had_left(entry) and not page.has(entry))
+      and (not has_left(entry) or every given in page { outranks(given, entry) })
+  }
+}
+
 // How many bytes two phrases begin with in common.
 pub spec fn overlap(a: [u8], b: [u8]) -> Int {
   opaque

@@ -51,7 +51,7 @@ pub spec fn Suggestions.has_ended(self) -> Bool {
 }
 
 // Rules 2, 3 and 5: the page was the first of what the list had before, in order, and the list now
-// has all the rest.
+// has all the rest. Unlike `model.gave`, this goes by an order that has the recent searches first.
 pub spec fn Suggestions.gave(self, before: Suggestions, page: [Entry]) -> Bool {
   @is_sound()
     and @recent() == before.recent()

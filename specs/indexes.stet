@@ -42,16 +42,8 @@ pub spec fn Matches.has_ended(self) -> Bool {
   every entry: Entry { not @has_left(entry) }
 }
 
-// Whether the step from an earlier state gave the best entries that were left, in order, and passed
-// only those.
 pub spec fn Matches.gave(self, before: Matches, page: [Entry]) -> Bool {
-  @is_sound()
-    and model.is_ranked(page)
-    and (every given in page { before.has_left(given) })
-    and every entry: Entry {
-      @has_left(entry) == (before.has_left(entry) and not page.has(entry))
-        and (not @has_left(entry) or every given in page { model.outranks(given, entry) })
-    }
+  @is_sound() and model.gave(page, entry => before.has_left(entry), entry => @has_left(entry))
 }
 
 // Rule 6: whether a call has visited only what it takes to find this many phrases. An exact search

@@ -122,13 +122,11 @@ pub spec fn LooseSearch.gave(self, trie: LooseTrie, before: LooseSearch, page: [
   opaque
 
   @is_sound(trie)
-    and model.is_ranked(page)
-    and (every given in page { before.has_left(trie, model.item_of(given)) })
-    and every entry: Entry {
-      item = model.item_of(entry)
-      @has_left(trie, item) == (before.has_left(trie, item) and not page.has(entry))
-        and (not @has_left(trie, item) or every given in page { model.outranks(given, entry) })
-    }
+    and model.gave(
+      page,
+      entry => before.has_left(trie, model.item_of(entry)),
+      entry => @has_left(trie, model.item_of(entry)),
+    )
 }
 
 pub spec fn LooseSearch.has_ended(self, trie: LooseTrie) -> Bool {

@@ -36,19 +36,15 @@ pub spec fn Search.is_all_of(self, trie: Packed, typed: [u8]) -> Bool {
   }
 }
 
-// Whether the step from an earlier state gave the best entries that were left, in order, and passed
-// only those.
 pub spec fn Search.gave(self, trie: Packed, before: Search, page: [Entry]) -> Bool {
   opaque
 
   @is_sound(trie)
-    and model.is_ranked(page)
-    and (every given in page { before.has_left(trie, model.item_of(given)) })
-    and every entry: Entry {
-      item = model.item_of(entry)
-      @has_left(trie, item) == (before.has_left(trie, item) and not page.has(entry))
-        and (not @has_left(trie, item) or every given in page { model.outranks(given, entry) })
-    }
+    and model.gave(
+      page,
+      entry => before.has_left(trie, model.item_of(entry)),
+      entry => @has_left(trie, model.item_of(entry)),
+    )
 }
 
 pub spec fn Search.has_ended(self, trie: Packed) -> Bool {
