@@ -17,9 +17,9 @@ part specs/clusters, proofs/clusters
 
 import masks
 import ./completions { Entry }
-import ./model { Item }
 import ./paths { Phrase }
 import ./prefixes { Prefix }
+import ./specs/model { Item }
 import ./storage { Address, Span, Storage, Subtree, Width, Writer }
 
 const header_size = 8

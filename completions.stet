@@ -30,12 +30,12 @@ part suggestions, specs/completions, proofs/completions
 
 import ./indexes { Index, Matches }
 import ./loose { LooseTrie }
-import ./model
 import ./packing
 import ./recents { Recents }
 import ./search
 import ./sieves { Sieve }
 import ./sorting
+import ./specs/model
 
 // A phrase and how popular it is. A higher score is better.
 pub data Entry { phrase: Text, score: Int }

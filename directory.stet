@@ -7,9 +7,9 @@
 
 part specs/directory, proofs/directory
 
-import ./lookups
-import ./model { Item }
 import ./nodes { Node }
+import ./specs/lookups
+import ./specs/model { Item }
 import ./storage { Address, Storage, Subtree, Width }
 
 // A cell's link has its base, and then in the low byte, the last byte of its prefix.

@@ -4,9 +4,9 @@ part specs/indexes
 
 import ./completions { Entry, Matching }
 import ./loose { LooseSearch, LooseTrie }
-import ./model
 import ./packing { Packed }
 import ./search { Search }
+import ./specs/model
 
 pub type Index = exact(Frozen<Packed>) | loose(Frozen<LooseTrie>)
 

@@ -12,12 +12,12 @@ part specs/loose, proofs/loose
 
 import parallel
 import ./completions { Entry }
-import ./model { Item }
 import ./packing { Layout, Packed }
 import ./plain
 import ./rankings { Ranking }
 import ./search { Search }
 import ./sorting { Duplicate }
+import ./specs/model { Item }
 
 const max_words = 16
 

@@ -15,8 +15,8 @@
 
 part specs/nodes
 
-import ./model
 import ./prefixes { Prefix }
+import ./specs/model
 import ./storage { Address, Storage, Subtree, Width, Writer }
 
 pub data Edge {

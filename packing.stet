@@ -8,15 +8,15 @@ import parallel
 import ./clusters
 import ./completions { Entry }
 import ./directory { CellCount, Directory }
-import ./lookups
-import ./model { Item }
 import ./nodes { Edge }
 import ./parts
 import ./paths { Phrase }
 import ./shortlists
 import ./sorting { Alphabetical, Duplicate }
+import ./specs/lookups
+import ./specs/model { Item }
+import ./specs/subtrees
 import ./storage { Address, Storage, Subtree, Writer }
-import ./subtrees
 
 // These change how a trie is laid out, and never its answers. Tests pass small ones.
 pub data Layout {

@@ -2,9 +2,9 @@
 // order is its *rank*, and the best has rank 0.
 
 import ./completions { Entry }
-import ./model { Item }
 import ./paths { Phrase }
 import ./sorting { Duplicate }
+import ./specs/model { Item }
 import ./storage
 
 // Where a phrase ends in the text, which is where the next one starts.

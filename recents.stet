@@ -2,8 +2,8 @@
 
 import ./completions { Entry, Matching }
 import ./loose
-import ./model
 import ./plain
+import ./specs/model
 
 // The entries are newest first, and each phrase has only its newest.
 pub type Recents { pub readonly entries: List<Entry>, phrases: Set<Text> }

@@ -5,12 +5,12 @@ part specs/search, proofs/search
 import ./clusters { Cluster, Frontier }
 import ./completions { Entry }
 import ./directory
-import ./lookups
-import ./model { Item }
 import ./nodes { Node }
 import ./packing { Packed }
 import ./prefixes { Prefix }
 import ./shortlists { Shortlist }
+import ./specs/lookups
+import ./specs/model { Item }
 import ./storage { Subtree }
 import ./walks { Walk }
 

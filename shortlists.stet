@@ -12,8 +12,8 @@
 part specs/shortlists
 
 import ./completions { Entry }
-import ./model { Item }
 import ./paths { Phrase }
+import ./specs/model { Item }
 import ./storage { Address, Span, Storage, Subtree, Width, Writer }
 
 // A phrase can be on the shortlist of every fork that it passes, so a long one would take up a lot

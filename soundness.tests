@@ -4,8 +4,8 @@ import random
 import ./completions { Entry, Matching, Trie }
 import ./helpers { Small, any_layout }
 import ./loose { LooseTrie }
-import ./model
 import ./packing { Layout, Packed }
+import ./specs/model
 
 fn pack_checked(entries: [Entry], layout: Layout) -> Packed {
   tested claim if succeeds { result.is_sound() }

@@ -8,10 +8,10 @@ part specs/walks, proofs/walks
 
 import ./clusters { Cluster, Frontier }
 import ./completions { Entry }
-import ./model { Item }
 import ./nodes { Node }
+import ./specs/model { Item }
+import ./specs/subtrees
 import ./storage { Storage, Subtree }
-import ./subtrees
 
 // A place in a node's edges. An edge that leaves the label before `min_offset` doesn't match.
 type Branches { node: Node, slot: Size, min_offset: Size }

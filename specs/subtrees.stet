@@ -2,10 +2,10 @@
 
 part proofs/subtrees
 
-import ./clusters
+import ../clusters
+import ../nodes { Node }
+import ../storage { Storage, Subtree }
 import ./model { Item }
-import ./nodes { Node }
-import ./storage { Storage, Subtree }
 
 // A node is written after its children, so these recursions end.
 pub spec fn items(packed: Storage, subtree: Subtree) -> [Item] {

@@ -1,7 +1,7 @@
 // The words in which the claims state the rules of NOTES.md. Nothing here is compiled.
 
-import ./completions { Entry }
-import ./storage
+import ../completions { Entry }
+import ../storage
 
 // An entry, as proofs see it.
 pub spec data Item { phrase: List<u8>, score: Int }

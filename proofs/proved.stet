@@ -1,9 +1,9 @@
 // What a user of the search box relies on, proved of the calls that an app makes. Like the claims
 // in completions.stet, these are about a sound trie.
 
-import ./completions { Entry, Hidden, Matching, Trie }
-import ./loose
-import ./model
+import ../completions { Entry, Hidden, Matching, Trie }
+import ../loose
+import ../specs/model
 
 // Reads pages of any sizes, and then the rest of the list one at a time.
 pub fn read_all(

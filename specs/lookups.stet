@@ -2,11 +2,11 @@
 
 part proofs/lookups
 
-import ./clusters
+import ../clusters
+import ../nodes { Node }
+import ../shortlists
+import ../storage { Storage, Subtree }
 import ./model { Item }
-import ./nodes { Node }
-import ./shortlists
-import ./storage { Storage, Subtree }
 import ./subtrees
 
 // The labels and keys spell the phrases under them from this depth on, and the shortlists are
