@@ -101,12 +101,12 @@ pub type Cluster {
   stem_size: Int where 0 <= it < 1 << 48,
 } where record.size == storage.padding
 
-pub inline fn Cluster.read(packed: Storage, subtree: Subtree) -> Cluster {
-  from packed
+pub inline fn Cluster.read(store: Storage, subtree: Subtree) -> Cluster {
+  from store
 
-  claim identical(cluster_at(packed, subtree), some(result))
+  claim identical(cluster_at(store, subtree), some(result))
 
-  record = packed.bytes[subtree.address.bytes..subtree.address.bytes + storage.padding]
+  record = store.bytes[subtree.address.bytes..subtree.address.bytes + storage.padding]
   Cluster {
     record,
     text: subtree.address.text,
@@ -164,15 +164,15 @@ pub inline fn Cluster.whole(self) -> Frontier {
 }
 
 // Follows the prefix to its best completion. Its first `depth` bytes are known to match.
-pub inline fn Cluster.find(self, packed: Storage, prefix: Prefix, depth: Size) -> Frontier? {
+pub inline fn Cluster.find(self, store: Storage, prefix: Prefix, depth: Size) -> Frontier? {
   spec typed = prefix.typed()
   spec is_sound =
-    @is_sound(packed) and model.has_no_end_key(typed) and @agreed(packed, 0, typed) >= depth
+    @is_sound(store) and model.has_no_end_key(typed) and @agreed(store, 0, typed) >= depth
   claim if is_sound and result is some(frontier) { @fits(frontier) }
   claim if is_sound {
     every item: Item {
-      (result is some(frontier) and @has_left(packed, frontier, item))
-        == (@items(packed).has(item) and item.matches(typed))
+      (result is some(frontier) and @has_left(store, frontier, item))
+        == (@items(store).has(item) and item.matches(typed))
     }
   }
 
@@ -181,12 +181,12 @@ pub inline fn Cluster.find(self, packed: Storage, prefix: Prefix, depth: Size) -
     invariant if is_sound {
       path < @count
         and (path == 0 or matched >= @stem_size)
-        and @is_first(packed, path, typed, matched)
+        and @is_first(store, path, typed, matched)
     }
 
     proof if is_sound {
-      phrase_is_in_the_text(self, packed, path)
-      model.text_has_no_end_key(packed.text.bytes)
+      phrase_is_in_the_text(self, store, path)
+      model.text_has_no_end_key(store.text.bytes)
     }
 
     // Only the root's stem is just before its ending, but the others are past theirs by now.
@@ -194,13 +194,13 @@ pub inline fn Cluster.find(self, packed: Storage, prefix: Prefix, depth: Size) -
     skipped = matched - @stem_size
     matched += prefix.agreement(
       matched,
-      packed.text.bytes,
+      store.text.bytes,
       ending.start + skipped,
       ending.size - skipped,
     )
     if matched == prefix.size { break }
 
-    proof if is_sound { only_a_child_goes_on(self, packed, typed, path, matched) }
+    proof if is_sound { only_a_child_goes_on(self, store, typed, path, matched) }
     offset = try u8.of(matched - @stem_size)
     (parent, key) = (u8(path), prefix.key_at(matched))
     children = @paths_where(:parents, other => other == parent)
@@ -220,14 +220,14 @@ pub inline fn Cluster.find(self, packed: Storage, prefix: Prefix, depth: Size) -
   }
 
   found = Frontier { pending: u64(1) << path, deep }
-  proof if is_sound { the_matches_are_reached(self, packed, typed, path, found) }
+  proof if is_sound { the_matches_are_reached(self, store, typed, path, found) }
   found
 }
 
 // The score of the best phrase that's left.
 pub inline fn Cluster.best_score(self, frontier: Frontier) -> Int {
-  claim every packed: Storage {
-    if @is_sound(packed) and @fits(frontier) { result == @head(packed, frontier).score }
+  claim every store: Storage {
+    if @is_sound(store) and @fits(frontier) { result == @head(store, frontier).score }
   }
 
   drops = @start_of(:bounds) + 2 * @count + 2
@@ -244,23 +244,23 @@ pub inline fn Cluster.best_score(self, frontier: Frontier) -> Int {
   storage.score_after(@score, drop)
 }
 
-pub inline fn Cluster.best_phrase(self, packed: Storage, frontier: Frontier) -> Text {
-  claim if @is_sound(packed) and @fits(frontier) { result.bytes == @head(packed, frontier).phrase }
+pub inline fn Cluster.best_phrase(self, store: Storage, frontier: Frontier) -> Text {
+  claim if @is_sound(store) and @fits(frontier) { result.bytes == @head(store, frontier).phrase }
 
-  packed.spell(Span { start: @text, size: @stem_size }, @ending(frontier.best()))
+  store.spell(Span { start: @text, size: @stem_size }, @ending(frontier.best()))
 }
 
 // Moves past the best phrase that's left, whose children may now be next.
 pub inline fn Cluster.advance(self, edit frontier: Frontier) {
-  claim every packed: Storage {
-    if @is_sound(packed) and @fits(old frontier) {
+  claim every store: Storage {
+    if @is_sound(store) and @fits(old frontier) {
       @fits(frontier) and every item: Item {
-        @has_left(packed, frontier, item)
-          == (@has_left(packed, old frontier, item) and item != @head(packed, old frontier))
+        @has_left(store, frontier, item)
+          == (@has_left(store, old frontier, item) and item != @head(store, old frontier))
       }
     }
   } by {
-    only_the_head_is_passed(self, packed, old frontier, frontier)
+    only_the_head_is_passed(self, store, old frontier, frontier)
   }
 
   parent = u8(frontier.best())
@@ -268,16 +268,16 @@ pub inline fn Cluster.advance(self, edit frontier: Frontier) {
   frontier.pending = masks.clear_first_set_bit(frontier.pending) | children
 }
 
-pub inline fn Cluster.next(self, packed: Storage, edit frontier: Frontier) -> Entry {
-  claim if @is_sound(packed) and @fits(old frontier) {
-    @fits(frontier) and model.item_of(result) == @head(packed, old frontier) and every item: Item {
-      @has_left(packed, frontier, item)
-        == (@has_left(packed, old frontier, item) and item != model.item_of(result))
+pub inline fn Cluster.next(self, store: Storage, edit frontier: Frontier) -> Entry {
+  claim if @is_sound(store) and @fits(old frontier) {
+    @fits(frontier) and model.item_of(result) == @head(store, old frontier) and every item: Item {
+      @has_left(store, frontier, item)
+        == (@has_left(store, old frontier, item) and item != model.item_of(result))
     }
   }
 
   current = frontier
   @advance(edit frontier)
   score = @best_score(current)
-  Entry { phrase: @best_phrase(packed, current), score }
+  Entry { phrase: @best_phrase(store, current), score }
 }

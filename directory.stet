@@ -85,7 +85,7 @@ type Step { key: u8, target: Subtree }
 type Builder { links: List<u32>, targets: List<Subtree>, cells: List<u8>, bases: List<u8> = [] }
 
 // The root always has a cell. If the rest run out, a search goes on through the nodes.
-pub simd fn Directory.new(packed: Storage, root: Subtree, most_cells: CellCount) -> Directory {
+pub simd fn Directory.new(store: Storage, root: Subtree, most_cells: CellCount) -> Directory {
   claim result.size_in_bytes() <= widest_cell * (max(most_cells, 1) + 1)
 
   var builder = Builder { links: [no_link], targets: [root], cells: [1] }
@@ -94,17 +94,17 @@ pub simd fn Directory.new(packed: Storage, root: Subtree, most_cells: CellCount)
     invariant builder.links.size <= max(most_cells, 1)
 
     subtree = builder.targets[first]
-    if packed.kind(subtree.address) != :node { continue }
-    node = Node.read(packed, subtree)
-    label = node.label(packed)
-    if node.shortlist(packed, label.size) is none { continue }
+    if store.kind(subtree.address) != :node { continue }
+    node = Node.read(store, subtree)
+    label = node.label(store)
+    if node.shortlist(store, label.size) is none { continue }
 
     (link, cell_count) = (builder.links[first], builder.links.size)
     var cell = first
     for offset in 0..=label.size {
-      builder.targets[cell] = node.shortlist(packed, offset) else panic("a later offset has one")
+      builder.targets[cell] = node.shortlist(store, offset) else panic("a later offset has one")
       steps.clear()
-      node.each_edge_at(packed, offset, (key, target) => {
+      node.each_edge_at(store, offset, (key, target) => {
         if key != storage.end_key { steps.push(Step { key, target }) }
       })
 

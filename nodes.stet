@@ -85,10 +85,10 @@ pub type Node {
   widths: Widths,
 }
 
-pub inline fn Node.read(packed: Storage, subtree: Subtree) -> Node {
-  claim if packed.kind(subtree.address) == :node { node_at(packed, subtree) == result }
+pub inline fn Node.read(store: Storage, subtree: Subtree) -> Node {
+  claim if store.kind(subtree.address) == :node { node_at(store, subtree) == result }
 
-  header = packed.bytes[subtree.address.bytes..subtree.address.bytes + header_size]
+  header = store.bytes[subtree.address.bytes..subtree.address.bytes + header_size]
   Node {
     subtree,
     listed: header.load_le16(5),
@@ -107,88 +107,88 @@ inline fn Node.row(self, slot: Size) -> Int {
   @offsets_start() + 2 * @edge_count + slot * row_size
 }
 
-pub inline fn Node.label(self, packed: Storage) -> [u8] {
-  from packed
+pub inline fn Node.label(self, store: Storage) -> [u8] {
+  from store
 
-  packed.bytes[@label_start()..@offsets_start()]
+  store.bytes[@label_start()..@offsets_start()]
 }
 
 // How much of the label the prefix agrees with, from `depth` on.
-pub inline fn Node.agreement(self, packed: Storage, prefix: Prefix, depth: Size) -> Size {
-  spec label = @label_of(packed)
-  claim if @has_whole_label(packed) and model.has_no_end_key(label) and depth <= prefix.size {
+pub inline fn Node.agreement(self, store: Storage, prefix: Prefix, depth: Size) -> Size {
+  spec label = @label_of(store)
+  claim if @has_whole_label(store) and model.has_no_end_key(label) and depth <= prefix.size {
     model.stops_at(label, result, prefix.typed(), depth)
   }
 
-  prefix.agreement(depth, packed.bytes, @label_start(), @label_size)
+  prefix.agreement(depth, store.bytes, @label_start(), @label_size)
 }
 
-pub inline fn Node.offset(self, packed: Storage, slot: Size) -> Size {
-  claim result == @offset_of(packed, slot)
+pub inline fn Node.offset(self, store: Storage, slot: Size) -> Size {
+  claim result == @offset_of(store, slot)
 
-  (Int(storage.field(packed.bytes, @row(slot), @widths.offset)) << 8)
-    | Int(packed.bytes[@offsets_start() + slot])
+  (Int(storage.field(store.bytes, @row(slot), @widths.offset)) << 8)
+    | Int(store.bytes[@offsets_start() + slot])
 }
 
-inline fn Node.address_at(self, packed: Storage, at: Int) -> Address {
+inline fn Node.address_at(self, store: Storage, at: Int) -> Address {
   Address {
-    bytes: @subtree.address.bytes - Int(storage.field(packed.bytes, at, @widths.back)),
+    bytes: @subtree.address.bytes - Int(storage.field(store.bytes, at, @widths.back)),
     text: @subtree.address.text
-      + Int(storage.field(packed.bytes, at + @widths.back, @widths.forward)),
+      + Int(storage.field(store.bytes, at + @widths.back, @widths.forward)),
   }
 }
 
-pub inline fn Node.child(self, packed: Storage, slot: Size) -> Subtree {
-  claim result == @child_of(packed, slot)
+pub inline fn Node.child(self, store: Storage, slot: Size) -> Subtree {
+  claim result == @child_of(store, slot)
 
   at = @row(slot) + @widths.offset
   Subtree {
-    address: @address_at(packed, at + @widths.drop),
-    score: storage.score_after(@subtree.score, storage.field(packed.bytes, at, @widths.drop)),
+    address: @address_at(store, at + @widths.drop),
+    score: storage.score_after(@subtree.score, storage.field(store.bytes, at, @widths.drop)),
   }
 }
 
 // The shortlist for a prefix that ends this far into the label.
-pub inline fn Node.shortlist(self, packed: Storage, offset: Size) -> Subtree? {
-  claim result == @shortlist_of(packed, offset)
+pub inline fn Node.shortlist(self, store: Storage, offset: Size) -> Subtree? {
+  claim result == @shortlist_of(store, offset)
 
   if offset >= @listed { return none }
   at = @row(@edge_count) + offset * (@widths.back + @widths.forward)
-  Subtree { address: @address_at(packed, at), score: @subtree.score }
+  Subtree { address: @address_at(store, at), score: @subtree.score }
 }
 
 // Passes on the key and the child of each edge that leaves the label at this offset.
-pub inline fn Node.each_edge_at(self, packed: Storage, offset: Size, visit: fn(u8, Subtree)) {
+pub inline fn Node.each_edge_at(self, store: Storage, offset: Size, visit: fn(u8, Subtree)) {
   for slot in 0..@edge_count {
-    if @offset(packed, slot) == offset {
-      visit(packed.bytes[@offsets_start() + @edge_count + slot], @child(packed, slot))
+    if @offset(store, slot) == offset {
+      visit(store.bytes[@offsets_start() + @edge_count + slot], @child(store, slot))
     }
   }
 }
 
 // Returns the slot of the edge that leaves the label at this offset with this key.
-pub inline fn Node.find_edge(self, packed: Storage, offset: Size, key: u8) -> Size? {
+pub inline fn Node.find_edge(self, store: Storage, offset: Size, key: u8) -> Size? {
   claim if result is some(slot) { slot < @edge_count }
-  claim if result is some(slot) and @has_whole_label(packed) and offset <= @label_size {
-    @leaves_at(packed, slot, offset, key)
+  claim if result is some(slot) and @has_whole_label(store) and offset <= @label_size {
+    @leaves_at(store, slot, offset, key)
   }
 
   claim if result is none {
-    every slot in 0..@edge_count { not @leaves_at(packed, slot, offset, key) }
+    every slot in 0..@edge_count { not @leaves_at(store, slot, offset, key) }
   }
 
   low_byte = u8.wrap(offset)
   var first = 0
   while first < @edge_count {
-    hits = storage.bytes_where(packed.bytes, @offsets_start() + first, other => other == low_byte)
+    hits = storage.bytes_where(store.bytes, @offsets_start() + first, other => other == low_byte)
       & storage.bytes_where(
-        packed.bytes,
+        store.bytes,
         @offsets_start() + @edge_count + first,
         other => other == key,
       )
     prove every slot in first..first + 32 {
       has_bit(hits, slot - first)
-        == (@offset_of(packed, slot) % 256 == offset % 256 and @key_of(packed, slot) == key)
+        == (@offset_of(store, slot) % 256 == offset % 256 and @key_of(store, slot) == key)
     }
 
     if hits == 0 {
@@ -198,7 +198,7 @@ pub inline fn Node.find_edge(self, packed: Storage, offset: Size, key: u8) -> Si
 
     slot = first + hits.trailing_zeros()
     if slot >= @edge_count { break }
-    if @widths.offset == 0 or @offset(packed, slot) == offset { return slot }
+    if @widths.offset == 0 or @offset(store, slot) == offset { return slot }
     first = slot + 1
   }
 

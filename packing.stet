@@ -93,12 +93,12 @@ pub fn pack(entries: [Entry], layout: Layout = Layout {}) -> Packed fails Duplic
 
   builder.settle(0)
   root = builder.branches.pop().map(branch => write_path(edit builder.writer, branch, 0))
-  packed = (take builder.writer).finish()
-  room_left = most_room(entries) - packed.bytes.size - packed.text.size
+  store = (take builder.writer).finish()
+  room_left = most_room(entries) - store.bytes.size - store.text.size
   cells = min(layout.directory_size, directory.cells_within(room_left))
-  top = root.map(subtree => Top { root: subtree, directory: Directory.new(packed, subtree, cells) })
+  top = root.map(subtree => Top { root: subtree, directory: Directory.new(store, subtree, cells) })
 
-  Packed { storage: packed, top }
+  Packed { storage: store, top }
 }
 
 // Rule 8. The records come first, and the directory, which only saves time, gets what they leave.

@@ -28,13 +28,13 @@ pub simd fn Search.new(trie: Packed, typed: Str) -> Search {
   claim if trie.is_sound() { result.is_all_of(trie, typed.bytes) }
 
   proof model.text_has_no_end_key(typed.bytes)
-  packed = trie.storage
+  store = trie.storage
   top = trie.top else return :finished
   (subtree, depth) = top.directory.follow(typed.bytes)
   proof if trie.is_sound() {
     directory.the_last_stop_is_right(
       top.directory,
-      packed,
+      store,
       trie.items(),
       typed.bytes,
       subtree,
@@ -42,12 +42,12 @@ pub simd fn Search.new(trie: Packed, typed: Str) -> Search {
     )
   }
 
-  packed.prefetch_page(subtree.address)
-  match packed.kind(subtree.address) {
+  store.prefetch_page(subtree.address)
+  match store.kind(subtree.address) {
     :shortlist => if depth < typed.size {
       :finished
     } else {
-      :on_shortlist(Shortlist.read(packed, subtree))
+      :on_shortlist(Shortlist.read(store, subtree))
     }
     :cluster =>
       prefixes.with_prefix(typed.bytes, prefix => in_cluster(trie, subtree, prefix, depth))
@@ -59,14 +59,14 @@ inline fn in_cluster(trie: Packed, subtree: Subtree, prefix: Prefix, depth: Size
   spec is_sound = leads_to(trie, prefix.typed(), depth, subtree)
   claim if is_sound { result.is_all_of(trie, prefix.typed()) }
 
-  packed = trie.storage
+  store = trie.storage
   proof if is_sound {
-    lookups.where_a_prefix_leads(packed, trie.items(), prefix.typed(), depth, subtree)
+    lookups.where_a_prefix_leads(store, trie.items(), prefix.typed(), depth, subtree)
   }
 
   :in_cluster(
     subtree,
-    Cluster.read(packed, subtree).find(packed, prefix, depth) else return :finished,
+    Cluster.read(store, subtree).find(store, prefix, depth) else return :finished,
   )
 }
 
@@ -81,33 +81,33 @@ simd fn descend(
   spec is_sound = leads_to(trie, typed, known, from)
   claim if is_sound { result.is_all_of(trie, typed) }
 
-  packed = trie.storage
+  store = trie.storage
   prefixes.with_prefix(typed, prefix => {
     prove prefix.typed() == typed
     var subtree = from, depth = known
-    while packed.kind(subtree.address) == :node {
+    while store.kind(subtree.address) == :node {
       invariant if is_sound { leads_to(trie, typed, depth, subtree) }
 
-      node = Node.read(packed, subtree)
-      offset = node.agreement(packed, prefix, depth)
+      node = Node.read(store, subtree)
+      offset = node.agreement(store, prefix, depth)
       proof if is_sound {
-        lookups.where_a_prefix_leads(packed, trie.items(), typed, depth, subtree)
-        lookups.a_node_narrows_the_matches(packed, trie.items(), typed, depth, node, offset)
+        lookups.where_a_prefix_leads(store, trie.items(), typed, depth, subtree)
+        lookups.a_node_narrows_the_matches(store, trie.items(), typed, depth, node, offset)
       }
 
       depth += offset
       if depth == prefix.size {
-        if use_shortlist and node.shortlist(packed, offset) is some(shortlist) {
-          packed.prefetch_page(shortlist.address)
-          return :on_shortlist(Shortlist.read(packed, shortlist))
+        if use_shortlist and node.shortlist(store, offset) is some(shortlist) {
+          store.prefetch_page(shortlist.address)
+          return :on_shortlist(Shortlist.read(store, shortlist))
         }
 
-        return :walking(Box.of(Walk.new(packed, node, offset)))
+        return :walking(Box.of(Walk.new(store, node, offset)))
       }
 
-      slot = node.find_edge(packed, offset, prefix.key_at(depth)) else return :finished
-      subtree = node.child(packed, slot)
-      packed.prefetch(subtree.address)
+      slot = node.find_edge(store, offset, prefix.key_at(depth)) else return :finished
+      subtree = node.child(store, slot)
+      store.prefetch(subtree.address)
       depth += 1
     }
 
@@ -125,17 +125,17 @@ fn walk_after(trie: Packed, shortlist: Shortlist) -> Box<Walk> {
     }
   }
 
-  packed = trie.storage
+  store = trie.storage
   root = trie.top?.root else panic("an empty trie has no shortlists")
   prove if is_sound {
-    lookups.leads_to(packed, trie.items(), shortlists.prefix_at(packed, shortlist.subtree), 0, root)
+    lookups.leads_to(store, trie.items(), shortlists.prefix_at(store, shortlist.subtree), 0, root)
   }
 
-  search = descend(trie, root, shortlist.prefix(packed), 0, use_shortlist: false)
+  search = descend(trie, root, shortlist.prefix(store), 0, use_shortlist: false)
   :walking(found) = take search else panic("a shortlist's prefix ends in a node")
   var walk = found
-  spec rows = shortlists.rows_at(packed, shortlist.subtree)
-  walk.skip(packed, shortlist.count(packed), proof_only(rows))
+  spec rows = shortlists.rows_at(store, shortlist.subtree)
+  walk.skip(store, shortlist.count(store), proof_only(rows))
   walk
 }
 
@@ -151,29 +151,29 @@ pub simd fn Search.next(edit self, trie: Packed) -> Entry? {
     @visits_since(old self) <= if result is none { 0 } else { 1 }
   }
 
-  packed = trie.storage
+  store = trie.storage
   match edit self {
     :finished => none
     :in_cluster(subtree, frontier) => {
-      cluster = Cluster.read(packed, subtree)
-      proof if is_sound { clusters.head_is_best(cluster, packed, frontier) }
+      cluster = Cluster.read(store, subtree)
+      proof if is_sound { clusters.head_is_best(cluster, store, frontier) }
       if frontier.is_empty() { return none }
-      cluster.next(packed, edit frontier)
+      cluster.next(store, edit frontier)
     }
     :on_shortlist(shortlist) => {
       if shortlist.left > 0 {
         spec before = shortlist
-        entry = shortlist.next(packed)
+        entry = shortlist.next(store)
         proof if is_sound { a_shortlist_gives_its_rows(trie, before, shortlist, [entry]) }
         return entry
       }
 
       var walk = walk_after(trie, shortlist)
-      entry = walk.next(packed)
+      entry = walk.next(store)
       self = :walking(walk)
       entry
     }
-    :walking(walk) => walk.next(packed)
+    :walking(walk) => walk.next(store)
   }
 }
 
@@ -187,23 +187,23 @@ pub simd fn Search.page(edit self, trie: Packed, count: Size) -> List<Entry> {
   claim result.size <= count
   claim if succeeds { @visits_since(old self) <= result.size }
 
-  packed = trie.storage
+  store = trie.storage
   var page = List<Entry>()
   match edit self {
     :finished => return page
     :in_cluster(subtree, frontier) => {
-      cluster = Cluster.read(packed, subtree)
+      cluster = Cluster.read(store, subtree)
       var rest = frontier
       page.reserve(usual_page_size)
       while page.size < count and not rest.is_empty() {
         spec before = rest
-        entry = cluster.next(packed, edit rest)
+        entry = cluster.next(store, edit rest)
         proof if is_sound { a_cluster_gives_its_head(trie, subtree, before, rest, entry) }
 
         page.push(entry)
       }
 
-      proof if is_sound { clusters.head_is_best(cluster, packed, rest) }
+      proof if is_sound { clusters.head_is_best(cluster, store, rest) }
       frontier = rest
       return page
     }
@@ -214,7 +214,7 @@ pub simd fn Search.page(edit self, trie: Packed, count: Size) -> List<Entry> {
       for done in 0..size {
         invariant phrases_visited() == done
 
-        page.push(rest.next(packed))
+        page.push(rest.next(store))
       }
 
       proof if is_sound { a_shortlist_gives_its_rows(trie, shortlist, rest, page) }

@@ -79,42 +79,42 @@ pub type Shortlist {
   width: Width,
 }
 
-pub inline fn Shortlist.read(packed: Storage, subtree: Subtree) -> Shortlist {
-  claim result.subtree == subtree and result.rows_left(packed) == rows_at(packed, subtree)
+pub inline fn Shortlist.read(store: Storage, subtree: Subtree) -> Shortlist {
+  claim result.subtree == subtree and result.rows_left(store) == rows_at(store, subtree)
 
   Address { bytes, text } = subtree.address
-  header = packed.bytes[bytes..bytes + 4]
+  header = store.bytes[bytes..bytes + 4]
   Shortlist { subtree, row: bytes + 4, text, left: header[1], width: header[2] }
 }
 
-pub fn Shortlist.count(self, packed: Storage) -> Size {
-  claim result == rows_at(packed, @subtree).size
+pub fn Shortlist.count(self, store: Storage) -> Size {
+  claim result == rows_at(store, @subtree).size
 
-  packed.bytes[@subtree.address.bytes + 1]
+  store.bytes[@subtree.address.bytes + 1]
 }
 
-pub fn Shortlist.prefix(self, packed: Storage) -> [u8] {
-  from packed
+pub fn Shortlist.prefix(self, store: Storage) -> [u8] {
+  from store
 
-  claim result == prefix_at(packed, @subtree) and model.has_no_end_key(result)
+  claim result == prefix_at(store, @subtree) and model.has_no_end_key(result)
 
-  proof model.text_has_no_end_key(packed.text.bytes)
-  packed.text.bytes[@subtree.address.text..][..packed.bytes[@subtree.address.bytes + 3]]
+  proof model.text_has_no_end_key(store.text.bytes)
+  store.text.bytes[@subtree.address.text..][..store.bytes[@subtree.address.bytes + 3]]
 }
 
-pub inline fn Shortlist.next(edit self, packed: Storage) -> Entry {
+pub inline fn Shortlist.next(edit self, store: Storage) -> Entry {
   require @left > 0
 
-  claim (old self).rows_left(packed) == [model.item_of(result)] + @rows_left(packed)
+  claim (old self).rows_left(store) == [model.item_of(result)] + @rows_left(store)
   claim @subtree == old @subtree
 
-  row = packed.bytes[@row..@row + 9]
+  row = store.bytes[@row..@row + 9]
   phrase = Span { start: @text, size: row[0] }
   @row += 1 + @width
   @text += phrase.size
   @left -= 1
   Entry {
-    phrase: packed.copy_out(phrase),
+    phrase: store.copy_out(phrase),
     score: storage.score_after(@subtree.score, storage.field(row, 1, @width)),
   }
 }

@@ -4,33 +4,33 @@ part of directory
 
 proof fn each_cell_is_sound(
   directory: Directory,
-  packed: Storage,
+  store: Storage,
   all: [Item],
   typed: [u8],
   depth: Int,
 ) {
-  require directory.is_sound(packed, all), model.has_no_end_key(typed), 0 <= depth <= typed.size
+  require directory.is_sound(store, all), model.has_no_end_key(typed), 0 <= depth <= typed.size
   decreases depth
 
   claim if directory.cell_for(typed, depth) is some(at) {
-    directory.is_sound_from(packed, all, at, typed[..depth])
+    directory.is_sound_from(store, all, at, typed[..depth])
   }
 
-  if depth > 0 { each_cell_is_sound(directory, packed, all, typed, depth - 1) }
+  if depth > 0 { each_cell_is_sound(directory, store, all, typed, depth - 1) }
 }
 
 pub proof fn the_last_stop_is_right(
   directory: Directory,
-  packed: Storage,
+  store: Storage,
   all: [Item],
   typed: [u8],
   subtree: Subtree,
   depth: Int,
 ) {
-  require directory.is_sound(packed, all), model.has_no_end_key(typed)
+  require directory.is_sound(store, all), model.has_no_end_key(typed)
   require directory.is_last_stop(typed, subtree, depth)
 
-  claim is_right_lookup(packed, all, typed, subtree, depth)
+  claim is_right_lookup(store, all, typed, subtree, depth)
 
-  each_cell_is_sound(directory, packed, all, typed, depth)
+  each_cell_is_sound(directory, store, all, typed, depth)
 }

@@ -2,17 +2,17 @@
 
 part of clusters
 
-pub spec fn cluster_at(packed: Storage, subtree: Subtree) -> Cluster? {
+pub spec fn cluster_at(store: Storage, subtree: Subtree) -> Cluster? {
   opaque
 
   claim if result is some(cluster) {
     cluster.score == subtree.score
-      and 1 <= storage.byte_at(packed.bytes, subtree.address.bytes) <= paths.max_paths
+      and 1 <= storage.byte_at(store.bytes, subtree.address.bytes) <= paths.max_paths
   }
 
   at = subtree.address.bytes
-  if at + storage.padding > packed.bytes.size { return none }
-  record = packed.bytes[at..at + storage.padding]
+  if at + storage.padding > store.bytes.size { return none }
+  record = store.bytes[at..at + storage.padding]
   if not (1 <= record[0] <= paths.max_paths and record[1] <= 8) { return none }
   Cluster {
     record,
@@ -45,58 +45,58 @@ spec fn Cluster.score_of(self, path: Int) -> Int {
   @score_of(@parent(path)) - drop
 }
 
-pub spec fn Cluster.item(self, packed: Storage, path: Int) -> Item {
+pub spec fn Cluster.item(self, store: Storage, path: Int) -> Item {
   opaque
 
-  text = packed.text.bytes
+  text = store.text.bytes
   ending =
     storage.bytes_at(text, @text + @stem_size + @bound(path), @bound(path + 1) - @bound(path))
   Item { phrase: storage.bytes_at(text, @text, @stem_size) + ending, score: @score_of(path) }
 }
 
 // Each parent comes before its children, and each ending is in the text.
-spec fn Cluster.is_tree(self, packed: Storage) -> Bool {
+spec fn Cluster.is_tree(self, store: Storage) -> Bool {
   @bound(0) == 0
     and (every path in 1..@count { @parent(path) < path })
     and every path in 0..@count {
-      @bound(path) <= @bound(path + 1) and @text + @stem_size + @bound(path + 1) <= packed.text.size
+      @bound(path) <= @bound(path + 1) and @text + @stem_size + @bound(path + 1) <= store.text.size
     }
 }
 
-spec fn Cluster.is_best_first(self, packed: Storage) -> Bool {
+spec fn Cluster.is_best_first(self, store: Storage) -> Bool {
   every path in 0..@count {
-    every better in 0..path { @item(packed, better).comes_before(@item(packed, path)) }
+    every better in 0..path { @item(store, better).comes_before(@item(store, path)) }
   }
 }
 
-spec fn Cluster.shared(self, packed: Storage, path: Int, other: Int) -> Int {
-  model.overlap(@item(packed, path).phrase, @item(packed, other).phrase)
+spec fn Cluster.shared(self, store: Storage, path: Int, other: Int) -> Int {
+  model.overlap(@item(store, path).phrase, @item(store, other).phrase)
 }
 
 // A path's parent is the best of the better phrases that share the most with it.
-spec fn Cluster.branches_rightly(self, packed: Storage, path: Int) -> Bool {
-  @shared(packed, path, @parent(path)) == @depth(path)
-    and @key(path) == @item(packed, path).key_at(@depth(path))
+spec fn Cluster.branches_rightly(self, store: Storage, path: Int) -> Bool {
+  @shared(store, path, @parent(path)) == @depth(path)
+    and @key(path) == @item(store, path).key_at(@depth(path))
     and every better in 0..path {
-      @shared(packed, path, better) < @depth(path) + (if better < @parent(path) { 0 } else { 1 })
+      @shared(store, path, better) < @depth(path) + (if better < @parent(path) { 0 } else { 1 })
     }
 }
 
-pub spec fn Cluster.is_sound(self, packed: Storage) -> Bool {
+pub spec fn Cluster.is_sound(self, store: Storage) -> Bool {
   opaque
 
-  @is_tree(packed)
-    and @is_best_first(packed)
-    and every path in 1..@count { @branches_rightly(packed, path) }
+  @is_tree(store)
+    and @is_best_first(store)
+    and every path in 1..@count { @branches_rightly(store, path) }
 }
 
-pub spec fn Cluster.items(self, packed: Storage) -> [Item] {
+pub spec fn Cluster.items(self, store: Storage) -> [Item] {
   opaque
 
   claim result.size == @count
-  claim every path in 0..@count { result[path] == @item(packed, path) }
+  claim every path in 0..@count { result[path] == @item(store, path) }
 
-  range_list(0, @count).map(path => @item(packed, path))
+  range_list(0, @count).map(path => @item(store, path))
 }
 
 // Whether a search has yet to pass a path.
@@ -119,26 +119,26 @@ pub spec fn Cluster.is_whole(self, frontier: Frontier) -> Bool {
     and every path in 0..64 { has_bit(frontier.deep, path) == (1 <= path < @count) }
 }
 
-pub spec fn Cluster.has_left(self, packed: Storage, frontier: Frontier, item: Item) -> Bool {
+pub spec fn Cluster.has_left(self, store: Storage, frontier: Frontier, item: Item) -> Bool {
   opaque
 
-  any path in 0..@count { @reaches(frontier, path) and @item(packed, path) == item }
+  any path in 0..@count { @reaches(frontier, path) and @item(store, path) == item }
 }
 
 // The item that a search would give next.
-pub spec fn Cluster.head(self, packed: Storage, frontier: Frontier) -> Item {
-  @item(packed, frontier.pending.trailing_zeros())
+pub spec fn Cluster.head(self, store: Storage, frontier: Frontier) -> Item {
+  @item(store, frontier.pending.trailing_zeros())
 }
 
 // How much of what was typed a path begins with.
-spec fn Cluster.agreed(self, packed: Storage, path: Int, typed: [u8]) -> Int {
-  model.overlap(@item(packed, path).phrase, typed)
+spec fn Cluster.agreed(self, store: Storage, path: Int, typed: [u8]) -> Int {
+  model.overlap(@item(store, path).phrase, typed)
 }
 
 // Whether a path is the best that begins with this much of what was typed.
-spec fn Cluster.is_first(self, packed: Storage, path: Int, typed: [u8], size: Int) -> Bool {
-  @agreed(packed, path, typed) >= size
-    and every better in 0..path { @agreed(packed, better, typed) < size }
+spec fn Cluster.is_first(self, store: Storage, path: Int, typed: [u8], size: Int) -> Bool {
+  @agreed(store, path, typed) >= size
+    and every better in 0..path { @agreed(store, better, typed) < size }
 }
 
 spec fn Cluster.is_child(self, child: Int, parent: Int, depth: Int, key: u8) -> Bool {

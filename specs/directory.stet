@@ -28,47 +28,47 @@ spec fn Directory.target_of(self, at: Int) -> Subtree {
 
 // Whether a cell is right for its prefix, and so are all that follow from it. None is deeper than
 // a byte past the deepest shortlist.
-spec fn Directory.is_sound_from(self, packed: Storage, all: [Item], at: Int, prefix: [u8]) -> Bool {
+spec fn Directory.is_sound_from(self, store: Storage, all: [Item], at: Int, prefix: [u8]) -> Bool {
   opaque
 
   decreases max(0, 257 - prefix.size)
 
-  prefix.size <= 256 and @has_right_target(packed, all, at, prefix) and every key in 0..255 {
-    if @step(at, u8(key)) is some(next) { @is_sound_from(packed, all, next, prefix + [u8(key)]) }
+  prefix.size <= 256 and @has_right_target(store, all, at, prefix) and every key in 0..255 {
+    if @step(at, u8(key)) is some(next) { @is_sound_from(store, all, next, prefix + [u8(key)]) }
   }
 }
 
 // A search stops at a shortlist's cell, so that needs a step for each way that a match goes on.
 spec fn Directory.has_right_target(
   self,
-  packed: Storage,
+  store: Storage,
   all: [Item],
   at: Int,
   prefix: [u8],
 ) -> Bool {
   target = @target_of(at)
-  if not is_shortlist(packed, target) {
-    return lookups.leads_to(packed, all, prefix, prefix.size, target)
+  if not is_shortlist(store, target) {
+    return lookups.leads_to(store, all, prefix, prefix.size, target)
   }
 
-  lookups.is_shortlist_for(packed, all, prefix, target) and every item in all {
+  lookups.is_shortlist_for(store, all, prefix, target) and every item in all {
     if item.matches(prefix) and item.phrase.get(prefix.size) is some(key) {
       @step(at, key) is not none
     }
   }
 }
 
-spec fn is_shortlist(packed: Storage, subtree: Subtree) -> Bool {
-  storage.byte_at(packed.bytes, subtree.address.bytes) == storage.shortlist_marker
+spec fn is_shortlist(store: Storage, subtree: Subtree) -> Bool {
+  storage.byte_at(store.bytes, subtree.address.bytes) == storage.shortlist_marker
 }
 
-pub spec fn Directory.is_sound(self, packed: Storage, all: [Item]) -> Bool {
-  @is_sound_from(packed, all, 0, [])
+pub spec fn Directory.is_sound(self, store: Storage, all: [Item]) -> Bool {
+  @is_sound_from(store, all, 0, [])
 }
 
 // What a search needs of the subtree and the depth at which the cells stop.
 pub spec fn is_right_lookup(
-  packed: Storage,
+  store: Storage,
   all: [Item],
   typed: [u8],
   subtree: Subtree,
@@ -76,15 +76,13 @@ pub spec fn is_right_lookup(
 ) -> Bool {
   opaque
 
-  if not is_shortlist(packed, subtree) {
-    return lookups.leads_to(packed, all, typed, depth, subtree)
-  }
+  if not is_shortlist(store, subtree) { return lookups.leads_to(store, all, typed, depth, subtree) }
 
   if depth < typed.size {
     return every item in all { not item.matches(typed) }
   }
 
-  lookups.is_shortlist_for(packed, all, typed, subtree)
+  lookups.is_shortlist_for(store, all, typed, subtree)
 }
 
 // The cell that the first `depth` bytes of what was typed lead to.

@@ -2,17 +2,17 @@
 
 part of nodes
 
-pub spec fn node_at(packed: Storage, subtree: Subtree) -> Node? {
+pub spec fn node_at(store: Storage, subtree: Subtree) -> Node? {
   opaque
 
   claim if result is some(node) {
     node.subtree == subtree
-      and storage.byte_at(packed.bytes, subtree.address.bytes) == storage.node_marker
+      and storage.byte_at(store.bytes, subtree.address.bytes) == storage.node_marker
   }
 
   at = subtree.address.bytes
-  if at + header_size > packed.bytes.size { return none }
-  header = packed.bytes[at..at + header_size]
+  if at + header_size > store.bytes.size { return none }
+  header = store.bytes[at..at + header_size]
   (label_size, edge_count) = (header.load_le64(7), header.load_le64(15))
   if header[0] != storage.node_marker or max(label_size, edge_count) > 1 << 56 { return none }
   if header[1] > 8 or header[2] > 8 or header[3] > 8 or header[4] > 8 { return none }
@@ -35,52 +35,52 @@ spec fn Node.row_at(self, slot: Int) -> Int {
 }
 
 // The subtree whose address is stored at a position.
-spec fn Node.target(self, packed: Storage, at: Int, drop: Int) -> Subtree {
+spec fn Node.target(self, store: Storage, at: Int, drop: Int) -> Subtree {
   storage.subtree_of(
-    @subtree.address.bytes - storage.field_at(packed.bytes, at, @widths.back),
-    @subtree.address.text + storage.field_at(packed.bytes, at + @widths.back, @widths.forward),
+    @subtree.address.bytes - storage.field_at(store.bytes, at, @widths.back),
+    @subtree.address.text + storage.field_at(store.bytes, at + @widths.back, @widths.forward),
     @subtree.score - drop,
   )
 }
 
-pub spec fn Node.label_of(self, packed: Storage) -> [u8] {
-  storage.bytes_at(packed.bytes, @subtree.address.bytes + header_size, @label_size)
+pub spec fn Node.label_of(self, store: Storage) -> [u8] {
+  storage.bytes_at(store.bytes, @subtree.address.bytes + header_size, @label_size)
 }
 
-pub spec fn Node.offset_of(self, packed: Storage, slot: Int) -> Int {
+pub spec fn Node.offset_of(self, store: Storage, slot: Int) -> Int {
   opaque
 
   claim result >= 0
 
-  256 * storage.field_at(packed.bytes, @row_at(slot), @widths.offset)
-    + storage.byte_at(packed.bytes, @column(0) + slot)
+  256 * storage.field_at(store.bytes, @row_at(slot), @widths.offset)
+    + storage.byte_at(store.bytes, @column(0) + slot)
 }
 
-pub spec fn Node.key_of(self, packed: Storage, slot: Int) -> u8 {
+pub spec fn Node.key_of(self, store: Storage, slot: Int) -> u8 {
   opaque
 
-  storage.byte_at(packed.bytes, @column(1) + slot)
+  storage.byte_at(store.bytes, @column(1) + slot)
 }
 
-pub spec fn Node.child_of(self, packed: Storage, slot: Int) -> Subtree {
+pub spec fn Node.child_of(self, store: Storage, slot: Int) -> Subtree {
   opaque
 
   at = @row_at(slot) + @widths.offset
-  @target(packed, at + @widths.drop, storage.field_at(packed.bytes, at, @widths.drop))
+  @target(store, at + @widths.drop, storage.field_at(store.bytes, at, @widths.drop))
 }
 
-pub spec fn Node.shortlist_of(self, packed: Storage, offset: Int) -> Subtree? {
+pub spec fn Node.shortlist_of(self, store: Storage, offset: Int) -> Subtree? {
   opaque
 
   if offset >= @listed { return none }
-  @target(packed, @row_at(@edge_count) + offset * (@widths.back + @widths.forward), 0)
+  @target(store, @row_at(@edge_count) + offset * (@widths.back + @widths.forward), 0)
 }
 
 // The label is all there, and any offset into it fits in a row.
-pub spec fn Node.has_whole_label(self, packed: Storage) -> Bool {
-  @label_of(packed).size == @label_size and (@widths.offset > 0 or @label_size < 256)
+pub spec fn Node.has_whole_label(self, store: Storage) -> Bool {
+  @label_of(store).size == @label_size and (@widths.offset > 0 or @label_size < 256)
 }
 
-pub spec fn Node.leaves_at(self, packed: Storage, slot: Int, offset: Int, key: u8) -> Bool {
-  @offset_of(packed, slot) == offset and @key_of(packed, slot) == key
+pub spec fn Node.leaves_at(self, store: Storage, slot: Int, offset: Int, key: u8) -> Bool {
+  @offset_of(store, slot) == offset and @key_of(store, slot) == key
 }

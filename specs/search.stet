@@ -5,27 +5,27 @@ part of search
 pub spec fn Search.is_sound(self, trie: Packed) -> Bool {
   opaque
 
-  packed = trie.storage
+  store = trie.storage
   match self {
     :finished => true
-    :in_cluster(subtree, frontier) => clusters.cluster_at(packed, subtree) is some(cluster)
-      and cluster.is_sound(packed)
+    :in_cluster(subtree, frontier) => clusters.cluster_at(store, subtree) is some(cluster)
+      and cluster.is_sound(store)
       and cluster.fits(frontier)
-    :on_shortlist(shortlist) => shortlist.is_sound(packed, trie.items())
-    :walking(walk) => walk.is_sound(packed)
+    :on_shortlist(shortlist) => shortlist.is_sound(store, trie.items())
+    :walking(walk) => walk.is_sound(store)
   }
 }
 
 pub spec fn Search.has_left(self, trie: Packed, item: Item) -> Bool {
   opaque
 
-  packed = trie.storage
+  store = trie.storage
   match self {
     :finished => false
-    :in_cluster(subtree, frontier) => clusters.cluster_at(packed, subtree) is some(cluster)
-      and cluster.has_left(packed, frontier, item)
-    :on_shortlist(shortlist) => shortlist.has_left(packed, trie.items(), item)
-    :walking(walk) => walk.has_left(packed, item)
+    :in_cluster(subtree, frontier) => clusters.cluster_at(store, subtree) is some(cluster)
+      and cluster.has_left(store, frontier, item)
+    :on_shortlist(shortlist) => shortlist.has_left(store, trie.items(), item)
+    :walking(walk) => walk.has_left(store, item)
   }
 }
 

@@ -3,7 +3,7 @@
 part of shortlists
 
 spec fn rows_from(
-  packed: Storage,
+  store: Storage,
   top_score: Int,
   width: Int,
   row: Int,
@@ -15,47 +15,47 @@ spec fn rows_from(
   claim result.size == max(count, 0)
 
   if count <= 0 { return [] }
-  size = storage.byte_at(packed.bytes, row)
+  size = storage.byte_at(store.bytes, row)
   item = Item {
-    phrase: storage.bytes_at(packed.text.bytes, text, size),
-    score: top_score - storage.field_at(packed.bytes, row + 1, width),
+    phrase: storage.bytes_at(store.text.bytes, text, size),
+    score: top_score - storage.field_at(store.bytes, row + 1, width),
   }
 
-  [item] + rows_from(packed, top_score, width, row + 1 + width, text + size, count - 1)
+  [item] + rows_from(store, top_score, width, row + 1 + width, text + size, count - 1)
 }
 
-spec fn header_byte(packed: Storage, subtree: Subtree, at: Int) -> u8 {
-  storage.byte_at(packed.bytes, subtree.address.bytes + at)
+spec fn header_byte(store: Storage, subtree: Subtree, at: Int) -> u8 {
+  storage.byte_at(store.bytes, subtree.address.bytes + at)
 }
 
-pub spec fn rows_at(packed: Storage, subtree: Subtree) -> [Item] {
+pub spec fn rows_at(store: Storage, subtree: Subtree) -> [Item] {
   opaque
 
-  claim result.size == header_byte(packed, subtree, 1)
+  claim result.size == header_byte(store, subtree, 1)
 
-  (count, width) = (header_byte(packed, subtree, 1), header_byte(packed, subtree, 2))
-  rows_from(packed, subtree.score, width, subtree.address.bytes + 4, subtree.address.text, count)
+  (count, width) = (header_byte(store, subtree, 1), header_byte(store, subtree, 2))
+  rows_from(store, subtree.score, width, subtree.address.bytes + 4, subtree.address.text, count)
 }
 
-pub spec fn prefix_at(packed: Storage, subtree: Subtree) -> [u8] {
+pub spec fn prefix_at(store: Storage, subtree: Subtree) -> [u8] {
   opaque
 
-  storage.bytes_at(packed.text.bytes, subtree.address.text, header_byte(packed, subtree, 3))
+  storage.bytes_at(store.text.bytes, subtree.address.text, header_byte(store, subtree, 3))
 }
 
 // Whether one of all the trie's items begins with a shortlist's prefix.
-pub spec fn is_match(packed: Storage, all: [Item], subtree: Subtree, item: Item) -> Bool {
-  all.has(item) and item.matches(prefix_at(packed, subtree))
+pub spec fn is_match(store: Storage, all: [Item], subtree: Subtree, item: Item) -> Bool {
+  all.has(item) and item.matches(prefix_at(store, subtree))
 }
 
 // The rows are the best of the matches, in order.
-pub spec fn is_sound_at(packed: Storage, all: [Item], subtree: Subtree) -> Bool {
+pub spec fn is_sound_at(store: Storage, all: [Item], subtree: Subtree) -> Bool {
   opaque
 
-  rows = rows_at(packed, subtree)
-  prefix = prefix_at(packed, subtree)
+  rows = rows_at(store, subtree)
+  prefix = prefix_at(store, subtree)
   model.is_best_first(rows)
-    and (every row in rows { is_match(packed, all, subtree, row) })
+    and (every row in rows { is_match(store, all, subtree, row) })
     and every item in all {
       if item.matches(prefix) and not rows.has(item) {
         every row in rows { row.comes_before(item) }
@@ -63,27 +63,27 @@ pub spec fn is_sound_at(packed: Storage, all: [Item], subtree: Subtree) -> Bool 
     }
 }
 
-pub spec fn Shortlist.rows_left(self, packed: Storage) -> [Item] {
+pub spec fn Shortlist.rows_left(self, store: Storage) -> [Item] {
   opaque
 
   claim result.size == @left
 
-  rows_from(packed, @subtree.score, @width, @row, @text, @left)
+  rows_from(store, @subtree.score, @width, @row, @text, @left)
 }
 
-pub spec fn Shortlist.is_sound(self, packed: Storage, all: [Item]) -> Bool {
+pub spec fn Shortlist.is_sound(self, store: Storage, all: [Item]) -> Bool {
   opaque
 
-  rows = rows_at(packed, @subtree)
-  is_sound_at(packed, all, @subtree)
+  rows = rows_at(store, @subtree)
+  is_sound_at(store, all, @subtree)
     and @left <= rows.size
-    and @rows_left(packed) == rows[rows.size - @left..]
+    and @rows_left(store) == rows[rows.size - @left..]
 }
 
 // This goes on past the last row, to all the other matches.
-pub spec fn Shortlist.has_left(self, packed: Storage, all: [Item], item: Item) -> Bool {
+pub spec fn Shortlist.has_left(self, store: Storage, all: [Item], item: Item) -> Bool {
   opaque
 
-  rows = rows_at(packed, @subtree)
-  is_match(packed, all, @subtree, item) and every at in 0..rows.size - @left { rows[at] != item }
+  rows = rows_at(store, @subtree)
+  is_match(store, all, @subtree, item) and every at in 0..rows.size - @left { rows[at] != item }
 }
