@@ -144,6 +144,7 @@ scored by the phrase's rank. So a phrase's keys come out together, and all but t
 | parts.stet, sorting.stet | Divide the phrases into parts that fit a core's cache, and sort each |
 | paths.stet | Splits a cluster's prefix tree into paths by score |
 | packing.stet | Builds the parts on every core, and joins them |
+| packed.stet, room.stet | Hold a finished exact trie, and limit its room |
 | storage.stet | The bytes and the text, whose addresses break ties alphabetically |
 | nodes.stet, clusters.stet, shortlists.stet | Write and read the three kinds of record |
 | directory.stet, prefixes.stet | Look up a prefix, and compare it with the trie |

@@ -4,7 +4,7 @@ part specs/indexes
 
 import ./completions { Entry, Matching }
 import ./loose { LooseSearch, LooseTrie }
-import ./packing { Packed }
+import ./packed { Packed }
 import ./search { Search }
 import ./specs/model
 

@@ -12,7 +12,8 @@ part specs/loose, proofs/loose
 
 import parallel
 import ./completions { Entry }
-import ./packing { Layout, Packed }
+import ./packed { Packed }
+import ./packing { Layout }
 import ./plain
 import ./rankings { Ranking }
 import ./search { Search }
@@ -33,8 +34,8 @@ pub fn LooseTrie.pack(entries: [Entry], layout: Layout = Layout {}) -> LooseTrie
     keys.append(own)
   }
 
-  packed = packing.pack(keys, layout) catch _ { panic("keys differ in their tags or their sizes") }
-  LooseTrie { keys: packed, ranking }
+  trie = packing.pack(keys, layout) catch _ { panic("keys differ in their tags or their sizes") }
+  LooseTrie { keys: trie, ranking }
 }
 
 fn keys_of(ranking: Ranking, rank: Size) -> List<Entry> {

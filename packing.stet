@@ -9,14 +9,13 @@ import ./clusters
 import ./completions { Entry }
 import ./directory { CellCount, Directory }
 import ./nodes { Edge }
+import ./packed { Packed, Top }
 import ./parts
 import ./paths { Phrase }
+import ./room
 import ./shortlists
 import ./sorting { Alphabetical, Duplicate }
-import ./specs/lookups
-import ./specs/model { Item }
-import ./specs/subtrees
-import ./storage { Address, Storage, Subtree, Writer }
+import ./storage { Address, Subtree, Writer }
 
 // These change how a trie is laid out, and never its answers. Tests pass small ones.
 pub data Layout {
@@ -25,27 +24,6 @@ pub data Layout {
   part_size: Size where it >= 1 = 16_384,
   directory_size: CellCount = directory.max_cells,
 }
-
-// There's no top if there are no phrases.
-pub type Packed { pub readonly storage: Storage, pub readonly top: Top? }
-
-pub spec fn Packed.items(self) -> [Item] {
-  opaque
-
-  if @top is some(top) { subtrees.items(@storage, top.root) } else { [] }
-}
-
-// All that the proofs of the search rely on. That `pack` gives such a trie is only tested.
-pub spec fn Packed.is_sound(self) -> Bool {
-  opaque
-
-  top = @top else return true
-  subtrees.is_ordered(@storage, top.root)
-    and lookups.is_spelled(@storage, @items(), top.root, 0)
-    and top.directory.is_sound(@storage, @items())
-}
-
-pub data Top { root: Subtree, directory: Directory }
 
 type Fork { depth: Size, shortlist: Address }
 
@@ -73,11 +51,11 @@ type Builder {
 const parts_per_round = 32
 
 pub fn pack(entries: [Entry], layout: Layout = Layout {}) -> Packed fails Duplicate {
-  // Rule 8: the directory never takes a trie past its limit, though it has 64 bytes at least. That
-  // the records leave room for those is only tested.
+  // Rule 8: the directory never takes a trie past its limit. That the records leave room for the
+  // smallest directory is only tested.
   claim if succeeds {
     records = result.storage.bytes.size + result.storage.text.size
-    result.size_in_bytes() <= max(8 * size_of(entries) + 8192, records + 64)
+    result.size_in_bytes() <= max(room.limit(entries), records + room.smallest_directory)
   }
 
   divided = parts.divide(entries, layout.part_size)
@@ -94,38 +72,10 @@ pub fn pack(entries: [Entry], layout: Layout = Layout {}) -> Packed fails Duplic
   builder.settle(0)
   root = builder.branches.pop().map(branch => write_path(edit builder.writer, branch, 0))
   store = (take builder.writer).finish()
-  room_left = most_room(entries) - store.bytes.size - store.text.size
-  cells = min(layout.directory_size, directory.cells_within(room_left))
+  cells = min(layout.directory_size, directory.cells_within(room.left_by(store, entries)))
   top = root.map(subtree => Top { root: subtree, directory: Directory.new(store, subtree, cells) })
 
-  Packed { storage: store, top }
-}
-
-// Rule 8. The records come first, and the directory, which only saves time, gets what they leave.
-fn most_room(entries: [Entry]) -> Int {
-  claim result == 8 * size_of(entries) + 8192
-
-  // On one core, adding these up would make a long list take 4% longer to pack.
-  batch = 1 << 16
-  sizes = parallel.filled_by(entries.size.ceil_div(batch), index => {
-    entries[index * batch..].first_items(batch).sum(entry => entry.phrase.size + 8)
-  })
-
-  var total = 0
-  for done, size in sizes {
-    invariant total == size_of(entries.first_items(done * batch))
-
-    total += size
-  }
-
-  8 * total + 8192
-}
-
-// The bytes of some entries, with eight for each score.
-spec fn size_of(entries: [Entry]) -> Int { entries.sum(entry => entry.phrase.size + 8) }
-
-pub fn Packed.size_in_bytes(self) -> Size {
-  @storage.bytes.size + @storage.text.size + (@top?.directory.size_in_bytes() else 0)
+  Packed.new(store, top)
 }
 
 // Builds a part's forks from `own_depth` down. It shares those above with other parts.

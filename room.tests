@@ -1,6 +1,6 @@
 // How much room an exact trie takes, in the shapes that cost the most.
 import random
-import ./completions { Entry, Trie }
+import ./completions { Trie }
 import ./helpers { expect_sorted_answers, found, phrases_of, prefixes_of }
 import ./slow_model
 

@@ -6,7 +6,7 @@ import ./clusters { Cluster, Frontier }
 import ./completions { Entry }
 import ./directory
 import ./nodes { Node }
-import ./packing { Packed }
+import ./packed { Packed }
 import ./prefixes { Prefix }
 import ./shortlists { Shortlist }
 import ./specs/lookups

@@ -4,7 +4,8 @@ import random
 import ./completions { Entry, Matching, Trie }
 import ./helpers { Small, any_layout }
 import ./loose { LooseTrie }
-import ./packing { Layout, Packed }
+import ./packed { Packed }
+import ./packing { Layout }
 import ./specs/model
 
 fn pack_checked(entries: [Entry], layout: Layout) -> Packed {

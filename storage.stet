@@ -95,6 +95,8 @@ pub fn Writer.finish(take self) -> Storage {
 
 pub type Storage { pub readonly bytes: List<u8>, pub readonly text: Text }
 
+pub fn Storage.size_in_bytes(self) -> Size { @bytes.size + @text.size }
+
 // A record's first byte gives its kind. Any other than these two is the count of a cluster.
 pub const node_marker: u8 = 0
 pub const shortlist_marker: u8 = 0xff
