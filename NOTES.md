@@ -27,17 +27,17 @@
 - A loose match starts at one of the first 16 words of a phrase's plain form, and may run on past the
   sixteenth. A word starts at the beginning of that form, and after each space but the one that ends
   it.
-- A plain form is made in this order, after each of ® ™ © has become a space and ´ (U+00B4) has been
-  dropped:
-  1. Each character, by itself, is replaced by its compatibility decomposition (NFKD).
-  2. The accents U+0300 to U+036F are dropped. So are Arabic's U+0640, U+064B to U+065F and U+0670,
+- A plain form is made in six steps:
+  1. Each of ® ™ © becomes a space, and ´ (U+00B4) is dropped.
+  2. Each character, by itself, is replaced by its compatibility decomposition (NFKD).
+  3. The accents U+0300 to U+036F are dropped. So are Arabic's U+0640, U+064B to U+065F and U+0670,
      and Hebrew's nonspacing marks (category Mn) from U+0591 to U+05C7. So is every invisible
      character, which Unicode calls Default_Ignorable_Code_Point. Other marks stay.
-  3. Case is folded in full, so ß becomes ss.
-  4. ø becomes o, ł becomes l, đ and ð become d, ħ becomes h, ı becomes i, æ becomes ae, œ becomes
+  4. Case is folded in full, so ß becomes ss.
+  5. ø becomes o, ł becomes l, đ and ð become d, ħ becomes h, ı becomes i, æ becomes ae, œ becomes
      oe, and þ becomes th. The apostrophes ' ‘ ’, the ʻokina (U+02BB), the modifier apostrophe
      (U+02BC) and the Hebrew geresh (U+05F3) are dropped. Other letters stay.
-  5. Each run of white space (Unicode's White_Space, so not a zero-width space) and punctuation
+  6. Each run of white space (Unicode's White_Space, so not a zero-width space) and punctuation
      (its category P) becomes one space, but `# % & * @` stay. A space at the start is dropped, and
      one at the end stays.
 - A hidden phrase needn't be in the trie, and doesn't use up a place on a page.

@@ -234,8 +234,8 @@ and arithmetic are checked at run time wherever the compiler can't show that the
   score survives being turned into a drop and back, a directory's cell has room for its fields, and
   the size test for a cluster allows for a stem that stops up to three bytes early.
 - **That the plain form is the one that Unicode and NOTES.md mean.** The code is proved to match a
-  definition of the five steps, which takes Stet's Unicode tables as given. It also takes it that
-  the first three steps only lower the case of an ASCII character. plain.tests compares the code
+  definition of the six steps, which takes Stet's Unicode tables as given. It also takes it that
+  the first four steps only lower the case of an ASCII character. plain.tests compares the code
   with examples, and with a slow model of the steps on every code point. completions.tests tries each
   of Unicode's punctuation marks, combining marks and invisible characters in a search.
 - **That packing refuses a phrase that's listed twice,** and names the right one.

@@ -56,7 +56,9 @@ fn keys_of(ranking: Ranking, rank: Size) -> List<Entry> {
 // Matches a phrase that isn't in a trie. `wanted` is the plain form of what was typed.
 pub fn matches_form(phrase: Str, wanted: Str) -> Bool {
   claim every typed: Text {
-    if wanted.bytes == plain.spelling(typed.bytes) { result == is_match(phrase.bytes, typed.bytes) }
+    if wanted.bytes == plain.form_spec(typed.bytes) {
+      result == is_match(phrase.bytes, typed.bytes)
+    }
   }
 
   form = plain.form_of_phrase(phrase)

@@ -1,5 +1,5 @@
 // The plain form of a text, by which loose matching compares a phrase with what was typed. NOTES.md
-// lists the five steps that make it.
+// lists the six steps that make it.
 
 part specs/plain, proofs/plain
 
@@ -7,7 +7,7 @@ import unicode
 import unicode/forms
 
 pub fn form_of(text: Str) -> Text {
-  claim result.bytes == spelling(text.bytes)
+  claim result.bytes == form_spec(text.bytes)
 
   var form = ""
   form.reserve(text.size + 1)  // A phrase's form gets a space too.
@@ -15,9 +15,10 @@ pub fn form_of(text: Str) -> Text {
     invariant with_chars(form.bytes, utf8_chars(_rest)) == with_chars([], utf8_chars(text.bytes))
 
     match char {
+      // Steps 1 to 4 only lower the case of an ASCII character.
       _ if char <= '\u{7f}' => add(edit form, char.lower_ascii())
 
-      // These come before step 1, which would turn ™ into letters and ´ into a space.
+      // Step 1 is first because decomposing would turn ™ into letters, and ´ into a space.
       '®' | '™' | '©' => add(edit form, ' ')
       '\u{b4}' => {}
       else => add_all(edit form, folded(char))
@@ -29,7 +30,7 @@ pub fn form_of(text: Str) -> Text {
 
 // A phrase is matched as if it ended with a space, so that typing one after it doesn't lose it.
 pub fn form_of_phrase(phrase: Str) -> Text {
-  claim result.bytes == phrase_spelling(phrase.bytes)
+  claim result.bytes == phrase_form_spec(phrase.bytes)
 
   var form = form_of(phrase)
   add(edit form, ' ')
@@ -37,7 +38,7 @@ pub fn form_of_phrase(phrase: Str) -> Text {
   form
 }
 
-// Steps 1 to 3. Decomposing a whole text would reorder its marks, and then the form of what has
+// Steps 2 to 4. Decomposing a whole text would reorder its marks, and then the form of what has
 // been typed so far might not begin that of the phrase.
 fn folded(char: Char) -> Text {
   claim utf8_chars(result.bytes) == folded_codes(Int(char))
@@ -58,7 +59,7 @@ fn folded(char: Char) -> Text {
   unicode.fold_full(bare)
 }
 
-// Step 2.
+// Step 3.
 inline fn is_dropped(char: Char) -> Bool {
   claim result == is_ignored(Int(char))
 
@@ -81,7 +82,7 @@ fn add_all(edit form: Text, parts: Str) {
   }
 }
 
-// Steps 4 and 5, for a character that has been through the others.
+// Steps 5 and 6, for a character that has been through the others.
 inline fn add(edit form: Text, char: Char) {
   claim form.bytes == with_part((old form).bytes, Int(char))
 

@@ -29,7 +29,7 @@ expect form_of("ᾳ\u{2ff}\u{300}\u{36f}\u{371}") == "α\u{2ff}\u{371}"
 // Other marks stay, and in the order that they were typed, which here isn't Unicode's.
 expect form_of("が\u{e48}\u{e38}") == "か\u{3099}\u{e48}\u{e38}"
 
-test "every character has the form that the five steps give" {
+test "every character has the form that the six steps give" {
   start = 0x1000 * each(0..0x110)
   for code in start..start + 0x1000 {
     char = Char.of(u32(code)) else continue
@@ -38,7 +38,7 @@ test "every character has the form that the five steps give" {
   }
 }
 
-test "any text has the form that the five steps give, and typing more only extends it" (
+test "any text has the form that the six steps give, and typing more only extends it" (
   typed: Text,
   more: Text,
 ) {

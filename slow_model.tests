@@ -31,7 +31,7 @@ const replacements = [
   ("\u{5f3}", ""),
 ]
 
-// Step 2.
+// Step 3.
 fn is_dropped(char: Char) -> Bool {
   code = Int(char)
   0x300 <= code <= 0x36f

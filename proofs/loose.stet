@@ -8,7 +8,7 @@ pub proof fn a_prefix_matches(phrase: [u8], typed: [u8]) {
   claim is_match(phrase, typed)
 
   plain.typing_extends_a_form(typed, phrase + [' '])
-  prove starts_word(plain.phrase_spelling(phrase), 0)  // It matches at its first word.
+  prove starts_word(plain.phrase_form_spec(phrase), 0)  // It matches at its first word.
 }
 
 pub proof fn less_typing_still_matches(phrase: [u8], typed: [u8], longer: [u8]) {
@@ -29,7 +29,7 @@ proof fn spaces_only_add_up(form: [u8], start: Int) {
 proof fn a_key_matches_as_its_word_does(key: Item, form: [u8], at: Int, typed: [u8]) {
   require is_key(key.phrase, form, at)
 
-  claim key.matches(plain.spelling(typed)) == plain.spelling(typed).is_prefix_of(form[at..])
+  claim key.matches(plain.form_spec(typed)) == plain.form_spec(typed).is_prefix_of(form[at..])
 
   plain.a_form_has_no_slash(typed)
 }
@@ -46,7 +46,7 @@ proof fn a_key_has_its_rank(trie: LooseTrie, found: LooseSearch, key: Item) {
 }
 
 proof fn a_matching_key_is_of_a_match(trie: LooseTrie, key: Item, typed: [u8]) {
-  require trie.has_only_words(), trie.keys.items().has(key), key.matches(plain.spelling(typed))
+  require trie.has_only_words(), trie.keys.items().has(key), key.matches(plain.form_spec(typed))
 
   claim is_match(trie.ranking.item(rank_of(key.score)).phrase, typed)
 
@@ -62,14 +62,14 @@ proof fn a_matching_key_is_of_a_match(trie: LooseTrie, key: Item, typed: [u8]) {
 
 proof fn a_match_has_a_matching_key(trie: LooseTrie, found: LooseSearch, typed: [u8], rank: Int) {
   require trie.has_every_word(), trie.numbers_its_keys(), found.next_rank == 0
-  require found.keys.is_all_of(trie.keys, plain.spelling(typed))
+  require found.keys.is_all_of(trie.keys, plain.form_spec(typed))
   require 0 <= rank < trie.ranking.count(), is_match(trie.ranking.item(rank).phrase, typed)
 
   claim found.has_rank(trie, rank)
 
   form = trie.form(rank)
   prove every at in 0..form.size + 1 {
-    if starts_word(form, at) and plain.spelling(typed).is_prefix_of(form[at..]) {
+    if starts_word(form, at) and plain.form_spec(typed).is_prefix_of(form[at..]) {
       found.has_rank(trie, rank)
     }
   } by {
@@ -85,7 +85,7 @@ proof fn a_match_has_a_matching_key(trie: LooseTrie, found: LooseSearch, typed: 
 
 proof fn the_keys_lead_to_the_matches(trie: LooseTrie, found: LooseSearch, typed: [u8]) {
   require trie.is_sound(), found.next_rank == 0
-  require found.keys.is_all_of(trie.keys, plain.spelling(typed))
+  require found.keys.is_all_of(trie.keys, plain.form_spec(typed))
 
   claim found.is_all_of(trie, typed)
 

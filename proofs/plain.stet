@@ -35,7 +35,7 @@ proof fn chars_are_taken_in_turn(form: [u8], first: [Int], rest: [Int]) {
 }
 
 pub proof fn a_form_has_no_slash(text: [u8]) {
-  claim not spelling(text).has('/')
+  claim not form_spec(text).has('/')
 
   chars_extend_a_form([], utf8_chars(text))
 }
@@ -43,10 +43,10 @@ pub proof fn a_form_has_no_slash(text: [u8]) {
 pub proof fn typing_extends_a_form(typed: [u8], longer: [u8]) {
   require is_utf8(typed), typed.is_prefix_of(longer)
 
-  claim spelling(typed).is_prefix_of(spelling(longer))
+  claim form_spec(typed).is_prefix_of(form_spec(longer))
 
   more = longer[typed.size..]
   prove longer == typed + more
   chars_are_taken_in_turn([], utf8_chars(typed), utf8_chars(more))
-  chars_extend_a_form(spelling(typed), utf8_chars(more))
+  chars_extend_a_form(form_spec(typed), utf8_chars(more))
 }

@@ -15,9 +15,9 @@ spec fn starts_word(form: [u8], at: Int) -> Bool {
 pub spec fn is_match(phrase: [u8], typed: [u8]) -> Bool {
   opaque
 
-  form = plain.phrase_spelling(phrase)
+  form = plain.phrase_form_spec(phrase)
   any at in 0..form.size + 1 {
-    starts_word(form, at) and plain.spelling(typed).is_prefix_of(form[at..])
+    starts_word(form, at) and plain.form_spec(typed).is_prefix_of(form[at..])
   }
 }
 
@@ -29,7 +29,7 @@ spec fn is_key(key: [u8], form: [u8], at: Int) -> Bool {
 }
 
 spec fn LooseTrie.form(self, rank: Int) -> [u8] {
-  plain.phrase_spelling(@ranking.item(rank).phrase)
+  plain.phrase_form_spec(@ranking.item(rank).phrase)
 }
 
 pub spec fn LooseTrie.count(self) -> Int { @ranking.count() }

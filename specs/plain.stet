@@ -2,20 +2,20 @@
 
 part of plain
 
-pub spec fn spelling(text: [u8]) -> [u8] {
+pub spec fn form_spec(text: [u8]) -> [u8] {
   opaque
 
   with_chars([], utf8_chars(text))
 }
 
-pub spec fn phrase_spelling(phrase: [u8]) -> [u8] { spelling(phrase + [' ']) }
+pub spec fn phrase_form_spec(phrase: [u8]) -> [u8] { form_spec(phrase + [' ']) }
 
 // What a form becomes when these characters are typed after it.
 spec fn with_chars(form: [u8], codes: [Int]) -> [u8] {
   decreases codes.size
 
   code = codes.first() else return form
-  next = if code is 0xae | 0x2122 | 0xa9 {  // ®, ™ and ©
+  next = if code is 0xae | 0x2122 | 0xa9 {  // Step 1 is for ®, ™ and ©, and for ´.
     with_part(form, 0x20)
   } else if code == 0xb4 {
     form
@@ -28,7 +28,7 @@ spec fn with_chars(form: [u8], codes: [Int]) -> [u8] {
   with_chars(next, codes[1..])
 }
 
-// Steps 1 to 3.
+// Steps 2 to 4.
 spec fn folded_codes(code: Int) -> [Int] {
   opaque
 
@@ -58,7 +58,7 @@ spec fn with_parts(form: [u8], codes: [Int]) -> [u8] {
   with_parts(with_part(form, code), codes[1..])
 }
 
-// Steps 4 and 5.
+// Steps 5 and 6.
 spec fn with_part(form: [u8], code: Int) -> [u8] {
   opaque
 
