@@ -38,16 +38,31 @@ pub fn LooseTrie.pack(entries: [Entry], layout: Layout = Layout {}) -> LooseTrie
   LooseTrie { keys: trie, ranking }
 }
 
+// Gives a phrase's plain form from each of its first 16 words on, with any tag that follows it.
+// `rest` starts at the word that was given last.
+type Words { rest: Str, tag_size: Size = 0, given: Size = 0 }
+
+Words is Iterator {
+  inline fn next(edit self) -> Str? {
+    if @given == max_words { return none }
+    if @given > 0 {
+      after = try @rest.cut(' ').1
+      if after.size == @tag_size { return none }  // No word follows the space that ends a form.
+      @rest = after
+    }
+
+    @given += 1
+    @rest
+  }
+}
+
 fn keys_of(ranking: Ranking, rank: Size) -> List<Entry> {
   var key = plain.form_of_phrase(ranking.entry(rank).phrase), keys = List<Entry>()
+  form_size = key.size
   key.push(tag_mark)
   key.add_number(rank, 36)
-
-  var rest: Str = key
-  for word in 0..max_words {
+  for word, rest in (Words { rest: key, tag_size: key.size - form_size }) {
     keys.push(Entry { phrase: rest, score: -(rank * max_words + word) })
-    rest = rest.cut(' ').1 else break
-    if rest[0] == tag_mark { break }
   }
 
   keys
@@ -62,22 +77,23 @@ pub fn matches_form(phrase: Str, wanted: Str) -> Bool {
   }
 
   form = plain.form_of_phrase(phrase)
-  var rest: Str = form
-  for word in 0..max_words {
-    spec start = form.size - rest.size
-
-    invariant 0 <= start and rest.bytes == form.bytes[start..]
-    invariant form.bytes[..start].count_of(' ') == word and (start == 0 or form[start - 1] == ' ')
-    invariant every at in 0..start {
-      not (starts_word(form.bytes, at) and wanted.bytes.is_prefix_of(form.bytes[at..]))
+  var words = Words { rest: form }
+  while words.next() is some(rest) {
+    invariant words.is_in(form.bytes)
+    invariant every at in 0..form.size + 1 {
+      not (words.has_given(form.bytes, at) and wanted.bytes.is_prefix_of(form.bytes[at..]))
     }
 
+    // Naming the word's start keeps the proof quick.
+    spec start = form.size - rest.size
+    prove starts_word(form.bytes, start) and rest.bytes == form.bytes[start..]
+
+    if rest.size < wanted.size { return false }  // There's even less from a later word.
     if rest.starts_with(wanted) { return true }
-    rest = rest.cut(' ').1 else return false
   }
 
-  // Any later word has too many spaces before it.
-  proof spaces_only_add_up(form.bytes, form.size - rest.size)
+  // Any word after the sixteenth has too many spaces before it.
+  proof spaces_only_add_up(form.bytes, form.size - words.rest.size)
   false
 }
 

@@ -11,6 +11,23 @@ spec fn starts_word(form: [u8], at: Int) -> Bool {
     and form[..at].count_of(' ') < word_limit
 }
 
+// Whether it's reading this form, with no tag, and has counted its words rightly.
+spec fn Words.is_in(self, form: [u8]) -> Bool {
+  start = form.size - @rest.size
+  @tag_size == 0
+    and start >= 0
+    and @rest.bytes == form[start..]
+    and if @given == 0 {
+      start == 0
+    } else {
+      starts_word(form, start) and form[..start].count_of(' ') == @given - 1
+    }
+}
+
+spec fn Words.has_given(self, form: [u8], at: Int) -> Bool {
+  @given > 0 and at <= form.size - @rest.size and starts_word(form, at)
+}
+
 // Rule 1, for a loose list.
 pub spec fn is_match(phrase: [u8], typed: [u8]) -> Bool {
   opaque
