@@ -182,7 +182,7 @@ of it takes up to 4 µs. The directory gets the room that's left, up to 540 MB, 
 search follows the nodes. It takes a contrived list to use that up, such as thousands of 250-byte
 stems that each lead to a few phrases.
 
-bench/main.stet compares the package with sorting, on a million phrases. These were the mean times
+bench/against_sorting.stet compares the package with sorting, on a million phrases. These were the mean times
 for the top ten:
 
 | Letters typed | This package | Sorting the matches, found by binary search |

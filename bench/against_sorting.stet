@@ -2,39 +2,11 @@
 // Its one argument is the number of phrases, which is a million if it's left out.
 import completions { Entry, Hidden, Trie }
 import random
+import ./inputs { count_argument, made_up_log }
 
 const page_size = 10
 
-data BadCount {}
-
-BadCount is Shown {
-  fn text(self) -> Text { "the number of phrases has to be 1 or more" }
-}
-
-// A number below the limit, where small ones are far more likely, as with words and searches.
-fn skewed(edit rng: random.Rng, limit: Int) -> Int {
-  rng.below(rng.below(rng.below(limit) + 1) + 1)
-}
-
-fn made_up_word(edit rng: random.Rng) -> Text {
-  letters = "etaoinshrdlcumwfgypbvkjxqz"
-  Text.from_chars(List.filled_by(rng.between(3, 9), _ => Char(letters[skewed(edit rng, 26)])))
-}
-
-// Phrases of up to four words. The scores follow Zipf's law, so most are small and many tie.
-fn made_up_entries(edit rng: random.Rng, count: Int) -> List<Entry> {
-  words = List.filled_by(50_000, _ => made_up_word(edit rng))
-  var phrases = Set<Text>()
-  while phrases.size < count {
-    phrases.put(
-      List.filled_by(rng.between(1, 4), _ => words[skewed(edit rng, words.size)]).join(" ")
-    )
-  }
-
-  phrases.map(phrase => Entry { phrase, score: 10 * count / (1 + rng.below(count)) })
-}
-
-// The plain way: find the matches in an alphabetical list, and sort them all by score.
+// The obvious way: find the matches in an alphabetical list, and sort them all by score.
 fn sorted_matches(alphabetical: [Entry], prefix: Str, count: Size) -> List<Entry> {
   rest = alphabetical[alphabetical.partition_point(entry => entry.phrase < prefix)..]
   matches = rest[..rest.partition_point(entry => entry.phrase.starts_with(prefix))]
@@ -73,11 +45,10 @@ fn compare(trie: Trie, alphabetical: [Entry], prefixes: [Text]) {
 }
 
 fn main() {
-  count = (Env.args().first().map(arg => arg.to_int()) else some(1_000_000)) else fail BadCount {}
-  if count < 1 { fail BadCount {} }
-
+  count = count_argument(0, 1_000_000)
   var rng = random.new(1)
-  var entries = made_up_entries(edit rng, count)
+  var entries = made_up_log(edit rng, count)
+  rng.shuffle(edit entries)
   start = Clock.monotonic()
   trie = Trie.pack(entries)
   Console.print("packed {trie.size} phrases in {Clock.monotonic() - start}")
@@ -91,8 +62,10 @@ fn main() {
 
   for typed in [1, 3, 6] {
     Console.print("\nthe top {page_size} for a prefix of {typed}:")
-    prefixes =
-      List.filled_by(100_000, _ => copy entries[rng.below(count)].phrase.first_bytes(typed))
+    prefixes = List.filled_by(100_000, _ => {
+      Text.from_chars(entries[rng.below(count)].phrase.char_list().first_items(typed))
+    })
+
     compare(trie, entries, prefixes)
   }
 }
