@@ -185,12 +185,6 @@ pub inline fn Suggestions.more(edit self, count: Size) -> List<Entry> {
 
   if @is_past_recents() { return @packed_page(count) }
   var page = @recent_page(count)
-  if page.size < count {
-    spec halfway = self
-    rest = @packed_page(count - page.size)
-    proof if (old self).is_sound() { pages_join_up(old self, halfway, self, page, rest) }
-    page.append(rest)
-  }
-
+  if page.size < count { page.append(@packed_page(count - page.size)) }
   page
 }

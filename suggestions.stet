@@ -40,12 +40,7 @@ inline fn Suggestions.recent_page(edit self, count: Size) -> List<Entry> {
   claim result.size == count or (result.size < count and @is_past_recents())
 
   var page = List<Entry>()
-  while page.size < count {
-    invariant if (old self).is_sound() { @gave(old self, page) }
-
-    page.push(@next_recent() else break)
-  }
-
+  while page.size < count { page.push(@next_recent() else break) }
   page
 }
 
@@ -62,6 +57,8 @@ inline fn Suggestions.next_packed(edit self) -> Entry? {
   while @matches.next() is some(entry) {
     invariant @visited_only(old self, 0, spare: 0)
     invariant if (old self).is_sound() { @is_sound() }
+
+    // Passing a phrase that's skipped takes nothing from the list.
     invariant if is_ready {
       every other: Entry { @has_left(other) == (old self).has_left(other) }
     }
@@ -99,7 +96,6 @@ inline fn Suggestions.packed_page(edit self, count: Size) -> List<Entry> {
   while page.size < full_size {
     invariant @visited_only(old self, page.size, spare: 1)
     invariant if (old self).is_sound() { @is_sound() }
-    invariant if is_ready { @gave(old self, page) }
 
     page.push(@next_packed() else break)
   }

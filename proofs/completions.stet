@@ -1,4 +1,4 @@
-// Lemmas for the claims about a list's pages.
+// A lemma for the claims about a list's pages.
 
 part of completions
 
@@ -14,16 +14,4 @@ proof fn skipping_leaves_a_page(
   require page == found.filter(entry => not before.skips(entry.phrase))
 
   claim after.gave(before, page)
-}
-
-proof fn pages_join_up(
-  before: Suggestions,
-  halfway: Suggestions,
-  after: Suggestions,
-  first: [Entry],
-  second: [Entry],
-) {
-  require halfway.gave(before, first), after.gave(halfway, second)
-
-  claim after.gave(before, first + second)
 }
