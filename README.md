@@ -152,7 +152,7 @@ scored by the phrase's rank. So a phrase's keys come out together, and all but t
 | walks.stet | Walks the nodes best first, past the end of a shortlist |
 | sieves.stet | Holds the hidden phrases |
 | recents.stet | Picks the recent searches that match |
-| proofs/proved.stet | Claims the rules of a whole list |
+| proofs/rules.stet | Claims the rules of a whole list |
 | specs/ | Define the claims' words, such as a sound trie |
 | proofs/ | Lemmas, and saved proofs |
 
