@@ -22,6 +22,7 @@
 //   "Şəmkir", and "semkir" doesn't.
 // - An apostrophe doesn't start a word, so "ivoire" doesn't find "Côte d’Ivoire".
 // - A full stop ends a word, so "usa" doesn't find "U.S.A.".
+// - `_`, the Catalan middle dot and the Hebrew gershayim split words.
 // - A half-typed Korean syllable may miss, so "한" doesn't find "하나".
 
 pub module
